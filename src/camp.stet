@@ -1,6 +1,10 @@
 // A field camp: who teaches it, and how its countryside is divided into sheets.
+import error
 import unicode
 import server/store
+import ./geometry/plane { Rectangle }
+
+const max_sheets = 100
 
 pub type Name = Text
   where is_name(it), "must be 1 to 80 printable characters, with no space at an end"
@@ -14,10 +18,50 @@ fn is_name(text: Str) -> Bool {
 // How far an adjustment may move a point, in meters.
 pub type Limit = Int where it >= 0
 
+pub data Student { id: Text, name: Text }
+pub data Sheet { id: Text, name: Name, bounds: Rectangle, pair: List<Student> }
+
+pub fn Sheet.is_mapped_by(self, user: Str) -> Bool { @pair.any(student => student.id == user) }
+
 // `instructor` is a member's id.
-pub type Camp { pub readonly name: Name, pub readonly instructor: Text, pub limit: Limit }
+pub type Camp {
+  pub readonly name: Name,
+  pub readonly instructor: Text,
+  pub limit: Limit,
+  pub readonly sheets: List<Sheet> = [],
+}
+  // No ground is on two sheets.
+  // allow(slow-guard): a camp has at most 100 sheets
+  claim every i in 0..@sheets.size {
+    every j in 0..i { not @sheets[j].bounds.overlaps(@sheets[i].bounds) }
+  }
+
 pub Camp is store.Row
 
 pub fn Camp.new(name: Name, instructor: Str, limit: Limit) -> Camp {
   Camp { name, instructor, limit }
+}
+
+fn Camp.position_of(self, sheet_id: Str) -> Size {
+  error.found(@sheets.find_where(sheet => sheet.id == sheet_id))
+}
+
+pub fn Camp.sheet(self, sheet_id: Str) -> Sheet { @sheets[@position_of(sheet_id)] }
+
+pub fn Camp.add_sheet(edit self, take sheet: Sheet) {
+  if @sheets.size >= max_sheets {
+    fail error.conflict("a camp has at most {max_sheets} sheets", code: "too_many_sheets")
+  }
+
+  if @sheets.any(other => other.bounds.overlaps(sheet.bounds)) {
+    fail error.conflict("another sheet has some of that ground", code: "ground_taken")
+  }
+
+  @sheets.push(sheet)
+}
+
+pub fn Camp.remove_sheet(edit self, sheet_id: Str) { _ = @sheets.remove(@position_of(sheet_id)) }
+
+pub fn Camp.set_pair(edit self, sheet_id: Str, take pair: List<Student>) {
+  @sheets[@position_of(sheet_id)].pair = pair
 }

@@ -10,10 +10,16 @@ import ./camp { Camp }
 pub type State { camps: store.Table<Text, Camp, store.InMemory, CampIndexes> = store.Table() }
 pub State is store.Tables
 
-data CampIndexes { instructor: store.Index<Text> }
+data CampIndexes { instructor: store.Index<Text>, member: store.Index<Text> }
 
 CampIndexes is store.Indexes<Text, Camp> {
-  fn add_keys(edit self, _id: Text, camp: Camp) { @instructor.add(camp.instructor) }
+  fn add_keys(edit self, _id: Text, camp: Camp) {
+    @instructor.add(camp.instructor)
+    @member.add(camp.instructor)
+    for sheet in camp.sheets {
+      for student in sheet.pair { @member.add(student.id) }
+    }
+  }
 }
 
 pub const database = saved_state.Database<State>.new()

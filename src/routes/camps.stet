@@ -1,19 +1,33 @@
-// Setting up a camp.
+// Setting up a camp and its sheets.
+import error
 import json { Json }
 import server/http { Created, Reply, Request, Response, SignedIn }
+import server/saved_state { Tx }
 import server/verbs { Verbs }
-import /src/camp { Camp, Limit, Name }
+import /src/camp { Camp, Limit, Name, Sheet, Student }
+import /src/geometry/plane { Rectangle }
 import /src/state { database }
 
 pub fn add_routes(edit router: http.Router<Text>) {
   router.write("POST /camps", create)
+  router.read("GET /camps", list)
   router.read("GET /camps/:camp_id", show)
+  router.write("POST /camps/:camp_id/sheets", add_sheet)
+  router.write("PUT /camps/:camp_id/sheets/:sheet_id/pair", set_pair)
+  router.write("DELETE /camps/:camp_id/sheets/:sheet_id", remove_sheet)
 }
 
-data CampView is Json { id: Text, name: Text, limit: Int }
+data SheetView is Json { id: Text, name: Text, bounds: Rectangle, pair: List<Text> }
+data CampView is Json { id: Text, name: Text, limit: Int, sheets: List<SheetView> }
+
+fn sheet_view(sheet: Sheet) -> SheetView {
+  pair = sheet.pair.map(student => student.name)
+  SheetView { id: sheet.id, name: sheet.name, bounds: sheet.bounds, pair }
+}
 
 fn view(camp_id: Str, camp: Camp) -> CampView {
-  CampView { id: camp_id, name: camp.name, limit: camp.limit }
+  sheets = camp.sheets.map(sheet => sheet_view(sheet))
+  CampView { id: camp_id, name: camp.name, limit: camp.limit, sheets }
 }
 
 data NewCamp is Json { name: Name, limit: Limit }
@@ -29,4 +43,77 @@ fn create(caller: SignedIn<Text>, request: Request, new: NewCamp) -> Response {
 
 fn show(caller: SignedIn<Text>, request: Request, camp_id: Str) -> CampView {
   database.read(request, state => view(camp_id, state.camp_for(caller.id, camp_id)))
+}
+
+data Wanted is http.Query { from: Text = "" }
+data CampEntry { id: Text, name: Text }
+data CampList { camps: List<CampEntry>, next: Text? }
+CampList is Json { writes_null = true }
+
+fn list(caller: SignedIn<Text>, request: Request, wanted: Wanted) -> CampList {
+  database.read(request, state => {
+    page = state.camps_for(caller.id, wanted.from)
+    camps = page.items.map(((id, camp)) => CampEntry { id, name: camp.name })
+    CampList { camps, next: page.next }
+  })
+}
+
+// A class with an odd number of students has a "pair" of one or three.
+type PairNames = List<Text> where 1 <= it.size <= 3, "must name 1 to 3 students"
+
+fn find_students(tx: Tx, names: PairNames) -> List<Student> {
+  var pair = List<Student>()
+  for at, name in names {
+    member = tx.members.by_name(name)
+      else fail error.new(422, "pair[{at}] hasn't joined", code: "unknown_student")
+    if pair.any(student => student.id == member.id) {
+      fail error.new(422, "pair[{at}] is named twice", code: "repeated_student")
+    }
+
+    pair.push(Student { id: member.id, name: member.name })
+  }
+
+  pair
+}
+
+data NewSheet is Json { name: Name, bounds: Rectangle, pair: PairNames }
+
+fn add_sheet(caller: SignedIn<Text>, request: Request, camp_id: Str, new: NewSheet) -> Response {
+  database.write(request, caller, (state, tx) => {
+    var camp = state.camp_taught_by(tx.user_id, camp_id)
+    pair = find_students(tx, new.pair)
+    sheet = Sheet { id: tx.new_id(), name: new.name, bounds: new.bounds, pair }
+    camp.add_sheet(sheet)
+    state.save_camp(camp_id, camp)
+    Created(sheet_view(sheet)).respond()
+  })
+}
+
+data NewPair is Json { pair: PairNames }
+
+fn set_pair(
+  caller: SignedIn<Text>,
+  request: Request,
+  camp_id: Str,
+  sheet_id: Str,
+  new: NewPair,
+) -> Response {
+  database.write(request, caller, (state, tx) => {
+    var camp = state.camp_taught_by(tx.user_id, camp_id)
+
+    // Otherwise a former student could get the draft again by repeating an old request.
+    for student in camp.sheet(sheet_id).pair { tx.withhold_stored_responses(student.id) }
+    camp.set_pair(sheet_id, find_students(tx, new.pair))
+    state.save_camp(camp_id, camp)
+    http.json_of(200, sheet_view(camp.sheet(sheet_id)))
+  })
+}
+
+fn remove_sheet(caller: SignedIn<Text>, request: Request, camp_id: Str, sheet_id: Str) -> Response {
+  database.write(request, caller, (state, tx) => {
+    var camp = state.camp_taught_by(tx.user_id, camp_id)
+    camp.remove_sheet(sheet_id)
+    state.save_camp(camp_id, camp)
+    http.empty(204)
+  })
 }

@@ -1,0 +1,57 @@
+// Steps that the scenes share.
+import json
+import server/scenarios { Reply, TestClient, anonymous, as_user }
+import ./geometry/plane { Rectangle }
+import ./main
+
+pub fn with_server(scene: fn()) { scenarios.run(main.main, scene) }
+
+fn credentials(name: Str) -> Text { "name={name}&password={name}+password" }
+
+pub fn sign_up(name: Str) -> TestClient {
+  as_user(name).with_login(anonymous().post("/join", credentials(name), :form))
+}
+
+pub fn log_in(name: Str) -> TestClient {
+  as_user(name).with_login(anonymous().post("/login", credentials(name), :form))
+}
+
+// The status and error code of a reply, as in "409 overlap".
+pub fn refusal(reply: Reply) -> Text { "{reply.status()} {reply.text_at("error")}" }
+
+pub fn new_sheet(name: Str, bounds: Rectangle, pair: List<Text>) -> Text {
+  json.encode(NewSheet { name, bounds, pair })
+}
+
+data NewSheet is json.Json { name: Text, bounds: Rectangle, pair: List<Text> }
+
+pub fn square_at(west: Int, south: Int) -> Rectangle {
+  Rectangle { west, south, east: west + 100, north: south + 100 }
+}
+
+// Ida teaches a camp whose limit is 10 m. Ann and Al map the square at (0, 0), and Bo maps the one
+// east of it. `camp`, `west` and `east` are paths.
+pub data Class {
+  ida: TestClient,
+  ann: TestClient,
+  al: TestClient,
+  bo: TestClient,
+  camp: Text,
+  west: Text,
+  east: Text,
+}
+
+pub fn new_class(prefix: Str = "") -> Class {
+  (ida, ann) = (sign_up("{prefix}ida"), sign_up("{prefix}ann"))
+  (al, bo) = (sign_up("{prefix}al"), sign_up("{prefix}bo"))
+  new_camp = json.object().put("name", "{prefix}Poleta").put("limit", 10).finish()
+  camp = "/camps/{ida.post("/camps", new_camp).text_at("id")}"
+  west = assign_sheet(ida, camp, new_sheet("{prefix}West", square_at(0, 0), [ann.name, al.name]))
+  east = assign_sheet(ida, camp, new_sheet("{prefix}East", square_at(100, 0), [bo.name]))
+  Class { ida, ann, al, bo, camp, west, east }
+}
+
+// Returns the new sheet's path.
+pub fn assign_sheet(instructor: TestClient, camp: Str, body: Str) -> Text {
+  "{camp}/sheets/{instructor.post("{camp}/sheets", body).text_at("id")}"
+}
