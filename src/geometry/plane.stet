@@ -1,7 +1,60 @@
-// Points and rectangles on a grid of whole meters. x runs east, and y runs north.
+// Points, segments and rectangles on a grid of whole meters. x runs east, and y runs north.
 
 // This holds any UTM position, and local grids on either side of their origin.
 pub type Coordinate = Int where -10_000_000 <= it <= 10_000_000
+
+pub data Point { x: Coordinate, y: Coordinate }
+pub Point is Ordered
+
+// A point is written as [x, y].
+pub Point is StandIn {
+  is_lossless = true
+  fn stand_in(self) -> (Coordinate, Coordinate) { (@x, @y) }
+  fn from_stand_in(take pair: (Coordinate, Coordinate)) -> Point? { Point { x: pair.0, y: pair.1 } }
+}
+
+type Offset = Int where -20_000_000 <= it <= 20_000_000
+pub data Vector { x: Offset, y: Offset }
+
+// Positive if `other` points to the left of this vector, and 0 if the two are parallel.
+pub fn Vector.cross(self, other: Vector) -> Int { @x * other.y - @y * other.x }
+
+pub fn Vector.dot(self, other: Vector) -> Int { @x * other.x + @y * other.y }
+
+pub fn Point.to(self, other: Point) -> Vector { Vector { x: other.x - @x, y: other.y - @y } }
+
+pub data Segment { from: Point, to: Point }
+
+pub fn Segment.heading(self) -> Vector { @from.to(@to) }
+
+pub fn Segment.reversed(self) -> Segment { Segment { from: @to, to: @from } }
+
+// The shortest whole-meter vector that points along the segment.
+pub fn Segment.step(self) -> Vector {
+  require @from != @to
+
+  heading = @heading()
+  steps = heading.x.abs().gcd(heading.y.abs())
+  Vector { x: heading.x / steps, y: heading.y / steps }
+}
+
+// The sides of a ring, whose last point joins its first. A repeated point adds no side.
+pub fn sides_of(ring: [Point]) -> List<Segment> {
+  List
+    .filled_by(ring.size, i => Segment { from: ring[i], to: ring[(i + 1) % ring.size] })
+    .filter(side => side.from != side.to)
+}
+
+// Twice the area inside some closed rings' sides. It's negative if they run clockwise.
+pub fn doubled_area(sides: [Segment]) -> Int {
+  sides.sum(side => side.from.x * side.to.y - side.to.x * side.from.y)
+}
+
+// The sides of a ring, turned so that its inside is on their left.
+pub fn counterclockwise_sides(ring: [Point]) -> List<Segment> {
+  sides = sides_of(ring)
+  if doubled_area(sides) < 0 { sides.map(side => side.reversed()) } else { sides }
+}
 
 pub data Rectangle { west: Coordinate, south: Coordinate, east: Coordinate, north: Coordinate }
   where west < east and south < north, "must have west < east and south < north"
@@ -19,4 +72,13 @@ pub fn Rectangle.overlaps(self, other: Rectangle) -> Bool {
   }
 
   @west < other.east and other.west < @east and @south < other.north and other.south < @north
+}
+
+pub fn Rectangle.corners(self) -> List<Point> {
+  [
+    Point { x: @west, y: @south },
+    Point { x: @east, y: @south },
+    Point { x: @east, y: @north },
+    Point { x: @west, y: @north },
+  ]
 }
