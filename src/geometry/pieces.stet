@@ -15,25 +15,37 @@ pub fn Spot.nearest_point(self) -> Point {
 
 fn nearest(scaled: i128, scale: Int) -> Int { Int((2 * scaled + scale).floor_div(2 * scale)) }
 
-// A straight stretch of boundary.
-pub data Piece { from: Spot, to: Spot, heading: Vector }
-
-pub fn Piece.along(segment: Segment) -> Piece {
-  Piece { from: Spot.at(segment.from), to: Spot.at(segment.to), heading: segment.heading() }
+// How far east and north of `origin` the spot is.
+pub fn Spot.offset_from(self, origin: Point) -> (F64, F64) {
+  (east, north) = (@x - i128(origin.x) * @scale, @y - i128(origin.y) * @scale)
+  (F64(east) / F64(@scale), F64(north) / F64(@scale))
 }
 
-pub fn Piece.reversed(self) -> Piece {
-  Piece { from: @to, to: @from, heading: Vector { x: -@heading.x, y: -@heading.y } }
+// A part of `side`, which runs the same way.
+pub data Piece { from: Spot, to: Spot, side: Segment }
+
+pub fn Piece.whole(side: Segment) -> Piece {
+  Piece { from: Spot.at(side.from), to: Spot.at(side.to), side }
 }
+
+pub fn Piece.heading(self) -> Vector { @side.heading() }
+
+pub fn Piece.reversed(self) -> Piece { Piece { from: @to, to: @from, side: @side.reversed() } }
 
 // A point that's on no line at all: it's a tiny step along a piece from its start, and then a far
 // tinier one to the left. `row` is its y, rounded down.
-pub type Probe { start: Spot, heading: Vector, row: Int }
+pub type Probe { start: Spot, heading: Vector, is_above_start: Bool, row: Int }
 
 pub fn Piece.just_left(self) -> Probe {
-  rise = if @heading.y != 0 { @heading.y } else { @heading.x }
+  heading = @heading()
+  rise = if heading.y != 0 { heading.y } else { heading.x }
   row = (2 * @from.y + rise.sign()).floor_div(2 * @from.scale)
-  Probe { start: @from, heading: @heading, row: Int(row) }
+  Probe { start: @from, heading, is_above_start: rise > 0, row: Int(row) }
+}
+
+fn Probe.is_above(self, spot: Spot) -> Bool {
+  height = @start.y * spot.scale - spot.y * @start.scale
+  if height != 0 { height > 0 } else { @is_above_start }
 }
 
 fn Probe.is_left_of(self, segment: Segment) -> Bool {
@@ -49,7 +61,15 @@ fn Probe.is_left_of(self, segment: Segment) -> Bool {
 // 1 if the segment passes east of the probe going north, -1 if going south, and otherwise 0. Over
 // counterclockwise rings, this adds up to the number of them that cover the probe.
 pub fn Probe.winding(self, segment: Segment) -> Int {
-  match (segment.from.y <= @row, segment.to.y <= @row) {
+  @passing(segment, segment.from.y <= @row, segment.to.y <= @row)
+}
+
+pub fn Probe.winding_of_piece(self, piece: Piece) -> Int {
+  @passing(piece.side, @is_above(piece.from), @is_above(piece.to))
+}
+
+fn Probe.passing(self, segment: Segment, starts_below: Bool, ends_below: Bool) -> Int {
+  match (starts_below, ends_below) {
     (true, false) if @is_left_of(segment) => 1
     (false, true) if not @is_left_of(segment) => -1
     else => 0
@@ -108,7 +128,7 @@ pub fn cut_and_count(sides: [NetSide]) -> List<CountedPiece> {
     var from = Spot.at(segment.from)
     for to in meetings(segment, sides) + [Spot.at(segment.to)] {
       if counted.size == max_pieces { fail TooTangled { near: from.nearest_point() } }
-      piece = Piece { from, to, heading: segment.heading() }
+      piece = Piece { from, to, side: segment }
       probe = piece.just_left()
       left = sides.sum(other => other.count * probe.winding(other.segment))
       counted.push(CountedPiece { piece, left, right: left - side.count })
