@@ -3,6 +3,7 @@ import json
 import server/scenarios { Reply, TestClient, anonymous, as_user }
 import ./geometry/plane { Rectangle }
 import ./main
+import ./sketches { square_at }
 
 pub fn with_server(scene: fn()) { scenarios.run(main.main, scene) }
 
@@ -24,10 +25,6 @@ pub fn new_sheet(name: Str, bounds: Rectangle, pair: List<Text>) -> Text {
 }
 
 data NewSheet is json.Json { name: Text, bounds: Rectangle, pair: List<Text> }
-
-pub fn square_at(west: Int, south: Int) -> Rectangle {
-  Rectangle { west, south, east: west + 100, north: south + 100 }
-}
 
 // Ida teaches a camp whose limit is 10 m. Ann and Al map the square at (0, 0), and Bo maps the one
 // east of it. `camp`, `west` and `east` are paths.

@@ -82,3 +82,8 @@ pub fn Rectangle.corners(self) -> List<Point> {
     Point { x: @west, y: @north },
   ]
 }
+
+// A point on the rim counts.
+pub fn Rectangle.has(self, point: Point) -> Bool {
+  @west <= point.x <= @east and @south <= point.y <= @north
+}

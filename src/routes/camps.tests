@@ -1,6 +1,7 @@
 import tasks
 import server/scenarios { kill, start }
-import /src/scenes { new_class, new_sheet, refusal, sign_up, square_at, with_server }
+import /src/scenes { new_class, new_sheet, refusal, sign_up, with_server }
+import /src/sketches { square_at }
 
 with scenarios
 

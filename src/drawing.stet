@@ -1,0 +1,72 @@
+// What a pair of students draws: outlines of rock units, and faults.
+import error
+import ./camp { Name }
+import ./geometry/boundary { net_sides }
+import ./geometry/pieces { Spot, TooTangled, cut_and_count }
+import ./geometry/plane { Point, Rectangle, Segment, counterclockwise_sides, doubled_area }
+
+const max_points = 5_000
+
+// A ring may run either way, and may repeat its first point at the end.
+pub type Ring = List<Point> where it.size >= 3, "must have at least 3 points"
+pub type Trace = List<Point> where it.size >= 2, "must have at least 2 points"
+
+pub data Outline { unit: Name, boundary: Ring, holes: List<Ring> = [] }
+pub data Drawing { outlines: List<Outline> = [], faults: List<Trace> = [] }
+
+// The outline's sides, each with the unit on its left.
+pub fn Outline.sides(self) -> List<Segment> {
+  around_holes = @holes.flat_map(hole => counterclockwise_sides(hole))
+  counterclockwise_sides(@boundary) + around_holes.map(side => side.reversed())
+}
+
+pub fn Drawing.points(self) -> List<Point> {
+  var points = List<Point>()
+  for outline in @outlines {
+    points.extend(outline.boundary)
+    for hole in outline.holes { points.extend(hole) }
+  }
+
+  for fault in @faults { points.extend(fault) }
+  points
+}
+
+// Returns a place where the outline crosses itself, touches the middle of its own side, or has a
+// hole that isn't inside it.
+pub fn Outline.tangle(self) -> Point? {
+  counted = cut_and_count(net_sides(@sides())) catch TooTangled { near } { return near }
+  wrong = counted.first_where(it => it.piece.from != Spot.at(it.piece.side.from))
+    else counted.first_where(it => it.left != 1 or it.right != 0)
+  wrong.map(it => it.piece.from.nearest_point())
+}
+
+// Refuses a drawing that has no clear meaning. Gaps and overlaps aren't refused, since a draft may
+// be unfinished.
+pub fn Drawing.validate(self, bounds: Rectangle) {
+  points = @points()
+  if points.size > max_points {
+    fail error.new(422, "a sheet has at most {max_points} points", code: "too_many_points")
+  }
+
+  if points.first_where(point => not bounds.has(point)) is some(Point { x, y }) {
+    fail error.new(422, "[{x}, {y}] is outside the sheet", code: "outside_sheet")
+  }
+
+  for at, outline in @outlines {
+    if outline.tangle() is some(Point { x, y }) {
+      fail error.new(
+        422,
+        "outlines[{at}] runs into itself or has a stray hole near [{x}, {y}]",
+        code: "tangled_outline",
+      )
+    }
+
+    if doubled_area(outline.sides()) == 0 {
+      fail error.new(422, "outlines[{at}] has no area", code: "empty_outline")
+    }
+  }
+
+  if @faults.find_where(fault => fault.all(point => point == fault[0])) is some(at) {
+    fail error.new(422, "faults[{at}] has no length", code: "empty_fault")
+  }
+}
