@@ -3,6 +3,7 @@
 ## Open questions
 - **Is "release" the same as publishing a sheet?** Taken as two steps. The instructor publishes sheets one at a time, and then releases the class map, so a pair that finishes early can't be copied.
 - **Who may see a released map?** Taken as the camp's instructor and students, since it has students' names on it.
+- **Who is an instructor?** Anyone may join and start a camp, and is that camp's instructor. They may give a sheet to any account by name, without its consent.
 
 ## Rules that must always hold
 1. Two published sheets that adjoin agree all along their shared edge, on rock units and on faults, except where the map shows a marked dispute.

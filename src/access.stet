@@ -26,3 +26,37 @@ pub fn State.camps_for(self, user: Str, cursor: Str) -> store.Page<(Text, Camp)>
   @camps
     .all_with_key(it => it.member, user).page<(Text, Camp)>(cursor, 50, (id, camp) => (id, camp))
 }
+
+fn State.work_on(self, camp_id: Str, sheet: Sheet) -> Work {
+  Work { sheet, draft: @drafts.get((camp_id, sheet.id)) else Draft.blank() }
+}
+
+fn not_your_sheet() -> error.Error {
+  error.forbidden("that sheet is another pair's", code: "not_your_sheet")
+}
+
+pub fn may_read_draft(user: Str, camp: Camp, sheet: Sheet) -> Bool {
+  camp.instructor == user or sheet.is_mapped_by(user)
+}
+
+pub fn State.work_for(self, user: Str, camp_id: Str, sheet_id: Str) -> Work {
+  // A whole draft goes only to its own students and their instructor.
+  claim if succeeds {
+    @camps.row(camp_id) is some(camp)
+      and (camp.instructor == user or any sheet in camp.sheets {
+        sheet.id == sheet_id and any student in sheet.pair { student.id == user }
+      })
+  }
+
+  camp = @camp_for(user, camp_id)
+  sheet = camp.sheet(sheet_id)
+  if not may_read_draft(user, camp, sheet) { fail not_your_sheet() }
+  @work_on(camp_id, sheet)
+}
+
+// Like `work_for`, but it refuses the instructor too.
+pub fn State.own_work(self, user: Str, camp_id: Str, sheet_id: Str) -> Work {
+  work = @work_for(user, camp_id, sheet_id)
+  if not work.sheet.is_mapped_by(user) { fail not_your_sheet() }
+  work
+}

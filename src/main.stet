@@ -10,11 +10,13 @@ import server/members
 import server/saved_state
 import ./routes/accounts
 import ./routes/camps
+import ./routes/drafts
 import ./state { database }
 
 fn add_routes(edit router: http.Router<Text>) {
   accounts.add_routes(edit router)
   camps.add_routes(edit router)
+  drafts.add_routes(edit router)
   router.health("/healthz", () => true)
 }
 

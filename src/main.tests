@@ -1,15 +1,18 @@
 // Tests of the whole server, which find each route by themselves. The scenes for one group of
 // routes are beside it in routes/.
+import json
 import server/access_test { Customer }
 import server/request_search
 import server/scenarios
-import ./scenes { log_in, new_class, with_server }
+import ./scenes { draw, log_in, new_class, with_server }
 
 with scenarios
 
 // A customer is one camp.
 fn set_up_customer(name: Str) -> Customer {
   class = new_class(name)
+  _ = class.ida.put("{class.east}/pair", json.object().put("pair", [class.bo.name]).finish())
+  _ = draw(class.ann, class.west, "{name}: 0,0 100,0 100,100 0,100; fault: 50,50 100,50")
   spare = log_in(class.ida.name)
   Customer {
     people: [class.ida, class.ann, class.bo],
@@ -19,7 +22,13 @@ fn set_up_customer(name: Str) -> Customer {
 
 test "each route keeps camps apart" {
   set_time_limit(5m)
-  access_test.run(with_server, set_up_customer)
+
+  // Accounts belong to no one camp, so an instructor may give a sheet to anyone by name.
+  // routes/camps.tests checks that these routes refuse a stranger.
+  access_test.run(with_server, set_up_customer, [
+    :shared("POST /camps/:camp_id/sheets"),
+    :shared("PUT /camps/:camp_id/sheets/:sheet_id/pair"),
+  ])
 }
 
 test "no sequence of requests breaks a rule" (seed: request_search.Seed) {

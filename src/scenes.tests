@@ -1,9 +1,10 @@
 // Steps that the scenes share.
 import json
 import server/scenarios { Reply, TestClient, anonymous, as_user }
+import ./drawing { Drawing }
 import ./geometry/plane { Rectangle }
 import ./main
-import ./sketches { square_at }
+import ./sketches { sketch, square_at }
 
 pub fn with_server(scene: fn()) { scenarios.run(main.main, scene) }
 
@@ -51,4 +52,15 @@ pub fn new_class(prefix: Str = "") -> Class {
 // Returns the new sheet's path.
 pub fn assign_sheet(instructor: TestClient, camp: Str, body: Str) -> Text {
   "{camp}/sheets/{instructor.post("{camp}/sheets", body).text_at("id")}"
+}
+
+data NewDraft is json.Json { revision: Int, drawing: Drawing }
+
+pub fn draft_body(revision: Int, text: Str) -> Text {
+  json.encode(NewDraft { revision, drawing: sketch(text) })
+}
+
+// Saves a sketch over the sheet's latest draft.
+pub fn draw(student: TestClient, sheet: Str, text: Str) -> Reply {
+  student.put("{sheet}/draft", draft_body(student.get("{sheet}/draft").int_at("revision"), text))
 }

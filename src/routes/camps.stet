@@ -6,7 +6,7 @@ import server/saved_state { Tx }
 import server/verbs { Verbs }
 import /src/camp { Camp, Limit, Name, Sheet, Student }
 import /src/geometry/plane { Rectangle }
-import /src/state { database }
+import /src/state { database, may_read_draft }
 
 pub fn add_routes(edit router: http.Router<Text>) {
   router.write("POST /camps", create)
@@ -17,7 +17,17 @@ pub fn add_routes(edit router: http.Router<Text>) {
   router.write("DELETE /camps/:camp_id/sheets/:sheet_id", remove_sheet)
 }
 
-data SheetView is Json { id: Text, name: Text, bounds: Rectangle, pair: List<Text> }
+data Progress { revision: Int, is_complete: Bool }
+
+// `draft` is shown with the whole camp, to those who may read that draft.
+data SheetView is Json {
+  id: Text,
+  name: Text,
+  bounds: Rectangle,
+  pair: List<Text>,
+  draft: Progress? = none,
+}
+
 data CampView is Json { id: Text, name: Text, limit: Int, sheets: List<SheetView> }
 
 fn sheet_view(sheet: Sheet) -> SheetView {
@@ -42,7 +52,20 @@ fn create(caller: SignedIn<Text>, request: Request, new: NewCamp) -> Response {
 }
 
 fn show(caller: SignedIn<Text>, request: Request, camp_id: Str) -> CampView {
-  database.read(request, state => view(camp_id, state.camp_for(caller.id, camp_id)))
+  database.read(request, state => {
+    camp = state.camp_for(caller.id, camp_id)
+    var shown = view(camp_id, camp)
+    for at, sheet in camp.sheets {
+      if not may_read_draft(caller.id, camp, sheet) { continue }
+      work = state.work_for(caller.id, camp_id, sheet.id)
+      shown.sheets[at].draft = Progress {
+        revision: work.draft.revision,
+        is_complete: work.is_complete(),
+      }
+    }
+
+    shown
+  })
 }
 
 data Wanted is http.Query { from: Text = "" }
@@ -112,6 +135,10 @@ fn set_pair(
 fn remove_sheet(caller: SignedIn<Text>, request: Request, camp_id: Str, sheet_id: Str) -> Response {
   database.write(request, caller, (state, tx) => {
     var camp = state.camp_taught_by(tx.user_id, camp_id)
+    if state.work_for(tx.user_id, camp_id, sheet_id).draft.revision > 0 {
+      fail error.conflict("students have drawn on that sheet", code: "has_draft")
+    }
+
     camp.remove_sheet(sheet_id)
     state.save_camp(camp_id, camp)
     http.empty(204)

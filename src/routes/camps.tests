@@ -62,3 +62,13 @@ test "of two requests for the same ground, only one succeeds" {
     expect statuses.has(201) and statuses.has(409)
   })
 }
+
+test "nobody but the instructor gives out a sheet" {
+  with_server(() => {
+    class = new_class()
+    (client, status) = each((class.bo, 403), (new_class("other").ida, 404))
+    expect client.put("{class.west}/pair", `{"pair":["bo"]}`).status() == status
+    expect client.post("{class.camp}/sheets", new_sheet("N", square_at(0, 100), ["bo"])).status()
+      == status
+  })
+}
