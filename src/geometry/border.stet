@@ -1,0 +1,58 @@
+// The line that two adjoining rectangles share. A position on it is a y if it runs north-south, and
+// an x if it runs east-west.
+import ./plane { Coordinate, Point, Rectangle }
+
+// Both ends count, so a span can be a single position.
+pub data Span { from: Coordinate, to: Coordinate }
+
+pub fn Span.has(self, position: Int) -> Bool { @from <= position <= @to }
+
+pub type Direction = north_south | east_west
+
+// `at` is the coordinate that's the same all along the border.
+pub data Border { direction: Direction, at: Coordinate, span: Span }
+
+pub fn Border.point(self, position: Coordinate) -> Point {
+  match @direction {
+    :north_south => Point { x: @at, y: position }
+    :east_west => Point { x: position, y: @at }
+  }
+}
+
+// Returns none unless the point is in line with the border. It may be past either end.
+pub fn Border.position_of(self, point: Point) -> Coordinate? {
+  match @direction {
+    :north_south => if point.x == @at { point.y } else { none }
+    :east_west => if point.y == @at { point.x } else { none }
+  }
+}
+
+// Returns none if the rectangles are apart, or touch only at a corner.
+pub fn shared_border(one: Rectangle, other: Rectangle) -> Border? {
+  // The border has the points that are on both rectangles, and no others.
+  claim if result is some(border) {
+    every point: Point {
+      (one.has(point) and other.has(point))
+        == (border.position_of(point) is some(at) and border.span.has(at))
+    }
+  }
+
+  // No pair of neighbors is missed.
+  claim if result is none and not one.overlaps(other) {
+    every a: Point {
+      every b: Point {
+        if one.has(a) and other.has(a) and one.has(b) and other.has(b) { a == b }
+      }
+    }
+  }
+
+  xs = Span { from: max(one.west, other.west), to: min(one.east, other.east) }
+  ys = Span { from: max(one.south, other.south), to: min(one.north, other.north) }
+  if xs.from == xs.to and ys.from < ys.to {
+    Border { direction: :north_south, at: xs.from, span: ys }
+  } else if ys.from == ys.to and xs.from < xs.to {
+    Border { direction: :east_west, at: ys.from, span: xs }
+  } else {
+    none
+  }
+}
