@@ -15,8 +15,8 @@ fn is_name(text: Str) -> Bool {
     and not text.char_list().any(c => c.is_unsafe_to_print())
 }
 
-// How far an adjustment may move a point, in meters.
-pub type Limit = Int where it >= 0
+// How far an adjustment may move a point, in meters. The most is the width of the grid.
+pub type Limit = Int where 0 <= it <= 20_000_000
 
 pub data Student { id: Text, name: Text }
 pub data Sheet { id: Text, name: Name, bounds: Rectangle, pair: List<Student> }

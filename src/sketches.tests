@@ -1,7 +1,8 @@
 // Short ways to write drawings in tests.
 import ./camp { Sheet, Student }
 import ./drawing { Drawing, Outline, Ring }
-import ./geometry/plane { Rectangle }
+import ./edge { Edge, Run }
+import ./geometry/plane { Coordinate, Rectangle }
 import ./geometry/shapes { points }
 
 pub fn square_at(west: Int, south: Int) -> Rectangle {
@@ -30,4 +31,34 @@ pub fn sketch(text: Str) -> Drawing {
   }
 
   drawing
+}
+
+// Reads an edge from 0 to 100, such as "a 40 b", which has a contact at 40.
+pub fn edge_from(units: Str, faults: List<Coordinate> = []) -> Edge {
+  words = "0 {units} 100".words().map(word => Text(word))
+  runs = List.filled_by(words.size / 2, i => {
+    [from, to] =
+      [words[2 * i], words[2 * i + 2]].filter_map(word => word.to_int()) else panic("not a number")
+    Run { from, to, unit: words[2 * i + 1] }
+  })
+
+  Edge { runs, faults }
+}
+
+// A generated edge, whose contacts and faults are crowded between 40 and 52.
+type Crowded = Int where 40 <= it <= 52
+pub data AnyEdge { changes: List<(Crowded, Bool)>, faults: List<Crowded> }
+
+pub fn AnyEdge.edge(self) -> Edge {
+  var units = "u0", unit = 0, faults = List<Coordinate>()
+  for at in 40..=52 {
+    if @changes.first_where(change => change.0 == at) is some((_, skips)) {
+      unit = (unit + if skips { 2 } else { 1 }) % 3
+      units.add(" {at} u{unit}")
+    }
+
+    if @faults.has(at) { faults.push(at) }
+  }
+
+  edge_from(units, faults)
 }

@@ -1,0 +1,147 @@
+// Compares two sheets' edges, and tells a displaced boundary from a different identification.
+import ./camp { Limit }
+import ./edge { Edge }
+import ./geometry/border { Span }
+import ./geometry/plane { Coordinate }
+
+pub type Kind =
+  | slightly_displaced        // The same contacts and faults, no further apart than the limit.
+  | far_displaced             // The same contacts and faults, but further apart.
+  | different_identification  // Different units, or the same ones in another order.
+  | unmatched_fault           // The same units, but one sheet has more faults.
+
+// Where each sheet puts the same contact or fault.
+pub data Match { first: Coordinate, second: Coordinate }
+
+// `matches` is empty unless the kind is one of the displaced ones.
+pub data Difference { span: Span, kind: Kind, matches: List<Match> = [] }
+
+// How far apart the furthest match is.
+pub fn Difference.offset(self) -> Int? { @matches.map(it => (it.first - it.second).abs()).max() }
+
+// Both edges have to be from the same border. The differences are in order, and don't touch.
+pub fn compare(first: Edge, second: Edge, limit: Limit) -> List<Difference> {
+  spans = disagreements(first, second)
+  matcher = Matcher { first: marks_of(first), second: marks_of(second), limit }
+  surpluses = spans.map(span => matcher.surplus(span))
+
+  // A displaced fault, or a bed that's displaced by more than its width, makes two disagreements
+  // with agreement between them. plans[i] is the best way to group those from i on.
+  var plans = List.filled(spans.size + 1, Plan { last: spans.size, unexplained: 0, offsets: 0 })
+  for i in reverse 0..spans.size {
+    plans[i] = Plan { ..plans[i + 1], last: i, unexplained: plans[i + 1].unexplained + 1 }
+    last = i + (balanced_at(surpluses[i..]) else continue)
+    group = matcher.classify(Span { from: spans[i].from, to: spans[last].to })
+    if group.kind is :slightly_displaced and group.offset() is some(offset) {
+      grouped = Plan { ..plans[last + 1], last, offsets: plans[last + 1].offsets + offset }
+      if grouped.cost() <= plans[i].cost() { plans[i] = grouped }
+    }
+  }
+
+  var differences = List<Difference>(), next = 0
+  while next < spans.size {
+    last = plans[next].last
+    differences.push(matcher.classify(Span { from: spans[next].from, to: spans[last].to }))
+    next = last + 1
+  }
+
+  differences
+}
+
+// The plan's first group ends with disagreement number `last`.
+data Plan { last: Int, unexplained: Int, offsets: Int }
+
+fn Plan.cost(self) -> (Int, Int) { (@unexplained, @offsets) }
+
+// The longest spans over which the units differ, and the faults that only one sheet has.
+fn disagreements(first: Edge, second: Edge) -> List<Span> {
+  var parts = List<Span>(), i = 0, j = 0
+  while i < first.runs.size {
+    (one, other) = (first.runs[i], second.runs[j])
+    to = min(one.to, other.to)
+    if one.unit != other.unit { parts.push(Span { from: max(one.from, other.from), to }) }
+    if one.to == to { i += 1 }
+    if other.to == to { j += 1 }
+  }
+
+  shared_faults = Set.of(first.faults).intersection(Set.of(second.faults))
+  for fault in first.faults + second.faults {
+    if not shared_faults.has(fault) { parts.push(Span { from: fault, to: fault }) }
+  }
+
+  parts.sort_by(part => part.from)
+  var spans = List<Span>()
+  for part in parts {
+    if spans.last() is some(before) and part.from <= before.to {
+      spans[spans.size - 1].to = max(before.to, part.to)
+    } else {
+      spans.push(part)
+    }
+  }
+
+  spans
+}
+
+// How many more contacts and faults the first sheet has than the second.
+data Surplus { contacts: Int, faults: Int }
+
+// The first place where the surpluses so far add up to nothing.
+fn balanced_at(surpluses: [Surplus]) -> Int? {
+  var contacts = 0, faults = 0
+  for at, surplus in surpluses {
+    contacts += surplus.contacts
+    faults += surplus.faults
+    if contacts == 0 and faults == 0 { return at }
+  }
+
+  none
+}
+
+// The contact at contacts[i] is between units[i] and units[i + 1].
+data Marks { units: List<Text>, contacts: List<Coordinate>, faults: List<Coordinate> }
+data MarksIn { units: [Text], contacts: [Coordinate], faults: [Coordinate] }
+
+fn marks_of(edge: Edge) -> Marks {
+  Marks {
+    units: edge.runs.map(run => run.unit),
+    contacts: edge.runs[1..].map(run => run.from),
+    faults: edge.faults,
+  }
+}
+
+fn Marks.within(self, span: Span) -> MarksIn {
+  (start, end) = indexes_in(@contacts, span)
+  (first_fault, fault_end) = indexes_in(@faults, span)
+  MarksIn {
+    units: @units[start..end + 1],
+    contacts: @contacts[start..end],
+    faults: @faults[first_fault..fault_end],
+  }
+}
+
+fn indexes_in(positions: [Coordinate], span: Span) -> (Size, Size) {
+  (positions.partition_point(at => at < span.from), positions.partition_point(at => at <= span.to))
+}
+
+data Matcher { first: Marks, second: Marks, limit: Limit }
+
+fn Matcher.surplus(self, span: Span) -> Surplus {
+  (one, other) = (@first.within(span), @second.within(span))
+  Surplus {
+    contacts: one.contacts.size - other.contacts.size,
+    faults: one.faults.size - other.faults.size,
+  }
+}
+
+fn Matcher.classify(self, span: Span) -> Difference {
+  (one, other) = (@first.within(span), @second.within(span))
+  if one.units != other.units { return Difference { span, kind: :different_identification } }
+  if one.faults.size != other.faults.size { return Difference { span, kind: :unmatched_fault } }
+  matches = in_order(one.contacts, other.contacts) + in_order(one.faults, other.faults)
+  is_slight = matches.all(it => (it.first - it.second).abs() <= @limit)
+  Difference { span, kind: if is_slight { :slightly_displaced } else { :far_displaced }, matches }
+}
+
+fn in_order(firsts: [Coordinate], seconds: [Coordinate]) -> List<Match> {
+  List.filled_by(firsts.size, i => Match { first: firsts[i], second: seconds[i] })
+}
