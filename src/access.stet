@@ -1,6 +1,8 @@
 // Who may see and do what. `user` is always the signed-in member's id.
 part of state
 
+import ./seam { Seam }
+
 fn takes_part(user: Str, camp: Camp) -> Bool {
   camp.instructor == user or camp.sheets.any(sheet => sheet.is_mapped_by(user))
 }
@@ -59,4 +61,11 @@ pub fn State.own_work(self, user: Str, camp_id: Str, sheet_id: Str) -> Work {
   work = @work_for(user, camp_id, sheet_id)
   if not work.sheet.is_mapped_by(user) { fail not_your_sheet() }
   work
+}
+
+// The user needs the right to read `sheet_id`, and gets only the shared edge of `neighbor_id`.
+pub fn State.seam_for(self, user: Str, camp_id: Str, sheet_id: Str, neighbor_id: Str) -> Seam {
+  camp = @camp_for(user, camp_id)
+  own = @work_for(user, camp_id, sheet_id)
+  Seam(own, @work_on(camp_id, camp.sheet(neighbor_id)), camp.limit)
 }

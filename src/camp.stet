@@ -2,6 +2,7 @@
 import error
 import unicode
 import server/store
+import ./geometry/border { shared_border }
 import ./geometry/plane { Rectangle }
 
 const max_sheets = 100
@@ -47,6 +48,10 @@ fn Camp.position_of(self, sheet_id: Str) -> Size {
 }
 
 pub fn Camp.sheet(self, sheet_id: Str) -> Sheet { @sheets[@position_of(sheet_id)] }
+
+pub fn Camp.neighbors(self, sheet: Sheet) -> List<Sheet> {
+  @sheets.filter(other => shared_border(sheet.bounds, other.bounds) is not none)
+}
 
 pub fn Camp.add_sheet(edit self, take sheet: Sheet) {
   if @sheets.size >= max_sheets {

@@ -11,12 +11,14 @@ import server/saved_state
 import ./routes/accounts
 import ./routes/camps
 import ./routes/drafts
+import ./routes/edges
 import ./state { database }
 
 fn add_routes(edit router: http.Router<Text>) {
   accounts.add_routes(edit router)
   camps.add_routes(edit router)
   drafts.add_routes(edit router)
+  edges.add_routes(edit router)
   router.health("/healthz", () => true)
 }
 

@@ -4,7 +4,8 @@ import json
 import server/access_test { Customer }
 import server/request_search
 import server/scenarios
-import ./scenes { draw, log_in, new_class, with_server }
+import ./scenes { assign_sheet, draw, log_in, new_class, new_sheet, with_server }
+import ./sketches { square_at }
 
 with scenarios
 
@@ -13,6 +14,10 @@ fn set_up_customer(name: Str) -> Customer {
   class = new_class(name)
   _ = class.ida.put("{class.east}/pair", json.object().put("pair", [class.bo.name]).finish())
   _ = draw(class.ann, class.west, "{name}: 0,0 100,0 100,100 0,100; fault: 50,50 100,50")
+  _ = draw(class.bo, class.east, "{name}: 100,0 200,0 200,100 100,100; fault: 100,54 150,50")
+  _ = class.ann.get(class.edge())
+  unused = new_sheet("{name}North", square_at(0, 100), [class.bo.name])
+  _ = class.ida.delete(assign_sheet(class.ida, class.camp, unused))
   spare = log_in(class.ida.name)
   Customer {
     people: [class.ida, class.ann, class.bo],
@@ -32,5 +37,6 @@ test "each route keeps camps apart" {
 }
 
 test "no sequence of requests breaks a rule" (seed: request_search.Seed) {
+  set_time_limit(5m)
   request_search.run(with_server, seed, set_up_customer)
 }

@@ -4,7 +4,7 @@ import server/scenarios { Reply, TestClient, anonymous, as_user }
 import ./drawing { Drawing }
 import ./geometry/plane { Rectangle }
 import ./main
-import ./sketches { sketch, square_at }
+import ./sketches { beds, sketch, square_at }
 
 pub fn with_server(scene: fn()) { scenarios.run(main.main, scene) }
 
@@ -64,3 +64,14 @@ pub fn draft_body(revision: Int, text: Str) -> Text {
 pub fn draw(student: TestClient, sheet: Str, text: Str) -> Reply {
   student.put("{sheet}/draft", draft_body(student.get("{sheet}/draft").int_at("revision"), text))
 }
+
+pub fn Class.draw_beds(self, west_units: Str, east_units: Str) {
+  expect draw(@ann, @west, beds(0, west_units)).status() == 200
+  expect draw(@bo, @east, beds(100, east_units)).status() == 200
+}
+
+pub fn id_in(path: Str) -> Str { path.cut_last('/').1 else panic("not a path") }
+
+pub fn edge_path(sheet: Str, neighbor: Str) -> Text { "{sheet}/edges/{id_in(neighbor)}" }
+
+pub fn Class.edge(self) -> Text { edge_path(@west, @east) }

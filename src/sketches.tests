@@ -62,3 +62,11 @@ pub fn AnyEdge.edge(self) -> Edge {
 
   edge_from(units, faults)
 }
+
+// A sketch of level beds across the square at (west, 0). `units` is as for `edge_from`.
+pub fn beds(west: Int, units: Str) -> Text {
+  east = west + 100
+  edge_from(units).runs
+    .map((Run { from, to, unit }) => "{unit}: {west},{from} {east},{from} {east},{to} {west},{to}")
+    .join("; ")
+}

@@ -27,6 +27,14 @@ pub fn Border.position_of(self, point: Point) -> Coordinate? {
   }
 }
 
+// Whether the border is on the rectangle's east or north side.
+pub fn Border.follows(self, bounds: Rectangle) -> Bool {
+  match @direction {
+    :north_south => bounds.east == @at
+    :east_west => bounds.north == @at
+  }
+}
+
 // Returns none if the rectangles are apart, or touch only at a corner.
 pub fn shared_border(one: Rectangle, other: Rectangle) -> Border? {
   // The border has the points that are on both rectangles, and no others.

@@ -25,18 +25,20 @@ data SheetView is Json {
   name: Text,
   bounds: Rectangle,
   pair: List<Text>,
+  neighbors: List<Text>,
   draft: Progress? = none,
 }
 
 data CampView is Json { id: Text, name: Text, limit: Int, sheets: List<SheetView> }
 
-fn sheet_view(sheet: Sheet) -> SheetView {
+fn sheet_view(camp: Camp, sheet: Sheet) -> SheetView {
+  neighbors = camp.neighbors(sheet).map(neighbor => neighbor.id)
   pair = sheet.pair.map(student => student.name)
-  SheetView { id: sheet.id, name: sheet.name, bounds: sheet.bounds, pair }
+  SheetView { id: sheet.id, name: sheet.name, bounds: sheet.bounds, pair, neighbors }
 }
 
 fn view(camp_id: Str, camp: Camp) -> CampView {
-  sheets = camp.sheets.map(sheet => sheet_view(sheet))
+  sheets = camp.sheets.map(sheet => sheet_view(camp, sheet))
   CampView { id: camp_id, name: camp.name, limit: camp.limit, sheets }
 }
 
@@ -60,7 +62,7 @@ fn show(caller: SignedIn<Text>, request: Request, camp_id: Str) -> CampView {
       work = state.work_for(caller.id, camp_id, sheet.id)
       shown.sheets[at].draft = Progress {
         revision: work.draft.revision,
-        is_complete: work.is_complete(),
+        is_complete: work.draft.is_complete,
       }
     }
 
@@ -108,7 +110,7 @@ fn add_sheet(caller: SignedIn<Text>, request: Request, camp_id: Str, new: NewShe
     sheet = Sheet { id: tx.new_id(), name: new.name, bounds: new.bounds, pair }
     camp.add_sheet(sheet)
     state.save_camp(camp_id, camp)
-    Created(sheet_view(sheet)).respond()
+    Created(sheet_view(camp, sheet)).respond()
   })
 }
 
@@ -128,7 +130,7 @@ fn set_pair(
     for student in camp.sheet(sheet_id).pair { tx.withhold_stored_responses(student.id) }
     camp.set_pair(sheet_id, find_students(tx, new.pair))
     state.save_camp(camp_id, camp)
-    http.json_of(200, sheet_view(camp.sheet(sheet_id)))
+    http.json_of(200, sheet_view(camp, camp.sheet(sheet_id)))
   })
 }
 
