@@ -1,21 +1,18 @@
 // Who may see and do what. `user` is always the signed-in member's id.
 part of state
 
-import ./seam { Seam }
-
-fn takes_part(user: Str, camp: Camp) -> Bool {
-  camp.instructor == user or camp.sheets.any(sheet => sheet.is_mapped_by(user))
-}
-
 // A camp that the user has no part in gets 404, as if it didn't exist.
-pub fn State.camp_for(self, user: Str, camp_id: Str) -> Camp {
-  camp = error.found(@camps.get(camp_id))
-  if not takes_part(user, camp) { fail error.not_found() }
+fn as_member(user: Str, take found: Camp?) -> Camp {
+  camp = error.found(found)
+  if camp.instructor != user and not camp.sheets.any(sheet => sheet.is_mapped_by(user)) {
+    fail error.not_found()
+  }
+
   camp
 }
 
-pub fn State.camp_taught_by(self, user: Str, camp_id: Str) -> Camp {
-  camp = @camp_for(user, camp_id)
+fn as_instructor(user: Str, take found: Camp?) -> Camp {
+  camp = as_member(user, found)
   if camp.instructor != user {
     fail error.forbidden("only the instructor may do that", code: "not_instructor")
   }
@@ -23,14 +20,21 @@ pub fn State.camp_taught_by(self, user: Str, camp_id: Str) -> Camp {
   camp
 }
 
-// One page of the camps that the user takes part in, with their ids.
-pub fn State.camps_for(self, user: Str, cursor: Str) -> store.Page<(Text, Camp)> {
-  @camps
-    .all_with_key(it => it.member, user).page<(Text, Camp)>(cursor, 50, (id, camp) => (id, camp))
+pub fn State.camp_for(self, user: Str, camp_id: Str) -> Camp {
+  as_member(user, @camps.get(camp_id))
 }
 
-fn State.work_on(self, camp_id: Str, sheet: Sheet) -> Work {
-  Work { sheet, draft: @drafts.get((camp_id, sheet.id)) else Draft.blank() }
+pub fn State.taught_camp(self, user: Str, camp_id: Str) -> Camp {
+  as_instructor(user, @camps.get(camp_id))
+}
+
+pub fn State.taught_camp_of(self, user: Str, sheet_id: Str) -> Camp {
+  as_instructor(user, @camp_of(sheet_id))
+}
+
+// One page of the camps that the user takes part in.
+pub fn State.camps_for(self, user: Str, cursor: Str) -> store.Page<Camp> {
+  @camps.all_with_key(it => it.member, user).page<Camp>(cursor, 50, (_, camp) => camp)
 }
 
 fn not_your_sheet() -> error.Error {
@@ -41,31 +45,36 @@ pub fn may_read_draft(user: Str, camp: Camp, sheet: Sheet) -> Bool {
   camp.instructor == user or sheet.is_mapped_by(user)
 }
 
-pub fn State.work_for(self, user: Str, camp_id: Str, sheet_id: Str) -> Work {
+pub fn State.work_for(self, user: Str, sheet_id: Str) -> Work {
   // A whole draft goes only to its own students and their instructor.
   claim if succeeds {
-    @camps.row(camp_id) is some(camp)
-      and (camp.instructor == user or any sheet in camp.sheets {
-        sheet.id == sheet_id and any student in sheet.pair { student.id == user }
-      })
+    result.sheet.id == sheet_id
+      and @camp_of(sheet_id) is some(camp)
+      and camp.sheets.has(result.sheet)
+      and (camp.instructor == user or any student in result.sheet.pair { student.id == user })
   }
 
-  camp = @camp_for(user, camp_id)
+  camp = as_member(user, @camp_of(sheet_id))
   sheet = camp.sheet(sheet_id)
   if not may_read_draft(user, camp, sheet) { fail not_your_sheet() }
-  @work_on(camp_id, sheet)
+  @work_on(sheet)
 }
 
 // Like `work_for`, but it refuses the instructor too.
-pub fn State.own_work(self, user: Str, camp_id: Str, sheet_id: Str) -> Work {
-  work = @work_for(user, camp_id, sheet_id)
+pub fn State.own_work(self, user: Str, sheet_id: Str) -> Work {
+  work = @work_for(user, sheet_id)
   if not work.sheet.is_mapped_by(user) { fail not_your_sheet() }
   work
 }
 
 // The user needs the right to read `sheet_id`, and gets only the shared edge of `neighbor_id`.
-pub fn State.seam_for(self, user: Str, camp_id: Str, sheet_id: Str, neighbor_id: Str) -> Seam {
-  camp = @camp_for(user, camp_id)
-  own = @work_for(user, camp_id, sheet_id)
-  Seam(own, @work_on(camp_id, camp.sheet(neighbor_id)), camp.limit)
+pub fn State.seam_for(self, user: Str, sheet_id: Str, neighbor_id: Str) -> Seam {
+  own = @work_for(user, sheet_id)
+  camp = as_member(user, @camp_of(sheet_id))
+  @seam_between(own, @work_on(camp.sheet(neighbor_id)), camp.limit)
+}
+
+pub fn State.taught_seam(self, user: Str, sheet_id: Str, neighbor_id: Str) -> Seam {
+  _ = @taught_camp_of(user, sheet_id)
+  @seam_for(user, sheet_id, neighbor_id)
 }

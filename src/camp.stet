@@ -26,6 +26,7 @@ pub fn Sheet.is_mapped_by(self, user: Str) -> Bool { @pair.any(student => studen
 
 // `instructor` is a member's id.
 pub type Camp {
+  pub readonly id: Text,
   pub readonly name: Name,
   pub readonly instructor: Text,
   pub limit: Limit,
@@ -39,8 +40,8 @@ pub type Camp {
 
 pub Camp is store.Row
 
-pub fn Camp.new(name: Name, instructor: Str, limit: Limit) -> Camp {
-  Camp { name, instructor, limit }
+pub fn Camp.new(id: Str, name: Name, instructor: Str, limit: Limit) -> Camp {
+  Camp { id, name, instructor, limit }
 }
 
 fn Camp.position_of(self, sheet_id: Str) -> Size {

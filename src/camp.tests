@@ -4,7 +4,7 @@ fn sheet_at(id: Str, west: plane.Coordinate, south: plane.Coordinate) -> Sheet {
 }
 
 test "sheets may touch but not overlap" {
-  var camp = Camp("Poleta", "ida", 5)
+  var camp = Camp("camp", "Poleta", "ida", 5)
   camp.add_sheet(sheet_at("a", 0, 0))
   camp.add_sheet(sheet_at("b", 10, 0))
   camp.add_sheet(sheet_at("c", 5, 10))
@@ -15,7 +15,7 @@ test "sheets may touch but not overlap" {
 }
 
 test "a camp has at most 100 sheets" {
-  var camp = Camp("Poleta", "ida", 5)
+  var camp = Camp("camp", "Poleta", "ida", 5)
   for i in 0..100 { camp.add_sheet(sheet_at("{i}", 10 * i, 0)) }
   expect camp.add_sheet(sheet_at("last", 0, 10)) fails error.Error { status: 409, .. }
 }

@@ -15,7 +15,8 @@ fn set_up_customer(name: Str) -> Customer {
   _ = class.ida.put("{class.east}/pair", json.object().put("pair", [class.bo.name]).finish())
   _ = draw(class.ann, class.west, "{name}: 0,0 100,0 100,100 0,100; fault: 50,50 100,50")
   _ = draw(class.bo, class.east, "{name}: 100,0 200,0 200,100 100,100; fault: 100,54 150,50")
-  _ = class.ann.get(class.edge())
+  _ = class.ida.delete("{class.edge()}/disputes/{class.dispute(0, name).text_at("disputes.0.id")}")
+  _ = class.dispute(0, name)
   unused = new_sheet("{name}North", square_at(0, 100), [class.bo.name])
   _ = class.ida.delete(assign_sheet(class.ida, class.camp, unused))
   spare = log_in(class.ida.name)
@@ -32,7 +33,7 @@ test "each route keeps camps apart" {
   // routes/camps.tests checks that these routes refuse a stranger.
   access_test.run(with_server, set_up_customer, [
     :shared("POST /camps/:camp_id/sheets"),
-    :shared("PUT /camps/:camp_id/sheets/:sheet_id/pair"),
+    :shared("PUT /sheets/:sheet_id/pair"),
   ])
 }
 

@@ -51,7 +51,7 @@ pub fn new_class(prefix: Str = "") -> Class {
 
 // Returns the new sheet's path.
 pub fn assign_sheet(instructor: TestClient, camp: Str, body: Str) -> Text {
-  "{camp}/sheets/{instructor.post("{camp}/sheets", body).text_at("id")}"
+  "/sheets/{instructor.post("{camp}/sheets", body).text_at("id")}"
 }
 
 data NewDraft is json.Json { revision: Int, drawing: Drawing }
@@ -75,3 +75,16 @@ pub fn id_in(path: Str) -> Str { path.cut_last('/').1 else panic("not a path") }
 pub fn edge_path(sheet: Str, neighbor: Str) -> Text { "{sheet}/edges/{id_in(neighbor)}" }
 
 pub fn Class.edge(self) -> Text { edge_path(@west, @east) }
+
+// The id of one of the differences between the class's two sheets.
+pub fn Class.difference_id(self, index: Int) -> Text {
+  @ida.get(@edge()).text_at("differences.{index}.id")
+}
+
+pub fn dispute_body(difference_id: Str, note: Str) -> Text {
+  json.object().put("difference", difference_id).put("note", note).finish()
+}
+
+pub fn Class.dispute(self, index: Int, note: Str = "Go and look.") -> Reply {
+  @ida.post("{@edge()}/disputes", dispute_body(@difference_id(index), note))
+}

@@ -4,16 +4,25 @@ import codec
 import error
 import json { Json }
 import sha256
+import ./agreement { agree_outside }
 import ./camp { Limit, Sheet }
 import ./differences { Difference, compare }
 import ./draft { Work }
 import ./edge { Edge, edge_of }
 import ./geometry/border { Border, Span, shared_border }
 
+const max_disputes = 200
+
 pub data Side { sheet: Sheet, edge: Edge }
 
 // `first` is the sheet to the west or the south.
-pub data Seam { border: Border, first: Side, second: Side, limit: Limit }
+pub data Seam {
+  border: Border,
+  first: Side,
+  second: Side,
+  limit: Limit,
+  disputes: List<Dispute> = [],
+}
 
 pub fn Seam.new(one: Work, other: Work, limit: Limit) -> Seam {
   border = shared_border(one.sheet.bounds, other.sheet.bounds)
@@ -45,3 +54,44 @@ pub fn Seam.excerpt(self, span: Span) -> Excerpt {
 // The id changes with what either sheet says, so an instructor can't act on a difference that has
 // changed since they looked at it.
 pub fn Excerpt.id(self) -> Text { codec.hex(sha256.sha256(json.encode(self))[..12]) }
+
+pub fn Seam.difference(self, id: Str) -> Difference {
+  @differences().first_where(difference => @excerpt(difference.span).id() == id)
+    else fail error.conflict("the edge has no such difference now", code: "stale_difference")
+}
+
+pub type Note = Text
+  where not it.is_blank() and it.char_count() <= 500, "must be 1 to 500 characters"
+
+// The excerpt is what the sheets said when the instructor marked the dispute.
+pub data Dispute { excerpt: Excerpt, note: Note }
+
+// A dispute stands only while both sheets still say what it was marked for.
+pub fn Seam.restore_disputes(edit self, saved: [Dispute]) {
+  @disputes = saved.filter(dispute => dispute.excerpt == @excerpt(dispute.excerpt.span))
+}
+
+// The new dispute replaces any that lie within it.
+pub fn Seam.mark_dispute(edit self, difference_id: Str, note: Note) {
+  span = @difference(difference_id).span
+  @disputes.retain(it => not (span.has(it.excerpt.span.from) and span.has(it.excerpt.span.to)))
+  if @disputes.size >= max_disputes {
+    fail error.conflict("an edge has at most {max_disputes} disputes", code: "too_many_disputes")
+  }
+
+  @disputes.push(Dispute { excerpt: @excerpt(span), note })
+  @disputes.sort_by(dispute => dispute.excerpt.span.from)
+}
+
+pub fn Seam.withdraw_dispute(edit self, id: Str) {
+  _ = @disputes.remove(error.found(@disputes.find_where(dispute => dispute.excerpt.id() == id)))
+}
+
+fn Seam.disputed_spans(self) -> List<Span> { @disputes.map(dispute => dispute.excerpt.span) }
+
+pub fn Seam.is_settled_in(self, excerpt: Excerpt) -> Bool {
+  agree_outside(excerpt.first, excerpt.second, @disputed_spans())
+}
+
+// Whether the sheets agree wherever no dispute is marked.
+pub fn Seam.is_settled(self) -> Bool { agree_outside(@first.edge, @second.edge, @disputed_spans()) }

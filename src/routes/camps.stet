@@ -13,8 +13,8 @@ pub fn add_routes(edit router: http.Router<Text>) {
   router.read("GET /camps", list)
   router.read("GET /camps/:camp_id", show)
   router.write("POST /camps/:camp_id/sheets", add_sheet)
-  router.write("PUT /camps/:camp_id/sheets/:sheet_id/pair", set_pair)
-  router.write("DELETE /camps/:camp_id/sheets/:sheet_id", remove_sheet)
+  router.write("PUT /sheets/:sheet_id/pair", set_pair)
+  router.write("DELETE /sheets/:sheet_id", remove_sheet)
 }
 
 data Progress { revision: Int, is_complete: Bool }
@@ -37,29 +37,28 @@ fn sheet_view(camp: Camp, sheet: Sheet) -> SheetView {
   SheetView { id: sheet.id, name: sheet.name, bounds: sheet.bounds, pair, neighbors }
 }
 
-fn view(camp_id: Str, camp: Camp) -> CampView {
+fn view(camp: Camp) -> CampView {
   sheets = camp.sheets.map(sheet => sheet_view(camp, sheet))
-  CampView { id: camp_id, name: camp.name, limit: camp.limit, sheets }
+  CampView { id: camp.id, name: camp.name, limit: camp.limit, sheets }
 }
 
 data NewCamp is Json { name: Name, limit: Limit }
 
 fn create(caller: SignedIn<Text>, request: Request, new: NewCamp) -> Response {
   database.write(request, caller, (state, tx) => {
-    camp_id = tx.new_id()
-    camp = Camp(new.name, tx.user_id, new.limit)
-    state.save_camp(camp_id, camp)
-    Created(view(camp_id, camp)).respond()
+    camp = Camp(tx.new_id(), new.name, tx.user_id, new.limit)
+    state.save_camp(camp)
+    Created(view(camp)).respond()
   })
 }
 
 fn show(caller: SignedIn<Text>, request: Request, camp_id: Str) -> CampView {
   database.read(request, state => {
     camp = state.camp_for(caller.id, camp_id)
-    var shown = view(camp_id, camp)
+    var shown = view(camp)
     for at, sheet in camp.sheets {
       if not may_read_draft(caller.id, camp, sheet) { continue }
-      work = state.work_for(caller.id, camp_id, sheet.id)
+      work = state.work_for(caller.id, sheet.id)
       shown.sheets[at].draft = Progress {
         revision: work.draft.revision,
         is_complete: work.draft.is_complete,
@@ -78,7 +77,7 @@ CampList is Json { writes_null = true }
 fn list(caller: SignedIn<Text>, request: Request, wanted: Wanted) -> CampList {
   database.read(request, state => {
     page = state.camps_for(caller.id, wanted.from)
-    camps = page.items.map(((id, camp)) => CampEntry { id, name: camp.name })
+    camps = page.items.map(camp => CampEntry { id: camp.id, name: camp.name })
     CampList { camps, next: page.next }
   })
 }
@@ -105,44 +104,38 @@ data NewSheet is Json { name: Name, bounds: Rectangle, pair: PairNames }
 
 fn add_sheet(caller: SignedIn<Text>, request: Request, camp_id: Str, new: NewSheet) -> Response {
   database.write(request, caller, (state, tx) => {
-    var camp = state.camp_taught_by(tx.user_id, camp_id)
+    var camp = state.taught_camp(tx.user_id, camp_id)
     pair = find_students(tx, new.pair)
     sheet = Sheet { id: tx.new_id(), name: new.name, bounds: new.bounds, pair }
     camp.add_sheet(sheet)
-    state.save_camp(camp_id, camp)
+    state.save_camp(camp)
     Created(sheet_view(camp, sheet)).respond()
   })
 }
 
 data NewPair is Json { pair: PairNames }
 
-fn set_pair(
-  caller: SignedIn<Text>,
-  request: Request,
-  camp_id: Str,
-  sheet_id: Str,
-  new: NewPair,
-) -> Response {
+fn set_pair(caller: SignedIn<Text>, request: Request, sheet_id: Str, new: NewPair) -> Response {
   database.write(request, caller, (state, tx) => {
-    var camp = state.camp_taught_by(tx.user_id, camp_id)
+    var camp = state.taught_camp_of(tx.user_id, sheet_id)
 
     // Otherwise a former student could get the draft again by repeating an old request.
     for student in camp.sheet(sheet_id).pair { tx.withhold_stored_responses(student.id) }
     camp.set_pair(sheet_id, find_students(tx, new.pair))
-    state.save_camp(camp_id, camp)
+    state.save_camp(camp)
     http.json_of(200, sheet_view(camp, camp.sheet(sheet_id)))
   })
 }
 
-fn remove_sheet(caller: SignedIn<Text>, request: Request, camp_id: Str, sheet_id: Str) -> Response {
+fn remove_sheet(caller: SignedIn<Text>, request: Request, sheet_id: Str) -> Response {
   database.write(request, caller, (state, tx) => {
-    var camp = state.camp_taught_by(tx.user_id, camp_id)
-    if state.work_for(tx.user_id, camp_id, sheet_id).draft.revision > 0 {
+    var camp = state.taught_camp_of(tx.user_id, sheet_id)
+    if state.work_for(tx.user_id, sheet_id).draft.revision > 0 {
       fail error.conflict("students have drawn on that sheet", code: "has_draft")
     }
 
     camp.remove_sheet(sheet_id)
-    state.save_camp(camp_id, camp)
+    state.save_camp(camp)
     http.empty(204)
   })
 }

@@ -10,9 +10,9 @@ import /src/geometry/regions { Region }
 import /src/state { database }
 
 pub fn add_routes(edit router: http.Router<Text>) {
-  router.read("GET /camps/:camp_id/sheets/:sheet_id/draft", show)
+  router.read("GET /sheets/:sheet_id/draft", show)
   router.with(http.Options { max_body: 2_000_000 }, group => {
-    group.write("PUT /camps/:camp_id/sheets/:sheet_id/draft", save)
+    group.write("PUT /sheets/:sheet_id/draft", save)
   })
 }
 
@@ -28,9 +28,9 @@ fn view(draft: Draft, bounds: Rectangle) -> DraftView {
   DraftView { revision: draft.revision, drawing: draft.drawn, gaps, overlaps }
 }
 
-fn show(caller: SignedIn<Text>, request: Request, camp_id: Str, sheet_id: Str) -> Response {
+fn show(caller: SignedIn<Text>, request: Request, sheet_id: Str) -> Response {
   database.read(request, state => {
-    work = state.work_for(caller.id, camp_id, sheet_id)
+    work = state.work_for(caller.id, sheet_id)
     http.json_of(200, view(work.draft, work.sheet.bounds))
   })
 }
@@ -38,24 +38,18 @@ fn show(caller: SignedIn<Text>, request: Request, camp_id: Str, sheet_id: Str) -
 // `revision` is the one that the drawing replaces.
 data NewDraft is Json { revision: Size, drawing: Drawing }
 
-fn save(
-  caller: SignedIn<Text>,
-  request: Request,
-  camp_id: Str,
-  sheet_id: Str,
-  new: NewDraft,
-) -> Response {
+fn save(caller: SignedIn<Text>, request: Request, sheet_id: Str, new: NewDraft) -> Response {
   // The geometry is checked first, so that other writers don't wait for it. A sheet's bounds never
   // change.
   (draft, response) = database.read(request, state => {
-    bounds = state.own_work(caller.id, camp_id, sheet_id).sheet.bounds
+    bounds = state.own_work(caller.id, sheet_id).sheet.bounds
     checked = Draft(new.revision + 1, new.drawing, bounds)
     (checked, http.json_of(200, view(checked, bounds)))
   })
 
   database.write(request, caller, (state, tx) => {
-    state.own_work(tx.user_id, camp_id, sheet_id).check_revision(new.revision)
-    state.save_draft(camp_id, sheet_id, draft)
+    state.own_work(tx.user_id, sheet_id).check_revision(new.revision)
+    state.save_draft(sheet_id, draft)
     response
   })
 }

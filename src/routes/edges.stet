@@ -5,14 +5,26 @@ import server/verbs { Verbs }
 import /src/differences { Difference, Kind }
 import /src/edge { Edge }
 import /src/geometry/border { Border, Span }
-import /src/seam { Seam }
+import /src/seam { Note, Seam }
 import /src/state { database }
 
 pub fn add_routes(edit router: http.Router<Text>) {
-  router.read("GET /camps/:camp_id/sheets/:sheet_id/edges/:neighbor_id", show)
+  router.read("GET /sheets/:sheet_id/edges/:neighbor_id", show)
+  router.write("POST /sheets/:sheet_id/edges/:neighbor_id/disputes", mark_dispute)
+  router.write("DELETE /sheets/:sheet_id/edges/:neighbor_id/disputes/:dispute_id", withdraw_dispute)
 }
 
-data DifferenceView { id: Text, kind: Kind, span: Span, offset: Int?, first: Edge, second: Edge }
+data DifferenceView {
+  id: Text,
+  kind: Kind,
+  span: Span,
+  offset: Int?,
+  first: Edge,
+  second: Edge,
+  is_disputed: Bool,
+}
+
+data DisputeView { id: Text, span: Span, note: Text }
 
 data SeamView is Json {
   border: Border,
@@ -21,6 +33,8 @@ data SeamView is Json {
   first: Edge,
   second: Edge,
   differences: List<DifferenceView>,
+  disputes: List<DisputeView>,
+  is_settled: Bool,
 }
 
 fn difference_view(seam: Seam, difference: Difference) -> DifferenceView {
@@ -32,6 +46,7 @@ fn difference_view(seam: Seam, difference: Difference) -> DifferenceView {
     offset: difference.offset(),
     first: excerpt.first,
     second: excerpt.second,
+    is_disputed: seam.is_settled_in(excerpt),
   }
 }
 
@@ -43,18 +58,47 @@ fn respond_with(seam: Seam) -> Response {
     first: seam.first.edge,
     second: seam.second.edge,
     differences: seam.differences().map(difference => difference_view(seam, difference)),
+    disputes: seam.disputes.map(it => DisputeView {
+      id: it.excerpt.id(),
+      span: it.excerpt.span,
+      note: it.note,
+    }),
+    is_settled: seam.is_settled(),
   })
 }
 
-fn show(
+fn show(caller: SignedIn<Text>, request: Request, sheet_id: Str, neighbor_id: Str) -> Response {
+  database.read(request, state => respond_with(state.seam_for(caller.id, sheet_id, neighbor_id)))
+}
+
+data NewDispute is Json { difference: Text, note: Note }
+
+fn mark_dispute(
   caller: SignedIn<Text>,
   request: Request,
-  camp_id: Str,
   sheet_id: Str,
   neighbor_id: Str,
+  new: NewDispute,
 ) -> Response {
-  database.read(
-    request,
-    state => respond_with(state.seam_for(caller.id, camp_id, sheet_id, neighbor_id)),
-  )
+  database.write(request, caller, (state, tx) => {
+    var seam = state.taught_seam(tx.user_id, sheet_id, neighbor_id)
+    seam.mark_dispute(new.difference, new.note)
+    state.save_disputes(seam)
+    respond_with(seam)
+  })
+}
+
+fn withdraw_dispute(
+  caller: SignedIn<Text>,
+  request: Request,
+  sheet_id: Str,
+  neighbor_id: Str,
+  dispute_id: Str,
+) -> Response {
+  database.write(request, caller, (state, tx) => {
+    var seam = state.taught_seam(tx.user_id, sheet_id, neighbor_id)
+    seam.withdraw_dispute(dispute_id)
+    state.save_disputes(seam)
+    respond_with(seam)
+  })
 }

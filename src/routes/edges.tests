@@ -1,7 +1,7 @@
 import server/scenarios { anonymous }
 import server/two_worlds
 import /src/scenes {
-  assign_sheet, draw, edge_path, new_class, new_sheet, refusal, sign_up, with_server,
+  assign_sheet, dispute_body, draw, edge_path, new_class, new_sheet, refusal, sign_up, with_server,
 }
 import /src/sketches { beds, square_at }
 
@@ -54,5 +54,41 @@ test "a neighbor can't tell two drawings apart if their shared edge is the same"
       () => draw(class.ann, class.west, "{other}; fault: 0,0 99,99"),
     )
     worlds.also_get([class.edge(), edge_path(class.east, class.west), "{class.west}/draft"])
+  })
+}
+
+test "the instructor marks, rewords and withdraws a dispute" {
+  with_server(() => {
+    class = new_class()
+    class.draw_beds("shale 70 lime", "shale 70 chert")
+    body = dispute_body(class.difference_id(0), "Ours is right.")
+    expect refusal(class.ann.post("{class.edge()}/disputes", body)) == "403 not_instructor"
+    expect class.bo.get(edge_path(class.east, class.west)).json_at("is_settled") == "false"
+
+    expect class.dispute(0).json_at("differences.0.is_disputed") == "true"
+    _ = class.dispute(0, "Try acid.")
+    seam = class.bo.get(edge_path(class.east, class.west))
+    expect seam.json_at("is_settled") == "true"
+    expect seam.int_at("disputes.size") == 1 and seam.text_at("disputes.0.note") == "Try acid."
+
+    dispute = "{class.edge()}/disputes/{seam.text_at("disputes.0.id")}"
+    expect class.ann.delete(dispute).status() == 403
+    expect class.ida.delete(dispute).json_at("is_settled") == "false"
+    expect class.ida.delete(dispute).status() == 404
+  })
+}
+
+test "a dispute outlasts other edits, but doesn't cover a new disagreement" {
+  with_server(() => {
+    class = new_class()
+    class.draw_beds("shale 70 lime", "shale 70 chert")
+    body = dispute_body(class.difference_id(0), "Try acid.")
+    _ = class.dispute(0)
+    class.draw_beds("mud 70 lime", "mud 70 chert")
+    expect class.ida.get(class.edge()).json_at("is_settled") == "true"
+
+    class.draw_beds("mud 70 lime", "mud 70 granite")
+    expect class.ida.get(class.edge()).json_at("disputes") == "[]"
+    expect refusal(class.ida.post("{class.edge()}/disputes", body)) == "409 stale_difference"
   })
 }
