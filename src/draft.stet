@@ -1,25 +1,73 @@
 // A pair's saved work on their sheet.
 import error
 import server/store
-import ./camp { Sheet }
+import ./camp { Limit, Sheet }
 import ./coverage
-import ./drawing { Drawing }
-import ./geometry/plane { Rectangle }
+import ./drawing { Drawing, is_one_point }
+import ./geometry/plane { Point, Rectangle }
+import ./moves { Moves, apply, destination, drawing_follows }
 
-// `revision` counts the pair's saves. A draft is complete if it has no gap and no overlap.
 pub type Draft {
-  pub readonly revision: Int,
-  pub readonly drawn: Drawing,
-  pub readonly is_complete: Bool,
+  pub readonly revision: Int,      // How many times the pair has saved.
+  pub readonly drawn: Drawing,     // As the pair saved it.
+  pub readonly is_complete: Bool,  // It has no gap and no overlap.
+  pub readonly moves: Moves,       // All the adjustments since that save.
+  pub readonly adjusted: Drawing,  // What's compared and published.
 }
 
 pub Draft is store.Row
 
-pub fn Draft.blank() -> Draft { Draft { revision: 0, drawn: Drawing {}, is_complete: false } }
+pub fn Draft.blank() -> Draft {
+  Draft { revision: 0, drawn: Drawing {}, is_complete: false, moves: Map(), adjusted: Drawing {} }
+}
 
-pub fn Draft.new(revision: Int, take drawn: Drawing, bounds: Rectangle) -> Draft {
+pub fn Draft.new(revision: Int, drawn: Drawing, bounds: Rectangle) -> Draft {
   drawn.validate(bounds)
-  Draft { revision, is_complete: coverage.is_complete(drawn, bounds), drawn }
+  is_complete = coverage.is_complete(drawn, bounds)
+  Draft { revision, drawn, is_complete, moves: Map(), adjusted: drawn }
+}
+
+pub fn Draft.is_within(self, limit: Limit) -> Bool {
+  @moves.all((from, to) => from.grid_distance(to) <= limit)
+}
+
+// Makes more moves in a complete draft. `steps` start from where the points are now.
+pub fn Draft.moved(self, steps: Moves, bounds: Rectangle, limit: Limit) -> Draft {
+  // Whatever was moved before, each point ends within the limit of where the students drew it.
+  claim if succeeds {
+    result.drawn == @drawn and drawing_follows(result.adjusted, @drawn, result.moves)
+  }
+
+  claim if succeeds {
+    every from, to in result.moves { (to.x - from.x).abs() + (to.y - from.y).abs() <= limit }
+  }
+
+  var moves = Map<Point, Point>()
+  for point in @drawn.points() {
+    to = destination(steps, destination(@moves, point))
+    if to != point { moves[point] = to }
+  }
+
+  draft = Draft { ..self, moves, adjusted: apply(@drawn, moves) }
+  if not draft.is_within(limit) {
+    fail error.conflict("a point would move more than {limit} m", code: "beyond_limit")
+  }
+
+  if not stays_sound(@adjusted, draft.adjusted, bounds) {
+    fail error.conflict("a moved line would run into another", code: "would_tangle")
+  }
+
+  draft
+}
+
+fn stays_sound(before: Drawing, after: Drawing, bounds: Rectangle) -> Bool {
+  for at, outline in after.outlines {
+    if outline != before.outlines[at] and (outline.tangle() is not none or outline.is_empty()) {
+      return false
+    }
+  }
+
+  coverage.is_complete(after, bounds) and not after.faults.any(fault => is_one_point(fault))
 }
 
 pub data Work { sheet: Sheet, draft: Draft }

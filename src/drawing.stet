@@ -20,6 +20,10 @@ pub fn Outline.sides(self) -> List<Segment> {
   counterclockwise_sides(@boundary) + around_holes.map(side => side.reversed())
 }
 
+pub fn Outline.is_empty(self) -> Bool { doubled_area(@sides()) == 0 }
+
+pub fn is_one_point(fault: Trace) -> Bool { fault.all(point => point == fault[0]) }
+
 pub fn Drawing.points(self) -> List<Point> {
   var points = List<Point>()
   for outline in @outlines {
@@ -61,12 +65,12 @@ pub fn Drawing.validate(self, bounds: Rectangle) {
       )
     }
 
-    if doubled_area(outline.sides()) == 0 {
+    if outline.is_empty() {
       fail error.new(422, "outlines[{at}] has no area", code: "empty_outline")
     }
   }
 
-  if @faults.find_where(fault => fault.all(point => point == fault[0])) is some(at) {
+  if @faults.find_where(fault => is_one_point(fault)) is some(at) {
     fail error.new(422, "faults[{at}] has no length", code: "empty_fault")
   }
 }

@@ -23,6 +23,17 @@ pub fn Vector.dot(self, other: Vector) -> Int { @x * other.x + @y * other.y }
 
 pub fn Point.to(self, other: Point) -> Vector { Vector { x: other.x - @x, y: other.y - @y } }
 
+// Whether the point is on the segment from `one` to `other`, and at neither end.
+pub fn Point.is_between(self, one: Point, other: Point) -> Bool {
+  @to(one).cross(@to(other)) == 0 and @to(one).dot(@to(other)) < 0
+}
+
+// The distance along grid lines. It's never less than the straight distance, and along a sheet's
+// side it's the same.
+pub fn Point.grid_distance(self, other: Point) -> Int {
+  (other.x - @x).abs() + (other.y - @y).abs()
+}
+
 pub data Segment { from: Point, to: Point }
 
 pub fn Segment.heading(self) -> Vector { @from.to(@to) }

@@ -1,0 +1,47 @@
+import ./geometry/shapes { points }
+import ./sketches { beds, sketch, square_at }
+
+fn draft_of(text: Str) -> Draft { Draft(1, sketch(text), square_at(0, 0)) }
+
+// Slides a point along the east side, with a limit of 10 m.
+fn Draft.slid(self, from: Int, to: Int) -> Draft {
+  @moved(Map.of_pairs([(Point { x: 100, y: from }, Point { x: 100, y: to })]), square_at(0, 0), 10)
+}
+
+fn Draft.refusal(self, from: Int, to: Int) -> Text {
+  _ = @slid(from, to) catch e { return e.client_code() }
+  "none"
+}
+
+test "a contact and its fault move together, and the original is kept" {
+  draft = draft_of("{beds(0, "a 40 b")}; fault: 0,40 100,40")
+  moved = draft.slid(40, 44)
+  expect moved.adjusted
+    == sketch("a: 0,0 100,0 100,44 0,40; b: 0,40 100,44 100,100 0,100; fault: 0,40 100,44")
+  expect moved.drawn == draft.drawn and moved.revision == draft.revision
+}
+
+test "small moves can't add up to more than the limit" {
+  moved = draft_of(beds(0, "a 40 b")).slid(40, 46)
+  expect moved.slid(46, 50).moves.values() == points("100,50")
+  expect moved.refusal(46, 51) == "beyond_limit"
+  expect moved.slid(46, 40).moves.is_empty()
+}
+
+test "a side bends at another outline's corner" {
+  draft =
+    draft_of("a: 0,0 100,0 100,40 0,40; b: 0,40 70,40 70,100 0,100; c: 70,40 100,40 100,100 70,100")
+  expect draft.slid(40, 44).adjusted.outlines[0].boundary == points("0,0 100,0 100,44 70,40 0,40")
+}
+
+test "a contact may pass a point that's only on the rim" {
+  expect draft_of("a: 0,0 100,0 100,40 0,40; b: 0,40 100,40 100,42 100,100 0,100").refusal(40, 44)
+    == "none"
+}
+
+test "a contact can't swing into or over something else" {
+  island = "90,42 92,42 91,45"
+  draft = draft_of("{beds(0, "a 40 b")} / {island}; c: {island}")
+  expect draft.refusal(40, 41) == "none"
+  expect draft.refusal(40, each(44, 50)) == "would_tangle"
+}
