@@ -1,11 +1,13 @@
 // Moves some of a drawing's points, and keeps the rest of it where it is.
 import ./drawing { Drawing, Outline, Ring, Trace }
-import ./geometry/plane { Point }
+import ./geometry/plane { Point, Segment }
 
-// From where the students drew a point to where it is now.
+// From each point that moves to its new place.
 pub type Moves = Map<Point, Point>
 
 pub fn destination(moves: Moves, point: Point) -> Point { moves.get(point) else point }
+
+pub fn as_segments(moves: Moves) -> List<Segment> { moves.map((from, to) => Segment { from, to }) }
 
 // Every point of `line` is in `moved`, at its destination.
 pub spec fn follows(moved: [Point], line: [Point], moves: Moves) -> Bool {
@@ -70,7 +72,8 @@ fn move_line(line: [Point], shape: Shape, points: [Point], moves: Moves) -> List
 
 fn bends_between(from: Point, to: Point, points: [Point], moves: Moves) -> List<Point> {
   [(from, to), (to, from)].filter_map(((end, other_end)) => {
-    if not moves.has(end) { return none }
+    swings = end.to(destination(moves, end)).cross(end.to(other_end)) != 0
+    if not swings { return none }
     on_side = points.filter(point => point.is_between(end, other_end))
     on_side.min_by(point => end.to(point).dot(end.to(other_end)))
   })

@@ -14,9 +14,30 @@ fn check_authors(before: State, after: State, edit tx: Tx) {
 
   tx.guard_rule("only its pair draws on a sheet", own_drawing)
 
+  own_moves = after.drafts.all_changes(before.drafts, (sheet_id, _, now) => {
+    (now is some(draft) and draft.moves.is_empty()) or before.camp_of(sheet_id)?.instructor == user
+  })
+
+  tx.guard_rule("only the instructor adjusts a sheet", own_moves)
+
   own_disputes = after.disputes.all_changes(before.disputes, ((sheet_id, _), _, _) => {
     before.camp_of(sheet_id)?.instructor == user
   })
 
   tx.guard_rule("only the instructor marks disputes", own_disputes)
+}
+
+// This can be broken by moving a point, or by lowering the limit.
+fn check_limits(before: State, after: State, edit tx: Tx) {
+  drafts_fit = after.drafts.all_changes(before.drafts, (sheet_id, _, now) => {
+    now is some(draft) and after.camp_of(sheet_id) is some(camp) and draft.is_within(camp.limit)
+  })
+
+  limits_fit = after.camps.all_changes(before.camps, (_, was, now) => {
+    camp = now else return true
+    was?.limit == camp.limit
+      or camp.sheets.all(sheet => after.work_on(sheet).draft.is_within(camp.limit))
+  })
+
+  tx.guard_rule("no point is moved beyond the limit", drafts_fit and limits_fit)
 }

@@ -88,3 +88,11 @@ pub fn dispute_body(difference_id: Str, note: Str) -> Text {
 pub fn Class.dispute(self, index: Int, note: Str = "Go and look.") -> Reply {
   @ida.post("{@edge()}/disputes", dispute_body(@difference_id(index), note))
 }
+
+pub fn adjustment_body(difference_id: Str) -> Text {
+  json.object().put("difference", difference_id).finish()
+}
+
+pub fn Class.adjust(self, index: Int) -> Reply {
+  @ida.post("{@edge()}/adjustments", adjustment_body(@difference_id(index)))
+}

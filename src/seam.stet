@@ -10,10 +10,12 @@ import ./differences { Difference, compare }
 import ./draft { Work }
 import ./edge { Edge, edge_of }
 import ./geometry/border { Border, Span, shared_border }
+import ./moves { Moves }
 
 const max_disputes = 200
 
-pub data Side { sheet: Sheet, edge: Edge }
+// `moves` has the earlier adjustments along this border.
+pub data Side { sheet: Sheet, edge: Edge, moves: Moves }
 
 // `first` is the sheet to the west or the south.
 pub data Seam {
@@ -38,7 +40,9 @@ pub fn Seam.new(one: Work, other: Work, limit: Limit) -> Seam {
 }
 
 fn side_of(work: Work, border: Border) -> Side {
-  Side { sheet: work.sheet, edge: edge_of(work.draft.drawn, border) }
+  var moves = copy work.draft.moves
+  moves.retain((from, _) => border.position_of(from) is some(at) and border.span.has(at))
+  Side { sheet: work.sheet, edge: edge_of(work.draft.adjusted, border), moves }
 }
 
 pub fn Seam.differences(self) -> List<Difference> { compare(@first.edge, @second.edge, @limit) }

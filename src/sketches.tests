@@ -64,9 +64,11 @@ pub fn AnyEdge.edge(self) -> Edge {
 }
 
 // A sketch of level beds across the square at (west, 0). `units` is as for `edge_from`.
-pub fn beds(west: Int, units: Str) -> Text {
+pub fn beds(west: Int, units: Str) -> Text { level_beds(west, edge_from(units)) }
+
+pub fn level_beds(west: Int, edge: Edge) -> Text {
   east = west + 100
-  edge_from(units).runs
+  edge.runs
     .map((Run { from, to, unit }) => "{unit}: {west},{from} {east},{from} {east},{to} {west},{to}")
     .join("; ")
 }

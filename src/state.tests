@@ -1,5 +1,6 @@
 // These tests break each rule in `State.rules` on purpose. The routes never do, so nothing else
 // would notice if a rule were weakened or removed.
+import ./geometry/plane { Point }
 import ./sketches { beds, sheet_for, sketch, square_at }
 
 // Returns the rule that refuses this edit, or "" if none does.
@@ -66,4 +67,32 @@ test "only the instructor marks disputes" {
   expect broken_rule(with_beds("a", "b"), "ida", state => state.dispute()) == ""
   expect broken_rule(with_beds("a", "b"), "ann", state => state.dispute())
     == "only the instructor marks disputes"
+}
+
+// Slides the west sheet's contact at 40, as if there were no limit.
+fn State.slide(edit self, to: Int) {
+  work = @work_for("ida", "west")
+  steps = Map.of_pairs([(Point { x: 100, y: 40 }, Point { x: 100, y: to })])
+  @save_draft("west", work.draft.moved(steps, work.sheet.bounds, 100))
+}
+
+fn State.edit_camp(edit self, change: fn(edit Camp) fails error.Error) {
+  var camp = @camp_for("ida", "camp")
+  change(edit camp)
+  @save_camp(camp)
+}
+
+test "only the instructor adjusts a sheet" {
+  expect broken_rule(with_beds("a 40 b", "a"), "bo", state => state.slide(41))
+    == "only the instructor adjusts a sheet"
+}
+
+test "no point is moved beyond the limit" {
+  rule = "no point is moved beyond the limit"
+  var start = with_beds("a 40 b", "a")
+  expect broken_rule(start, "ida", state => state.slide(50)) == ""
+  expect broken_rule(start, "ida", state => state.slide(51)) == rule
+  start.slide(45)
+  expect broken_rule(start, "ida", state => state.edit_camp(camp => camp.limit = 5)) == ""
+  expect broken_rule(start, "ida", state => state.edit_camp(camp => camp.limit = 4)) == rule
 }

@@ -12,6 +12,7 @@ pub fn add_routes(edit router: http.Router<Text>) {
   router.write("POST /camps", create)
   router.read("GET /camps", list)
   router.read("GET /camps/:camp_id", show)
+  router.write("PUT /camps/:camp_id/limit", set_limit)
   router.write("POST /camps/:camp_id/sheets", add_sheet)
   router.write("PUT /sheets/:sheet_id/pair", set_pair)
   router.write("DELETE /sheets/:sheet_id", remove_sheet)
@@ -66,6 +67,23 @@ fn show(caller: SignedIn<Text>, request: Request, camp_id: Str) -> CampView {
     }
 
     shown
+  })
+}
+
+data NewLimit is Json { limit: Limit }
+
+fn set_limit(caller: SignedIn<Text>, request: Request, camp_id: Str, new: NewLimit) -> Response {
+  database.write(request, caller, (state, tx) => {
+    var camp = state.taught_camp(tx.user_id, camp_id)
+    if not camp.sheets.all(
+      sheet => state.work_for(tx.user_id, sheet.id).draft.is_within(new.limit)
+    ) {
+      fail error.conflict("a point has already been moved further than that", code: "beyond_limit")
+    }
+
+    camp.limit = new.limit
+    state.save_camp(camp)
+    http.json_of(200, view(camp))
   })
 }
 

@@ -5,8 +5,9 @@ import server/verbs { Verbs }
 import /src/coverage { Flaws, find_flaws }
 import /src/draft { Draft }
 import /src/drawing { Drawing }
-import /src/geometry/plane { Rectangle }
+import /src/geometry/plane { Rectangle, Segment }
 import /src/geometry/regions { Region }
+import /src/moves { as_segments }
 import /src/state { database }
 
 pub fn add_routes(edit router: http.Router<Text>) {
@@ -21,11 +22,18 @@ data DraftView is Json {
   drawing: Drawing,
   gaps: List<Region>,
   overlaps: List<Region>,
+  moves: List<Segment>,
 }
 
 fn view(draft: Draft, bounds: Rectangle) -> DraftView {
   Flaws { gaps, overlaps } = find_flaws(draft.drawn, bounds)
-  DraftView { revision: draft.revision, drawing: draft.drawn, gaps, overlaps }
+  DraftView {
+    revision: draft.revision,
+    drawing: draft.drawn,
+    gaps,
+    overlaps,
+    moves: as_segments(draft.moves),
+  }
 }
 
 fn show(caller: SignedIn<Text>, request: Request, sheet_id: Str) -> Response {

@@ -1,18 +1,25 @@
 // The edge that a sheet shares with a neighbor, and what's done about its differences.
+import error
 import json { Json }
 import server/http { Request, Response, SignedIn }
 import server/verbs { Verbs }
+import /src/adjustment { Mover, propose }
 import /src/differences { Difference, Kind }
 import /src/edge { Edge }
 import /src/geometry/border { Border, Span }
+import /src/moves { Moves, as_segments }
+import /src/geometry/plane { Segment }
 import /src/seam { Note, Seam }
 import /src/state { database }
 
 pub fn add_routes(edit router: http.Router<Text>) {
   router.read("GET /sheets/:sheet_id/edges/:neighbor_id", show)
+  router.write("POST /sheets/:sheet_id/edges/:neighbor_id/adjustments", accept_adjustment)
   router.write("POST /sheets/:sheet_id/edges/:neighbor_id/disputes", mark_dispute)
   router.write("DELETE /sheets/:sheet_id/edges/:neighbor_id/disputes/:dispute_id", withdraw_dispute)
 }
+
+data AdjustmentView { first: List<Segment>, second: List<Segment> }
 
 data DifferenceView {
   id: Text,
@@ -21,6 +28,7 @@ data DifferenceView {
   offset: Int?,
   first: Edge,
   second: Edge,
+  adjustment: AdjustmentView?,
   is_disputed: Bool,
 }
 
@@ -46,6 +54,8 @@ fn difference_view(seam: Seam, difference: Difference) -> DifferenceView {
     offset: difference.offset(),
     first: excerpt.first,
     second: excerpt.second,
+    adjustment: propose(seam, difference)
+      .map(it => AdjustmentView { first: as_segments(it.first), second: as_segments(it.second) }),
     is_disputed: seam.is_settled_in(excerpt),
   }
 }
@@ -69,6 +79,32 @@ fn respond_with(seam: Seam) -> Response {
 
 fn show(caller: SignedIn<Text>, request: Request, sheet_id: Str, neighbor_id: Str) -> Response {
   database.read(request, state => respond_with(state.seam_for(caller.id, sheet_id, neighbor_id)))
+}
+
+data Acceptance is Json { difference: Text, move_only: Mover? }
+
+fn accept_adjustment(
+  caller: SignedIn<Text>,
+  request: Request,
+  sheet_id: Str,
+  neighbor_id: Str,
+  accepted: Acceptance,
+) -> Response {
+  database.write(request, caller, (state, tx) => {
+    seam = state.taught_seam(tx.user_id, sheet_id, neighbor_id)
+    adjustment = propose(seam, seam.difference(accepted.difference), accepted.move_only)
+      else fail error.conflict("no allowed move removes that difference", code: "not_adjustable")
+    for (sheet, steps) in [
+      (seam.first.sheet, adjustment.first),
+      (seam.second.sheet, adjustment.second),
+    ] {
+      if steps.is_empty() { continue }
+      draft = state.work_for(tx.user_id, sheet.id).draft
+      state.save_draft(sheet.id, draft.moved(steps, sheet.bounds, seam.limit))
+    }
+
+    respond_with(state.seam_for(tx.user_id, sheet_id, neighbor_id))
+  })
 }
 
 data NewDispute is Json { difference: Text, note: Note }

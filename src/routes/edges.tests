@@ -1,7 +1,9 @@
+import tasks
 import server/scenarios { anonymous }
 import server/two_worlds
 import /src/scenes {
-  assign_sheet, dispute_body, draw, edge_path, new_class, new_sheet, refusal, sign_up, with_server,
+  adjustment_body, assign_sheet, dispute_body, draw, edge_path, new_class, new_sheet, refusal,
+  sign_up, with_server,
 }
 import /src/sketches { beds, square_at }
 
@@ -90,5 +92,63 @@ test "a dispute outlasts other edits, but doesn't cover a new disagreement" {
     class.draw_beds("mud 70 lime", "mud 70 granite")
     expect class.ida.get(class.edge()).json_at("disputes") == "[]"
     expect refusal(class.ida.post("{class.edge()}/disputes", body)) == "409 stale_difference"
+  })
+}
+
+test "the instructor accepts a small adjustment, and can't then lower the limit past it" {
+  with_server(() => {
+    class = new_class()
+    class.draw_beds("shale 20 sand 70 lime", "shale 26 sand 85 lime")
+    expect class.ann.get(class.edge()).json_at("differences.0.adjustment.first")
+      == `[{"from":[100,20],"to":[100,23]}]`
+    expect class.ann.post("{class.edge()}/adjustments", adjustment_body(class.difference_id(0)))
+        .status()
+      == 403
+    expect refusal(class.adjust(1)) == "409 not_adjustable"
+    expect class.adjust(0).int_at("differences.size") == 1
+    expect class.bo.get("{class.east}/draft").json_at("moves")
+      == `[{"from":[100,26],"to":[100,23]}]`
+
+    expect refusal(class.ida.put("{class.camp}/limit", `{"limit":2}`)) == "409 beyond_limit"
+    expect class.ida.put("{class.camp}/limit", `{"limit":15}`).status() == 200
+    expect class.adjust(0).json_at("is_settled") == "true"
+
+    _ = draw(class.bo, class.east, beds(100, "shale"))
+    expect class.bo.get("{class.east}/draft").json_at("moves") == "[]"
+  })
+}
+
+test "an adjustment that would tangle one sheet moves neither, but the other can go all the way" {
+  with_server(() => {
+    class = new_class()
+    island = "108,47 110,47 109,44"
+    _ = draw(class.ann, class.west, beds(0, "a 40 b"))
+    _ = draw(
+      class.bo,
+      class.east,
+      "a: 100,0 200,0 200,48 100,48 / {island}; b: 100,48 200,48 200,100 100,100; c: {island}",
+    )
+    expect refusal(class.adjust(0)) == "409 would_tangle"
+    expect class.ann.get("{class.west}/draft").json_at("moves") == "[]"
+    body =
+      json.object().put("difference", class.difference_id(0)).put("move_only", "first").finish()
+    expect class.ida.post("{class.edge()}/adjustments", body).int_at("first.runs.0.to") == 48
+  })
+}
+
+test "adjustments that are accepted at once are each made once" {
+  with_server(() => {
+    class = new_class()
+    class.draw_beds("a 20 b 70 c", "a 26 b 74 c")
+    bodies = [0, 0, 1].map(index => adjustment_body(class.difference_id(index)))
+    statuses = simulate(
+      only: [],
+      () => tasks.map_index(
+        3,
+        i => class.ida.post("{class.edge()}/adjustments", bodies[i]).status(),
+      ),
+    )
+    expect statuses.sorted() == [200, 200, 409]
+    expect class.ida.get(class.edge()).json_at("differences") == "[]"
   })
 }

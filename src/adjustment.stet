@@ -1,0 +1,70 @@
+// Works out which points to slide along a border so that a slightly displaced boundary meets.
+import ./differences { Difference, Match }
+import ./geometry/border { Border }
+import ./geometry/plane { Coordinate }
+import ./moves { Moves, destination }
+import ./seam { Seam, Side }
+
+// Each sheet's moves, from where its points are now.
+pub data Adjustment { first: Moves, second: Moves }
+
+pub type Mover = first | second
+
+// The sheets meet as near to halfway as they can, unless only one of them is to move.
+pub fn propose(seam: Seam, difference: Difference, only: Mover? = none) -> Adjustment? {
+  if difference.kind is not :slightly_displaced { return none }
+  if only is not none { return attempt(seam, difference.matches, only) }
+
+  // If a fault and a contact share a point on one sheet, that point can't go halfway to both.
+  attempt(seam, difference.matches, none)
+    else attempt(seam, difference.matches, :first)
+    else attempt(seam, difference.matches, :second)
+}
+
+fn attempt(seam: Seam, matches: [Match], only: Mover?) -> Adjustment? {
+  border = seam.border
+  var adjustment = Adjustment { first: Map(), second: Map() }
+  for Match { first, second } in matches {
+    one = reach(seam, seam.first, first, is_held: only == :second)
+    other = reach(seam, seam.second, second, is_held: only == :first)
+    target = try meeting_place(first, one, second, other)
+    if target != first { adjustment.first[border.point(first)] = border.point(target) }
+    if target != second {
+      adjustment.second[border.point(second)] = border.point(target)
+    }
+  }
+
+  if matches.all(it => adjustment.joins(border, it)) { adjustment } else { none }
+}
+
+fn Adjustment.joins(self, border: Border, ends: Match) -> Bool {
+  destination(@first, border.point(ends.first)) == destination(@second, border.point(ends.second))
+}
+
+// The positions that a point may be moved to.
+data Reach { low: Int, high: Int }
+
+fn reach(seam: Seam, side: Side, position: Coordinate, is_held: Bool) -> Reach {
+  // A point at an end of the border may be on the border with a third sheet too.
+  span = seam.border.span
+  if is_held or position == span.from or position == span.to {
+    return Reach { low: position, high: position }
+  }
+
+  var origins = List<Coordinate>()
+  for from, to in side.moves {
+    if to == seam.border.point(position) and seam.border.position_of(from) is some(origin) {
+      origins.push(origin)
+    }
+  }
+
+  Reach {
+    low: (origins.max() else position) - seam.limit,
+    high: (origins.min() else position) + seam.limit,
+  }
+}
+
+fn meeting_place(first: Coordinate, one: Reach, second: Coordinate, other: Reach) -> Coordinate? {
+  (low, high) = (max(one.low, other.low), min(one.high, other.high))
+  if low <= high { (first + second).floor_div(2).clamp(low, high) } else { none }
+}
