@@ -46,8 +46,8 @@ data Reach { low: Int, high: Int }
 
 fn reach(seam: Seam, side: Side, position: Coordinate, is_held: Bool) -> Reach {
   // A point at an end of the border may be on the border with a third sheet too.
-  span = seam.border.span
-  if is_held or position == span.from or position == span.to {
+  is_at_end = position == seam.border.span.from or position == seam.border.span.to
+  if is_held or is_at_end or side.sheet.is_published {
     return Reach { low: position, high: position }
   }
 

@@ -20,9 +20,22 @@ fn is_name(text: Str) -> Bool {
 pub type Limit = Int where 0 <= it <= 20_000_000
 
 pub data Student { id: Text, name: Text }
-pub data Sheet { id: Text, name: Name, bounds: Rectangle, pair: List<Student> }
+
+pub data Sheet {
+  id: Text,
+  name: Name,
+  bounds: Rectangle,
+  pair: List<Student>,
+  is_published: Bool = false,
+}
 
 pub fn Sheet.is_mapped_by(self, user: Str) -> Bool { @pair.any(student => student.id == user) }
+
+pub fn Sheet.check_unpublished(self) {
+  if @is_published {
+    fail error.conflict("a published sheet can't change", code: "published")
+  }
+}
 
 // `instructor` is a member's id.
 pub type Camp {
@@ -69,5 +82,10 @@ pub fn Camp.add_sheet(edit self, take sheet: Sheet) {
 pub fn Camp.remove_sheet(edit self, sheet_id: Str) { _ = @sheets.remove(@position_of(sheet_id)) }
 
 pub fn Camp.set_pair(edit self, sheet_id: Str, take pair: List<Student>) {
+  @sheet(sheet_id).check_unpublished()
   @sheets[@position_of(sheet_id)].pair = pair
+}
+
+pub fn Camp.set_published(edit self, sheet_id: Str, is_published: Bool) {
+  @sheets[@position_of(sheet_id)].is_published = is_published
 }

@@ -12,6 +12,7 @@ import ./routes/accounts
 import ./routes/camps
 import ./routes/drafts
 import ./routes/edges
+import ./routes/publishing
 import ./state { database }
 
 fn add_routes(edit router: http.Router<Text>) {
@@ -19,6 +20,7 @@ fn add_routes(edit router: http.Router<Text>) {
   camps.add_routes(edit router)
   drafts.add_routes(edit router)
   edges.add_routes(edit router)
+  publishing.add_routes(edit router)
   router.health("/healthz", () => true)
 }
 

@@ -13,11 +13,25 @@ with scenarios
 fn set_up_customer(name: Str) -> Customer {
   class = new_class(name)
   _ = class.ida.put("{class.east}/pair", json.object().put("pair", [class.bo.name]).finish())
-  _ = draw(class.ann, class.west, "{name}: 0,0 100,0 100,100 0,100; fault: 100,20 50,50 100,50")
-  _ = draw(class.bo, class.east, "{name}: 100,0 200,0 200,100 100,100; fault: 100,24 150,50 100,54")
-  _ = class.adjust(0)
+  _ = draw(
+    class.ann,
+    class.west,
+    "{name}: 0,0 100,0 100,100 0,100; fault: 100,20 50,50 100,50 50,80 100,80",
+  )
+  _ = draw(
+    class.bo,
+    class.east,
+    "{name}: 100,0 200,0 200,100 100,100; fault: 100,24 150,50 100,54 150,80 100,84",
+  )
+  for mover in ["first", "second"] {
+    body = json.object().put("difference", class.difference_id(0)).put("move_only", mover).finish()
+    _ = class.ida.post("{class.edge()}/adjustments", body)
+  }
+
   _ = class.ida.delete("{class.edge()}/disputes/{class.dispute(0, name).text_at("disputes.0.id")}")
   _ = class.dispute(0, name)
+  for sheet in [class.west, class.east] { expect class.publish(sheet).status() == 204 }
+  _ = class.ida.post("{class.east}/unpublish", "")
   unused = new_sheet("{name}North", square_at(0, 100), [class.bo.name])
   _ = class.ida.delete(assign_sheet(class.ida, class.camp, unused))
   spare = log_in(class.ida.name)

@@ -41,3 +41,42 @@ fn check_limits(before: State, after: State, edit tx: Tx) {
 
   tx.guard_rule("no point is moved beyond the limit", drafts_fit and limits_fit)
 }
+
+// The map can be spoiled by changing a published drawing, by publishing, or by removing a dispute.
+fn check_published(before: State, after: State, edit tx: Tx) {
+  is_untouched = after.drafts.all_changes(before.drafts, (sheet_id, _, _) => {
+    after.find_sheet(sheet_id)?.is_published != true
+  })
+
+  tx.guard_rule("a published drawing doesn't change", is_untouched)
+
+  sheets_fit = after.camps.all_changes(before.camps, (_, was, now) => {
+    camp = now else return true
+    camp.sheets.all(
+      sheet => (was is some(earlier) and earlier.sheets.has(sheet)) or after.fits_map(camp, sheet)
+    )
+  })
+
+  disputes_suffice = after.disputes.all_changes(before.disputes, ((sheet_id, _), _, _) => {
+    after.camp_of(sheet_id) is some(camp)
+      and after.find_sheet(sheet_id) is some(sheet)
+      and after.fits_map(camp, sheet)
+  })
+
+  tx.guard_rule(
+    "published sheets are complete, and agree or dispute",
+    sheets_fit and disputes_suffice,
+  )
+}
+
+fn State.fits_map(self, camp: Camp, sheet: Sheet) -> Bool {
+  if not sheet.is_published { return true }
+  work = @work_on(sheet)
+  for neighbor in camp.neighbors(sheet).filter(it => it.is_published) {
+    // Neighbors have a seam unless one of them is incomplete.
+    seam = @seam_between(work, @work_on(neighbor), camp.limit) catch _ { return false }
+    if not seam.is_settled() { return false }
+  }
+
+  work.draft.is_complete
+}

@@ -96,3 +96,9 @@ pub fn adjustment_body(difference_id: Str) -> Text {
 pub fn Class.adjust(self, index: Int) -> Reply {
   @ida.post("{@edge()}/adjustments", adjustment_body(@difference_id(index)))
 }
+
+// Publishes a sheet's latest draft.
+pub fn Class.publish(self, sheet: Str) -> Reply {
+  revision = @ida.get("{sheet}/draft").int_at("revision")
+  @ida.post("{sheet}/publish", json.object().put("revision", revision).finish())
+}

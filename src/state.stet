@@ -75,6 +75,7 @@ pub State is saved_state.Stored {
     State { camps: _, drafts: _, disputes: _ } = after  // A new table needs rules too.
     check_authors(before, after, edit tx)
     check_limits(before, after, edit tx)
+    check_published(before, after, edit tx)
     tx.guard_rule(
       "an instructor has at most 50 camps",
       after.camps.count_by(it => it.instructor, tx.user_id) <= max_camps,

@@ -96,3 +96,28 @@ test "no point is moved beyond the limit" {
   expect broken_rule(start, "ida", state => state.edit_camp(camp => camp.limit = 5)) == ""
   expect broken_rule(start, "ida", state => state.edit_camp(camp => camp.limit = 4)) == rule
 }
+
+const map_rule = "published sheets are complete, and agree or dispute"
+
+fn State.publish(edit self, sheet_id: Str) {
+  @edit_camp(camp => camp.set_published(sheet_id, true))
+}
+
+test "a published sheet is complete, and its drawing doesn't change" {
+  expect broken_rule(with_camp(), "ida", state => state.publish("west")) == map_rule
+  var start = with_beds("a 40 b", "a")
+  start.publish("west")
+  rule = "a published drawing doesn't change"
+  expect broken_rule(start, "ann", state => state.draw("west", beds(0, "a"))) == rule
+  expect broken_rule(start, "ida", state => state.slide(41)) == rule
+}
+
+test "published sheets that differ need their dispute" {
+  var start = with_beds("a", "b")
+  start.publish("west")
+  expect broken_rule(start, "ida", state => state.publish("east")) == map_rule
+  start.dispute()
+  expect broken_rule(start, "ida", state => state.publish("east")) == ""
+  start.publish("east")
+  expect broken_rule(start, "ida", state => state.disputes.remove(("west", "east"))) == map_rule
+}

@@ -27,6 +27,7 @@ data SheetView is Json {
   bounds: Rectangle,
   pair: List<Text>,
   neighbors: List<Text>,
+  is_published: Bool,
   draft: Progress? = none,
 }
 
@@ -35,7 +36,14 @@ data CampView is Json { id: Text, name: Text, limit: Int, sheets: List<SheetView
 fn sheet_view(camp: Camp, sheet: Sheet) -> SheetView {
   neighbors = camp.neighbors(sheet).map(neighbor => neighbor.id)
   pair = sheet.pair.map(student => student.name)
-  SheetView { id: sheet.id, name: sheet.name, bounds: sheet.bounds, pair, neighbors }
+  SheetView {
+    id: sheet.id,
+    name: sheet.name,
+    bounds: sheet.bounds,
+    pair,
+    neighbors,
+    is_published: sheet.is_published,
+  }
 }
 
 fn view(camp: Camp) -> CampView {

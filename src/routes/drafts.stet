@@ -56,7 +56,9 @@ fn save(caller: SignedIn<Text>, request: Request, sheet_id: Str, new: NewDraft) 
   })
 
   database.write(request, caller, (state, tx) => {
-    state.own_work(tx.user_id, sheet_id).check_revision(new.revision)
+    work = state.own_work(tx.user_id, sheet_id)
+    work.sheet.check_unpublished()
+    work.check_revision(new.revision)
     state.save_draft(sheet_id, draft)
     response
   })

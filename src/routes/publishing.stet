@@ -1,0 +1,50 @@
+// Putting sheets on the class map, and taking them off.
+import error
+import json { Json }
+import server/http { Request, Response, SignedIn }
+import server/verbs { Verbs }
+import /src/state { database }
+
+pub fn add_routes(edit router: http.Router<Text>) {
+  router.write("POST /sheets/:sheet_id/publish", publish)
+  router.write("POST /sheets/:sheet_id/unpublish", unpublish)
+}
+
+// `revision` is the one that the instructor reviewed.
+data Approval is Json { revision: Int }
+
+fn publish(
+  caller: SignedIn<Text>,
+  request: Request,
+  sheet_id: Str,
+  approval: Approval,
+) -> Response {
+  database.write(request, caller, (state, tx) => {
+    var camp = state.taught_camp_of(tx.user_id, sheet_id)
+    work = state.work_for(tx.user_id, sheet_id)
+    work.check_revision(approval.revision)
+    work.check_complete()
+    for at, neighbor in camp.neighbors(work.sheet) {
+      if neighbor.is_published
+          and not state.seam_for(tx.user_id, sheet_id, neighbor.id).is_settled() {
+        fail error.conflict(
+          "the edge with neighbors[{at}] has a difference that isn't disputed",
+          code: "unsettled_edge",
+        )
+      }
+    }
+
+    camp.set_published(sheet_id, true)
+    state.save_camp(camp)
+    http.empty(204)
+  })
+}
+
+fn unpublish(caller: SignedIn<Text>, request: Request, sheet_id: Str) -> Response {
+  database.write(request, caller, (state, tx) => {
+    var camp = state.taught_camp_of(tx.user_id, sheet_id)
+    camp.set_published(sheet_id, false)
+    state.save_camp(camp)
+    http.empty(204)
+  })
+}
