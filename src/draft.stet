@@ -62,7 +62,8 @@ pub fn Draft.moved(self, steps: Moves, bounds: Rectangle, limit: Limit) -> Draft
 
 fn stays_sound(before: Drawing, after: Drawing, bounds: Rectangle) -> Bool {
   for at, outline in after.outlines {
-    if outline != before.outlines[at] and (outline.tangle() is not none or outline.is_empty()) {
+    if outline != before.outlines[at]
+        and (outline.tangle() is not none or not outline.is_one_area()) {
       return false
     }
   }

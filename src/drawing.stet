@@ -3,7 +3,8 @@ import error
 import ./camp { Name }
 import ./geometry/boundary { net_sides }
 import ./geometry/pieces { Spot, TooTangled, cut_and_count }
-import ./geometry/plane { Point, Rectangle, Segment, counterclockwise_sides, doubled_area }
+import ./geometry/plane { Point, Rectangle, Segment, counterclockwise_sides }
+import ./geometry/regions { inside }
 
 const max_points = 5_000
 
@@ -20,7 +21,8 @@ pub fn Outline.sides(self) -> List<Segment> {
   counterclockwise_sides(@boundary) + around_holes.map(side => side.reversed())
 }
 
-pub fn Outline.is_empty(self) -> Bool { doubled_area(@sides()) == 0 }
+// Whether an outline that has no tangle encloses exactly one piece of ground.
+pub fn Outline.is_one_area(self) -> Bool { inside(@sides()).size == 1 }
 
 pub fn is_one_point(fault: Trace) -> Bool { fault.all(point => point == fault[0]) }
 
@@ -65,8 +67,8 @@ pub fn Drawing.validate(self, bounds: Rectangle) {
       )
     }
 
-    if outline.is_empty() {
-      fail error.new(422, "outlines[{at}] has no area", code: "empty_outline")
+    if not outline.is_one_area() {
+      fail error.new(422, "outlines[{at}] has to enclose one area", code: "not_one_area")
     }
   }
 

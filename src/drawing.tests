@@ -24,8 +24,9 @@ test "an outline can't cross itself, go round twice, or have a hole in the wrong
   expect verdict(tangled) == "tangled_outline"
 }
 
-expect verdict("a: 0,0 5,5 9,9") == "empty_outline"
-expect verdict("a: 0,0 9,0 9,9 / 0,0 9,0 9,9") == "empty_outline"
+expect verdict("a: 0,0 5,5 9,9") == "not_one_area"
+expect verdict("a: 0,0 9,0 9,9 / 0,0 9,0 9,9") == "not_one_area"
+expect verdict("a: 5,5 9,5 9,9 5,5 1,5 1,1") == "not_one_area"
 expect verdict("fault: 5,5 5,5") == "empty_fault"
 expect verdict("a: 0,0 101,0 9,9") == "outside_sheet"
 expect verdict("fault: 0,0 0,-1") == "outside_sheet"

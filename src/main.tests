@@ -16,12 +16,12 @@ fn set_up_customer(name: Str) -> Customer {
   _ = draw(
     class.ann,
     class.west,
-    "{name}: 0,0 100,0 100,100 0,100; fault: 100,20 50,50 100,50 50,80 100,80",
+    "{name} shale: 0,0 100,0 100,100 0,100; fault: 100,20 50,50 100,50 50,80 100,80",
   )
   _ = draw(
     class.bo,
     class.east,
-    "{name}: 100,0 200,0 200,100 100,100; fault: 100,24 150,50 100,54 150,80 100,84",
+    "{name} shale: 100,0 200,0 200,100 100,100; fault: 100,24 150,50 100,54 150,80 100,84",
   )
   for mover in ["first", "second"] {
     body = json.object().put("difference", class.difference_id(0)).put("move_only", mover).finish()

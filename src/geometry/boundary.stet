@@ -42,3 +42,29 @@ pub fn net_sides(sides: [Segment]) -> List<NetSide> {
 
   net
 }
+
+data Stretch { line: Line, low: Point, high: Point, shape: Size }
+
+// The positions of each two shapes that share more than a point. A pair may be repeated. Each shape
+// is given by its net sides, and they mustn't overlap.
+pub fn adjoining_pairs(shapes: [List<Segment>]) -> List<(Size, Size)> {
+  var stretches = List<Stretch>()
+  for shape, sides in shapes {
+    for side in sides {
+      Segment { from: low, to: high } = if side.from < side.to { side } else { side.reversed() }
+      stretches.push(Stretch { line: line_of(side), low, high, shape })
+    }
+  }
+
+  stretches.sort_by(stretch => (stretch.line, stretch.low))
+
+  // At most two stretches lie together, so only the one that reaches furthest can meet the next.
+  var pairs = List<(Size, Size)>(), furthest = stretches.first() else return []
+  for stretch in stretches[1..] {
+    is_in_line = stretch.line == furthest.line
+    if is_in_line and stretch.low < furthest.high { pairs.push((furthest.shape, stretch.shape)) }
+    if not is_in_line or furthest.high < stretch.high { furthest = stretch }
+  }
+
+  pairs
+}

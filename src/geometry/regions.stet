@@ -1,10 +1,16 @@
 // Links pieces of boundary into the regions that they enclose.
+import ./boundary { net_sides }
 import ./pieces { Piece, Probe, Spot }
-import ./plane { Point, Vector }
+import ./plane { Point, Segment, Vector }
 
 // The boundary runs counterclockwise and the holes clockwise. Points are rounded to whole meters,
 // but the area, in square meters, is from before that.
 pub data Region { boundary: List<Point>, holes: List<List<Point>>, area: F64 }
+
+// The regions inside the sides of shapes that don't overlap.
+pub fn inside(sides: [Segment]) -> List<Region> {
+  enclosed_by(net_sides(sides).map(side => Piece.whole(side.segment)))
+}
 
 // `pieces` have the regions on their left, and don't cross. Regions that touch only at a point stay
 // apart.

@@ -1,4 +1,3 @@
-import ./boundary { net_sides }
 import ./plane { counterclockwise_sides }
 import ./shapes { box }
 
@@ -11,8 +10,7 @@ fn regions_of(rows: [Str]) -> List<Region> {
     }
   }
 
-  sides = net_sides(squares.flat_map(square => counterclockwise_sides(square)))
-  enclosed_by(sides.map(side => Piece.whole(side.segment)))
+  inside(squares.flat_map(square => counterclockwise_sides(square)))
 }
 
 test "a region has only its corners" {

@@ -1,0 +1,37 @@
+// Joins outlines of the same unit that meet along a line, within a sheet or across sheets.
+import graph { UnionFind }
+import ./drawing { Drawing }
+import ./geometry/boundary { adjoining_pairs, net_sides }
+import ./geometry/plane { Segment }
+import ./geometry/regions { Region, inside }
+
+// `sources` has the position of each drawing that the area came from, in order.
+pub data Area { unit: Text, region: Region, sources: List<Int> }
+
+data Label { unit: Text, source: Int }
+
+// The drawings have to be complete, on sheets that don't overlap.
+pub fn join_areas(drawings: [Drawing]) -> List<Area> {
+  var labels = List<Label>(), shapes = List<List<Segment>>()
+  for source, drawing in drawings {
+    for outline in drawing.outlines {
+      labels.push(Label { unit: outline.unit, source })
+      shapes.push(net_sides(outline.sides()).map(side => side.segment))
+    }
+  }
+
+  var joined = UnionFind()
+  for (one, other) in adjoining_pairs(shapes) {
+    if labels[one].unit == labels[other].unit { _ = joined.union(one, other) }
+  }
+
+  var groups = Map<Int, List<Int>>()
+  for at in 0..shapes.size { groups.get_or_insert(joined.find(at), []).push(at) }
+  groups.map((first, members) => {
+    [region] =
+      inside(members.flat_map(at => shapes[at])) else panic("joined outlines aren't in one piece")
+    var sources = members.map(at => labels[at].source)
+    sources.dedup()
+    Area { unit: labels[first].unit, region, sources }
+  })
+}
