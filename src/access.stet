@@ -78,3 +78,30 @@ pub fn State.taught_seam(self, user: Str, sheet_id: Str, neighbor_id: Str) -> Se
   _ = @taught_camp_of(user, sheet_id)
   @seam_for(user, sheet_id, neighbor_id)
 }
+
+fn State.published_work(self, user: Str, camp: Camp) -> List<Work> {
+  // Students get nothing before the release, and nobody gets an unpublished sheet.
+  claim succeeds == (camp.is_released or camp.instructor == user)
+  claim if succeeds {
+    every work in result { work.sheet.is_published and camp.sheets.has(work.sheet) }
+  }
+
+  if not camp.is_released and camp.instructor != user {
+    fail error.forbidden("the class map hasn't been released", code: "not_released")
+  }
+
+  camp.sheets.filter(sheet => sheet.is_published).map(sheet => @work_on(sheet))
+}
+
+pub fn State.map_for(self, user: Str, camp_id: Str) -> ClassMap {
+  camp = @camp_for(user, camp_id)
+  works = @published_work(user, camp)
+  var seams = List<Seam>()
+  for at, work in works {
+    for other in works[..at] {
+      if work.sheet.adjoins(other.sheet) { seams.push(@seam_between(work, other, camp.limit)) }
+    }
+  }
+
+  ClassMap(camp.name, works, seams)
+}

@@ -31,6 +31,12 @@ pub data Sheet {
 
 pub fn Sheet.is_mapped_by(self, user: Str) -> Bool { @pair.any(student => student.id == user) }
 
+pub fn Sheet.names(self) -> List<Text> { @pair.map(student => student.name) }
+
+pub fn Sheet.adjoins(self, other: Sheet) -> Bool {
+  shared_border(@bounds, other.bounds) is not none
+}
+
 pub fn Sheet.check_unpublished(self) {
   if @is_published {
     fail error.conflict("a published sheet can't change", code: "published")
@@ -43,6 +49,7 @@ pub type Camp {
   pub readonly name: Name,
   pub readonly instructor: Text,
   pub limit: Limit,
+  pub is_released: Bool = false,
   pub readonly sheets: List<Sheet> = [],
 }
   // No ground is on two sheets.
@@ -64,7 +71,7 @@ fn Camp.position_of(self, sheet_id: Str) -> Size {
 pub fn Camp.sheet(self, sheet_id: Str) -> Sheet { @sheets[@position_of(sheet_id)] }
 
 pub fn Camp.neighbors(self, sheet: Sheet) -> List<Sheet> {
-  @sheets.filter(other => shared_border(sheet.bounds, other.bounds) is not none)
+  @sheets.filter(other => sheet.adjoins(other))
 }
 
 pub fn Camp.add_sheet(edit self, take sheet: Sheet) {

@@ -32,6 +32,7 @@ fn set_up_customer(name: Str) -> Customer {
   _ = class.dispute(0, name)
   for sheet in [class.west, class.east] { expect class.publish(sheet).status() == 204 }
   _ = class.ida.post("{class.east}/unpublish", "")
+  class.release()
   unused = new_sheet("{name}North", square_at(0, 100), [class.bo.name])
   _ = class.ida.delete(assign_sheet(class.ida, class.camp, unused))
   spare = log_in(class.ida.name)

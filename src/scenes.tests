@@ -102,3 +102,7 @@ pub fn Class.publish(self, sheet: Str) -> Reply {
   revision = @ida.get("{sheet}/draft").int_at("revision")
   @ida.post("{sheet}/publish", json.object().put("revision", revision).finish())
 }
+
+pub fn Class.release(self) {
+  expect @ida.put("{@camp}/release", `{"is_released":true}`).status() == 204
+}

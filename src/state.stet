@@ -6,6 +6,7 @@ import error
 import server/saved_state { Tx }
 import server/store
 import ./camp { Camp, Limit, Sheet }
+import ./class_map { ClassMap }
 import ./draft { Draft, Work }
 import ./seam { Dispute, Seam }
 

@@ -31,11 +31,17 @@ data SheetView is Json {
   draft: Progress? = none,
 }
 
-data CampView is Json { id: Text, name: Text, limit: Int, sheets: List<SheetView> }
+data CampView is Json {
+  id: Text,
+  name: Text,
+  limit: Int,
+  is_released: Bool,
+  sheets: List<SheetView>,
+}
 
 fn sheet_view(camp: Camp, sheet: Sheet) -> SheetView {
   neighbors = camp.neighbors(sheet).map(neighbor => neighbor.id)
-  pair = sheet.pair.map(student => student.name)
+  pair = sheet.names()
   SheetView {
     id: sheet.id,
     name: sheet.name,
@@ -48,7 +54,13 @@ fn sheet_view(camp: Camp, sheet: Sheet) -> SheetView {
 
 fn view(camp: Camp) -> CampView {
   sheets = camp.sheets.map(sheet => sheet_view(camp, sheet))
-  CampView { id: camp.id, name: camp.name, limit: camp.limit, sheets }
+  CampView {
+    id: camp.id,
+    name: camp.name,
+    limit: camp.limit,
+    is_released: camp.is_released,
+    sheets,
+  }
 }
 
 data NewCamp is Json { name: Name, limit: Limit }

@@ -55,6 +55,7 @@ test "a neighbor can't tell two drawings apart if their shared edge is the same"
       () => draw(class.ann, class.west, beds(0, "shale 40 sand")),
       () => draw(class.ann, class.west, "{other}; fault: 0,0 99,99"),
     )
+    expect class.publish(class.west).status() == 204
     worlds.also_get([class.edge(), edge_path(class.east, class.west), "{class.west}/draft"])
   })
 }

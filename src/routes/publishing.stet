@@ -1,4 +1,4 @@
-// Putting sheets on the class map, and taking them off.
+// Putting sheets on the class map, releasing it and reading it.
 import error
 import json { Json }
 import server/http { Request, Response, SignedIn }
@@ -8,6 +8,8 @@ import /src/state { database }
 pub fn add_routes(edit router: http.Router<Text>) {
   router.write("POST /sheets/:sheet_id/publish", publish)
   router.write("POST /sheets/:sheet_id/unpublish", unpublish)
+  router.write("PUT /camps/:camp_id/release", set_release)
+  router.read("GET /camps/:camp_id/map", show_map)
 }
 
 // `revision` is the one that the instructor reviewed.
@@ -47,4 +49,24 @@ fn unpublish(caller: SignedIn<Text>, request: Request, sheet_id: Str) -> Respons
     state.save_camp(camp)
     http.empty(204)
   })
+}
+
+data Release is Json { is_released: Bool }
+
+fn set_release(
+  caller: SignedIn<Text>,
+  request: Request,
+  camp_id: Str,
+  release: Release,
+) -> Response {
+  database.write(request, caller, (state, tx) => {
+    var camp = state.taught_camp(tx.user_id, camp_id)
+    camp.is_released = release.is_released
+    state.save_camp(camp)
+    http.empty(204)
+  })
+}
+
+fn show_map(caller: SignedIn<Text>, request: Request, camp_id: Str) -> Response {
+  database.read(request, state => http.json_of(200, state.map_for(caller.id, camp_id)))
 }

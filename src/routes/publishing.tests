@@ -1,5 +1,5 @@
 import tasks
-import server/scenarios
+import server/scenarios { kill, start }
 import /src/scenes { draft_body, draw, new_class, refusal, with_server }
 import /src/sketches { beds }
 
@@ -74,5 +74,48 @@ test "a save that races with publishing doesn't get onto the map unreviewed" {
     }))
 
     expect statuses == [204, 409] or statuses == [409, 200]
+  })
+}
+
+test "the class map joins adjusted areas, credits each pair and shows the dispute" {
+  with_server(() => {
+    class = new_class()
+    _ = draw(class.ann, class.west, "{beds(0, "shale 70 lime")}; fault: 0,0 100,20")
+    _ = draw(class.bo, class.east, "{beds(100, "shale 70 chert")}; fault: 100,26 200,50")
+    _ = class.adjust(0)
+    _ = class.dispute(0, "Try acid.")
+    for sheet in [class.west, class.east] { expect class.publish(sheet).status() == 204 }
+    class.release()
+    kill()
+    start([])
+
+    map = class.bo.get("{class.camp}/map")
+    expect map.int_at("areas.size") == 3
+    expect map.json_at("areas.0.boundary") == "[[0,0],[200,0],[200,70],[0,70]]"
+    expect map.json_at("areas.0.credits.0.pair") == `["ann","al"]`
+    expect map.json_at("areas.0.credits.1.pair") == `["bo"]`
+    expect map.json_at("faults.0.trace") == "[[0,0],[100,23]]"
+    expect map.json_at("faults.1.trace") == "[[100,23],[200,50]]"
+    expect map.json_at("disputes.0.from") == "[100,70]"
+      and map.json_at("disputes.0.to") == "[100,100]"
+    expect map.text_at("disputes.0.note") == "Try acid."
+    expect map.text_at("disputes.0.second.edge.runs.0.unit") == "chert"
+    expect map.json_at("disputes.0.second.credit.pair") == `["bo"]`
+  })
+}
+
+test "students see the map only after its release, and never an unpublished sheet" {
+  with_server(() => {
+    class = new_class()
+    map = "{class.camp}/map"
+    class.draw_beds("shale", "chert")
+    _ = class.publish(class.west)
+    expect class.ida.get(map).contains("shale")
+    expect refusal(class.bo.get(map)) == "403 not_released"
+    expect class.bo.put("{class.camp}/release", `{"is_released":true}`).status() == 403
+
+    class.release()
+    expect class.bo.get(map).contains("shale") and not class.ann.get(map).contains("chert")
+    expect class.ann.get("{class.east}/draft").status() == 403
   })
 }

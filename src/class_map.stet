@@ -1,0 +1,75 @@
+// The published sheets of a camp, as one map.
+import json { Json }
+import ./camp { Sheet }
+import ./draft { Work }
+import ./edge { Edge }
+import ./geometry/plane { Point, Rectangle }
+import ./joining { join_areas }
+import ./seam { Seam }
+
+pub data Credit { sheet: Text, pair: List<Text> }
+pub data MapSheet { id: Text, name: Text, bounds: Rectangle, pair: List<Text> }
+
+pub data MapArea {
+  unit: Text,
+  boundary: List<Point>,
+  holes: List<List<Point>>,
+  area: F64,
+  credits: List<Credit>,
+}
+
+pub data MapFault { trace: List<Point>, credit: Credit }
+
+// What one pair says about the disputed stretch.
+pub data Reading { credit: Credit, edge: Edge }
+pub data MapDispute { from: Point, to: Point, note: Text, first: Reading, second: Reading }
+
+pub data ClassMap is Json {
+  name: Text,
+  sheets: List<MapSheet>,
+  areas: List<MapArea>,
+  faults: List<MapFault>,
+  disputes: List<MapDispute>,
+}
+
+// `seams` has the seam between each two of the sheets that adjoin.
+pub fn ClassMap.new(name: Str, works: [Work], seams: [Seam]) -> ClassMap {
+  ClassMap {
+    name,
+    sheets: works.map((Work { sheet, .. }) => MapSheet {
+      id: sheet.id,
+      name: sheet.name,
+      bounds: sheet.bounds,
+      pair: sheet.names(),
+    }),
+    areas: areas_of(works),
+    faults: works.flat_map(work => faults_of(work)),
+    disputes: seams.flat_map(seam => disputes_of(seam)),
+  }
+}
+
+fn credit_for(sheet: Sheet) -> Credit { Credit { sheet: sheet.id, pair: sheet.names() } }
+
+fn areas_of(works: [Work]) -> List<MapArea> {
+  join_areas(works.map(work => work.draft.adjusted)).map(area => MapArea {
+    unit: area.unit,
+    boundary: area.region.boundary,
+    holes: area.region.holes,
+    area: area.region.area,
+    credits: area.sources.map(source => credit_for(works[source].sheet)),
+  })
+}
+
+fn faults_of(work: Work) -> List<MapFault> {
+  work.draft.adjusted.faults.map(trace => MapFault { trace, credit: credit_for(work.sheet) })
+}
+
+fn disputes_of(seam: Seam) -> List<MapDispute> {
+  seam.disputes.map(dispute => MapDispute {
+    from: seam.border.point(dispute.excerpt.span.from),
+    to: seam.border.point(dispute.excerpt.span.to),
+    note: dispute.note,
+    first: Reading { credit: credit_for(seam.first.sheet), edge: dispute.excerpt.first },
+    second: Reading { credit: credit_for(seam.second.sheet), edge: dispute.excerpt.second },
+  })
+}
