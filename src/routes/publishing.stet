@@ -3,6 +3,7 @@ import error
 import json { Json }
 import server/http { Request, Response, SignedIn }
 import server/verbs { Verbs }
+import /src/picture
 import /src/state { database }
 
 pub fn add_routes(edit router: http.Router<Text>) {
@@ -10,6 +11,7 @@ pub fn add_routes(edit router: http.Router<Text>) {
   router.write("POST /sheets/:sheet_id/unpublish", unpublish)
   router.write("PUT /camps/:camp_id/release", set_release)
   router.read("GET /camps/:camp_id/map", show_map)
+  router.read("GET /camps/:camp_id/map.svg", draw_map)
 }
 
 // `revision` is the one that the instructor reviewed.
@@ -69,4 +71,14 @@ fn set_release(
 
 fn show_map(caller: SignedIn<Text>, request: Request, camp_id: Str) -> Response {
   database.read(request, state => http.json_of(200, state.map_for(caller.id, camp_id)))
+}
+
+fn draw_map(caller: SignedIn<Text>, request: Request, camp_id: Str) -> Response {
+  database.read(request, state => {
+    http.bytes(
+      200,
+      "image/svg+xml",
+      picture.draw(state.map_for(caller.id, camp_id)).xml().into_bytes(),
+    )
+  })
 }

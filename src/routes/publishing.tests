@@ -119,3 +119,20 @@ test "students see the map only after its release, and never an unpublished shee
     expect class.ann.get("{class.east}/draft").status() == 403
   })
 }
+
+test "the picture has the map's credits and disputes, and escapes what people wrote" {
+  with_server(() => {
+    class = new_class()
+    path = "{class.camp}/map.svg"
+    expect class.ida.get(path).contains("No sheet is published yet.")
+    class.draw_beds("shale 70 lime", "shale 70 <script>")
+    _ = class.dispute(0, "Try acid.")
+    for sheet in [class.west, class.east] { _ = class.publish(sheet) }
+    expect refusal(class.bo.get(path)) == "403 not_released"
+
+    svg = class.ida.get(path).body
+    expect svg.contains("West: mapped by ann and al") and svg.contains("Dispute 1: Try acid.")
+    expect svg.contains("M500,185L500,50")
+    expect not svg.contains("<script>")
+  })
+}

@@ -1,0 +1,131 @@
+// Draws a class map as an SVG picture with north at the top, and its legend below.
+import markup
+import math { tau }
+import ./class_map { ClassMap, MapArea, MapDispute, MapFault, MapSheet }
+import ./geometry/plane { Point }
+
+const map_size = 900.0  // The longer side of the map, in pixels.
+const margin = 50.0
+const row_height = 22.0
+const note_width = 120  // In characters.
+
+pub fn draw(map: ClassMap) -> Html {
+  frame = Frame.around(map.sheets) else return page(map.name, 2.0 * margin, [
+    label(margin, margin + row_height, "No sheet is published yet."),
+  ])
+
+  var colors = Map<Text, Text>()
+  for at, unit in Set.of(map.areas.map(area => area.unit)).keys().sorted() {
+    colors[unit] = color(at)
+  }
+
+  var parts = map.areas.map(area => frame.area(area, colors[area.unit]))
+  for fault in map.faults { parts.push(frame.fault(fault)) }
+  for sheet in map.sheets { parts.push(frame.sheet(sheet)) }
+  for at, dispute in map.disputes { parts.push(frame.dispute(dispute, at + 1)) }
+
+  var y = margin + frame.height + 1.5 * row_height
+  for unit, fill in colors {
+    parts.push(
+      "<rect x='{margin}' y='{y - 12.0}' width='24' height='15' fill='{fill}' stroke='#555'/>"
+    )
+    parts.push(label(margin + 32.0, y, unit))
+    y += row_height
+  }
+
+  for line in captions(map) {
+    y += row_height
+    parts.push(label(margin, y, line))
+  }
+
+  page(map.name, y + row_height, parts)
+}
+
+fn captions(map: ClassMap) -> List<Text> {
+  var lines = map.sheets.map(sheet => "{sheet.name}: mapped by {sheet.pair.join(" and ")}")
+  for at, dispute in map.disputes {
+    lines.push("Dispute {at + 1}:")
+    for word in dispute.note.words() {
+      if lines[lines.size - 1].char_count() + word.char_count() >= note_width { lines.push("") }
+      lines[lines.size - 1].add(" {word}")
+    }
+  }
+
+  lines
+}
+
+fn page(title: Str, height: F64, parts: List<Html>) -> Html {
+  width = map_size + 2.0 * margin
+  """
+    <svg xmlns="http://www.w3.org/2000/svg" viewBox="0 0 {width} {height}" font-family="sans-serif" font-size="13">
+    <rect width="{width}" height="{height}" fill="white"/>
+    <text x="{margin}" y="32" font-size="20">{title}</text>
+    {parts}
+    </svg>
+    """
+}
+
+fn label(x: F64, y: F64, text: Str) -> Html { "<text x='{x}' y='{y}'>{text}</text>" }
+
+// Pale colors, each a golden angle of hue from the last, so that the first few are far apart.
+fn color(index: Int) -> Text {
+  hue = F64(index) * 0.382 + 0.1
+  channels = [0.0, 1.0, 2.0].map(
+    third => (200.0 + 52.0 * (tau * (hue - third / 3.0)).cos()).to_int_clamped(0, 255).hex(2)
+  )
+  "#{channels.join("")}"
+}
+
+// Where the ground goes on the page. `scale` is in pixels to the meter.
+data Frame { west: Int, north: Int, scale: F64, height: F64 }
+
+fn Frame.around(sheets: [MapSheet]) -> Frame? {
+  corners = sheets.flat_map(sheet => sheet.bounds.corners())
+  (xs, ys) = (corners.map(corner => corner.x), corners.map(corner => corner.y))
+  (west, north) = (try xs.min(), try ys.max())
+  (width, height) = ((try xs.max()) - west, north - (try ys.min()))
+  scale = map_size / F64(max(width, height))
+  Frame { west, north, scale, height: (F64(height) * scale).ceil() }
+}
+
+fn Frame.pixels(self, meters: Int) -> F64 {
+  ((margin + F64(meters) * @scale) * 100.0).round() / 100.0
+}
+
+fn Frame.place(self, point: Point) -> (F64, F64) {
+  (@pixels(point.x - @west), @pixels(@north - point.y))
+}
+
+fn Frame.path(self, line: [Point]) -> Text {
+  places = line.map(point => @place(point))
+  "M{places.map(((x, y)) => "{x},{y}").join("L")}"
+}
+
+fn Frame.area(self, area: MapArea, fill: Str) -> Html {
+  var path = "{@path(area.boundary)}Z"
+  for hole in area.holes { path.add("{@path(hole)}Z") }
+  "<path d='{path}' fill='{fill}' stroke='#555' stroke-width='0.7'><title>{area.unit}</title></path>"
+}
+
+fn Frame.fault(self, fault: MapFault) -> Html {
+  "<path d='{@path(fault.trace)}' fill='none' stroke='black' stroke-width='2.5'/>"
+}
+
+fn Frame.sheet(self, sheet: MapSheet) -> Html {
+  (x, y) = @place(Point { x: sheet.bounds.west, y: sheet.bounds.north })
+  """
+    <path d="{@path(sheet.bounds.corners())}Z" fill="none" stroke="#777" stroke-width="0.4"/>
+    {label(x + 6.0, y + 17.0, sheet.name)}
+    """
+}
+
+// The numbered disc keeps a dispute visible even if it's only a point.
+fn Frame.dispute(self, dispute: MapDispute, number: Int) -> Html {
+  (from, to) = (@place(dispute.from), @place(dispute.to))
+  (x, y) = ((from.0 + to.0) / 2.0, (from.1 + to.1) / 2.0)
+  """
+    <path d="{@path([dispute.from, dispute.to])}" stroke="#d00" stroke-width="5"/>
+    <circle cx="{x}" cy="{y}" r="10" fill="#d00"/>
+    <text x="{x}" y="{y + 4.5}" fill="white" text-anchor="middle">{number}</text>
+    """
+}
