@@ -19,8 +19,14 @@ fn add_routes(edit router: http.Router<Text>) {
   accounts.add_routes(edit router)
   camps.add_routes(edit router)
   drafts.add_routes(edit router)
-  edges.add_routes(edit router)
-  publishing.add_routes(edit router)
+
+  // On the largest sheets, one change can take most of the usual second, and a class map can take
+  // more than the usual memory.
+  router.with(http.Options { cpu: 5s, memory: 1 << 30 }, group => {
+    edges.add_routes(edit group)
+    publishing.add_routes(edit group)
+  })
+
   router.health("/healthz", () => true)
 }
 

@@ -4,10 +4,18 @@ import json { Json }
 import settings
 import unix
 import web
+import /src/class_map { ClassMap }
+import /src/drawing { Drawing, Outline }
+import /src/geometry/plane { Point, Rectangle }
 
-data Login is Json { name: Text, password: Text }
+const sheet_count = 100
+const sheet_size = 100_000
+
 data Joined is Json { token: Text }
-data Camp is Json { id: Text, name: Text }
+data Found is Json { id: Text }
+data NewSheet is Json { name: Text, bounds: Rectangle, pair: List<Text> }
+data NewDraft is Json { revision: Int, drawing: Drawing }
+data Compared is Json { differences: List<Found> }
 
 // Starts the server, and waits until it says that it's ready.
 fn start() -> exec.Child {
@@ -18,18 +26,73 @@ fn start() -> exec.Child {
   server
 }
 
+// Two units that meet in a zigzag, with 5,000 points between them. The contact reaches the east
+// side 4 m further north than it leaves the west.
+fn zigzag(bounds: Rectangle) -> Drawing {
+  var contact: List<Point> = [Point { x: bounds.west, y: 50_000 }]
+  for i in 1..2497 {
+    contact.push(Point { x: bounds.west + 40 * i, y: i % 2 * 90_000 + i })
+  }
+
+  contact.push(Point { x: bounds.east, y: 50_004 })
+  corners = bounds.corners()
+  shale = Outline { unit: "shale", boundary: contact + [corners[1], corners[0]] }
+  sand = Outline { unit: "sand", boundary: contact + [corners[2], corners[3]] }
+  Drawing { outlines: [shale, sand] }
+}
+
+fn with_json(method: Str, body: Str) -> web.Request {
+  web.Request { method, body: :bytes("application/json", body) }
+}
+
+// Publishes a row of as many sheets as a camp may have, adjusting each to meet the last.
+fn publish_largest_camp(api: web.Client) -> Text {
+  camp = api.post_json<Found>("/camps", `{"name":"Poleta","limit":10}`).id
+  var previous: Text? = none
+  for i in 0..sheet_count {
+    bounds = Rectangle {
+      west: i * sheet_size,
+      south: 0,
+      east: (i + 1) * sheet_size,
+      north: sheet_size,
+    }
+
+    new_sheet = NewSheet { name: "Sheet {i}", bounds, pair: ["ann"] }
+    sheet = api.post_json<Found>("/camps/{camp}/sheets", json.encode(new_sheet)).id
+    _ = api.request("/sheets/{sheet}/draft", with_json("PUT", json.encode(NewDraft {
+      revision: 0,
+      drawing: zigzag(bounds),
+    })))
+
+    if previous is some(neighbor) {
+      [difference] = api.get_json<Compared>("/sheets/{sheet}/edges/{neighbor}").differences
+        else panic("there isn't one difference")
+      accepted = json.object().put("difference", difference.id).finish()
+      _ = api.post_json<Compared>("/sheets/{sheet}/edges/{neighbor}/adjustments", accepted)
+    }
+
+    _ = api.request("/sheets/{sheet}/publish", with_json("POST", `{"revision":1}`))
+    previous = sheet
+  }
+
+  camp
+}
+
 fn main() {
   url = settings.url("URL") else panic("URL isn't set")
   var api = web.Client { site: web.site(url) }, server = start()
-  login = Login { name: "ann", password: "a long password" }
-  token = api.post_json<Joined>("/join", json.encode(login)).token
+  token = api.post_json<Joined>("/join", `{"name":"ann","password":"a long password"}`).token
   api.auth = web.bearer_from_secret(copy token, url)
-  camp = api.post_json<Camp>("/camps", `{"name":"Poleta","limit":10}`)
+  camp = publish_largest_camp(api)
 
-  // The camp is really on the disk.
   _ = exec.stop(server, :kill, 0s)
   server = start()
-  if api.get_json<Camp>("/camps/{camp.id}") != camp { panic("the camp is lost") }
+  map = api.get_json<ClassMap>("/camps/{camp}/map")
+  if map.areas.map(area => area.credits.size) != [sheet_count, sheet_count] {
+    panic("the map isn't two areas that cross every sheet")
+  }
+
+  _ = api.request("/camps/{camp}/map.svg", web.Request {})
 
   // On Windows, :term is a kill.
   stopped = exec.stop(server, :term, 10s)

@@ -7,8 +7,8 @@ import /src/adjustment { Mover, propose }
 import /src/differences { Difference, Kind }
 import /src/edge { Edge }
 import /src/geometry/border { Border, Span }
-import /src/moves { Moves, as_segments }
 import /src/geometry/plane { Segment }
+import /src/moves { as_segments }
 import /src/seam { Note, Seam }
 import /src/state { database }
 
