@@ -80,3 +80,14 @@ test "the flaws have the areas that thin strips add up to" (triangles: [Triangle
   expect (flaws.overlaps.sum(region => region.area) - overlap).abs() < 0.002
   expect (flaws.gaps + flaws.overlaps).all(region => region.area > 0.0)
 }
+
+test "a lattice with too many crossings is refused" {
+  var drawing = Drawing {}
+  for at in 1..200 by 2 {
+    drawing.outlines.push(Outline { unit: "a", boundary: box(at, 0, at + 1, 201) })
+    drawing.outlines.push(Outline { unit: "b", boundary: box(0, at, 201, at + 1) })
+  }
+
+  bounds = Rectangle { west: 0, south: 0, east: 201, north: 201 }
+  expect find_flaws(drawing, bounds) fails error.Error { status: 422, .. }
+}

@@ -1,7 +1,10 @@
 import tasks
 import server/scenarios { kill, start }
-import /src/scenes { draft_body, draw, new_class, refusal, with_server }
-import /src/sketches { beds }
+import /src/scenes {
+  adjustment_body, assign_sheet, draft_body, draw, edge_path, new_class, new_sheet, refusal,
+  with_server,
+}
+import /src/sketches { beds, square_at }
 
 with scenarios
 
@@ -134,5 +137,31 @@ test "the picture has the map's credits and disputes, and escapes what people wr
     expect svg.contains("West: mapped by ann and al") and svg.contains("Dispute 1: Try acid.")
     expect svg.contains("M500,185L500,50")
     expect not svg.contains("<script>")
+  })
+}
+
+test "a sheet that straddles two others has to meet both" {
+  with_server(() => {
+    class = new_class()
+    north = assign_sheet(class.ida, class.camp, new_sheet("North", square_at(50, 100), ["bo"]))
+    _ = draw(class.ann, class.west, "a: 0,0 70,0 70,100 0,100; b: 70,0 100,0 100,100 70,100")
+    _ = draw(class.bo, class.east, "{beds(100, "b")}; fault: 120,50 120,100")
+    _ = draw(
+      class.bo,
+      north,
+      "a: 50,100 75,100 50,200; b: 75,100 150,100 150,200 50,200; fault: 117,100 99,150",
+    )
+    for sheet in [class.west, class.east] { expect class.publish(sheet).status() == 204 }
+    for sheet in [class.west, class.east] {
+      expect refusal(class.publish(north)) == "409 unsettled_edge"
+      edge = edge_path(north, sheet)
+      body = adjustment_body(class.ida.get(edge).text_at("differences.0.id"))
+      expect class.ida.post("{edge}/adjustments", body).json_at("differences") == "[]"
+    }
+
+    expect class.publish(north).status() == 204
+    map = class.ida.get("{class.camp}/map")
+    expect map.int_at("areas.size") == 2 and map.int_at("areas.1.credits.size") == 3
+    expect map.json_at("faults.1.trace.0") == "[120,100]"
   })
 }
