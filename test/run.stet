@@ -26,19 +26,39 @@ fn start() -> exec.Child {
   server
 }
 
-// Two units that meet in a zigzag, with 5,000 points between them. The contact reaches the east
-// side 4 m further north than it leaves the west.
-fn zigzag(bounds: Rectangle) -> Drawing {
-  var contact: List<Point> = [Point { x: bounds.west, y: 50_000 }]
-  for i in 1..2497 {
-    contact.push(Point { x: bounds.west + 40 * i, y: i % 2 * 90_000 + i })
+// A zigzag across the sheet, which reaches the east side 4 m further north than it leaves the west.
+fn contact(bounds: Rectangle, legs: Int) -> List<Point> {
+  var points: List<Point> = [Point { x: bounds.west, y: 50_000 }]
+  for i in 1..legs {
+    points.push(Point { x: bounds.west + 40 * i, y: i % 2 * 90_000 + i })
   }
 
-  contact.push(Point { x: bounds.east, y: 50_004 })
-  corners = bounds.corners()
-  shale = Outline { unit: "shale", boundary: contact + [corners[1], corners[0]] }
-  sand = Outline { unit: "sand", boundary: contact + [corners[2], corners[3]] }
+  points + [Point { x: bounds.east, y: 50_004 }]
+}
+
+// 5,000 points in two outlines, which is the slowest kind of drawing to check.
+fn long_outlines(bounds: Rectangle) -> Drawing {
+  (line, corners) = (contact(bounds, 2497), bounds.corners())
+  shale = Outline { unit: "shale", boundary: line + [corners[1], corners[0]] }
+  sand = Outline { unit: "sand", boundary: line + [corners[2], corners[3]] }
   Drawing { outlines: [shale, sand] }
+}
+
+// 5,000 points in 1,250 outlines, which the map has to join.
+fn many_outlines(bounds: Rectangle) -> Drawing {
+  line = contact(bounds, 625)
+  var drawing = Drawing {}
+  for i in 1..line.size {
+    for (unit, y) in [("shale", bounds.south), ("sand", bounds.north)] {
+      (from, to) = (line[i - 1], line[i])
+      drawing.outlines.push(Outline {
+        unit,
+        boundary: [from, to, Point { x: to.x, y }, Point { x: from.x, y }],
+      })
+    }
+  }
+
+  drawing
 }
 
 fn with_json(method: Str, body: Str) -> web.Request {
@@ -59,9 +79,10 @@ fn publish_largest_camp(api: web.Client) -> Text {
 
     new_sheet = NewSheet { name: "Sheet {i}", bounds, pair: ["ann"] }
     sheet = api.post_json<Found>("/camps/{camp}/sheets", json.encode(new_sheet)).id
+    drawing = if i < 3 { long_outlines(bounds) } else { many_outlines(bounds) }
     _ = api.request("/sheets/{sheet}/draft", with_json("PUT", json.encode(NewDraft {
       revision: 0,
-      drawing: zigzag(bounds),
+      drawing,
     })))
 
     if previous is some(neighbor) {
