@@ -4,6 +4,7 @@
 - **Is "release" the same as publishing a sheet?** Taken as two steps. The instructor publishes sheets one at a time, and then releases the class map, so a pair that finishes early can't be copied.
 - **Who may see a released map?** Taken as the camp's instructor and students, since it has students' names on it.
 - **Who is an instructor?** Anyone may join and start a camp, and is that camp's instructor. They may give a sheet to any account by name, without its consent.
+- **Is there a shared legend?** Taken as no. Students name their own units, and names are compared exactly, since `Tr` and `TR` can be different units. A misspelling shows up as a different identification.
 
 ## Rules that must always hold
 1. Two published sheets that adjoin agree all along their shared edge, on rock units and on faults, except where the map shows a marked dispute.
@@ -12,3 +13,18 @@
 4. A published sheet has no gap and no overlap, and doesn't change while it's published.
 5. Only my partner and I draw on our sheet, and neither of us overwrites the other unawares. Only our instructor adjusts, disputes, publishes and releases.
 6. The class map shows each piece of published ground once, as the unit that its pair named, and credits that pair.
+
+## Other rules
+- A "pair" is one to three students, so that an odd class fits. A student may have several sheets. The pair can be changed while the sheet is unpublished, and the credit goes to the current pair.
+- A sheet's bounds never change, and it can be deleted only until someone draws on it. Camps and accounts aren't deleted.
+- Sheets that touch only at a corner aren't neighbors, and areas that touch only at a point aren't joined.
+- An outline encloses one piece of ground. It may touch itself or its holes only where both lines have a point. A drawing that breaks this, or leaves its sheet, isn't saved.
+- The outline of a gap or an overlap is rounded to whole meters, but its area isn't.
+- A fault meets an edge wherever it has a point on it, even at the edge's very end.
+- A displaced contact or fault that touches or lies in a different identification is part of that one difference.
+- An adjustment only slides points along the shared edge, and never moves one that's at the edge's end. A fault and a contact at the same point move together.
+- An offered adjustment is still refused if a moved contact would run into another.
+- Saving a draft undoes that sheet's adjustments. The neighbor keeps its own.
+- The limit can't be lowered below a move that stands.
+- A dispute stands only while both sheets say what they said on its stretch when it was marked. It can't be withdrawn while two published sheets need it.
+- Only published neighbors hold a sheet back. Sheets can be published and unpublished after the release, the release can be taken back, and an unpublished draft stays private throughout.
