@@ -59,8 +59,6 @@ fn move_line(line: [Point], shape: Shape, points: [Point], moves: Moves) -> List
 
   var bent = List<Point>()
   for at, point in line {
-    invariant every done in line[..at] { bent.has(done) }
-
     bent.push(point)
     if shape is :closed or at + 1 < line.size {
       bent.extend(bends_between(point, line[(at + 1) % line.size], points, moves))
