@@ -3,7 +3,14 @@
 import ./edge { Edge, Run }
 import ./geometry/border { Span }
 
-pub fn agree_outside(first: Edge, second: Edge, disputed: [Span]) -> Bool {
+pub fn agree_outside(first: Edge, second: Edge, whole: Span, disputed: [Span]) -> Bool {
+  // Both edges give every meter a unit, so neither can pass by leaving one out.
+  claim if result {
+    every meter in whole.from..whole.to {
+      (any one in first.runs { one.has(meter) }) and (any other in second.runs { other.has(meter) })
+    }
+  }
+
   // No meter of the border has two different units, unless it's in a dispute.
   claim if result {
     every one in first.runs {
@@ -25,7 +32,12 @@ pub fn agree_outside(first: Edge, second: Edge, disputed: [Span]) -> Bool {
     }
   }
 
-  first.runs.all(one => second.runs.all(other => runs_agree(one, other, disputed)))
+  // Two edges that say the same need no dispute.
+  claim if first == second and first.fills(whole) { result }
+
+  first.fills(whole)
+    and second.fills(whole)
+    and first.runs.all(one => second.runs.all(other => runs_agree(one, other, disputed)))
     and faults_continue(first, second, disputed)
     and faults_continue(second, first, disputed)
 }

@@ -94,8 +94,10 @@ pub fn Seam.withdraw_dispute(edit self, id: Str) {
 fn Seam.disputed_spans(self) -> List<Span> { @disputes.map(dispute => dispute.excerpt.span) }
 
 pub fn Seam.is_settled_in(self, excerpt: Excerpt) -> Bool {
-  agree_outside(excerpt.first, excerpt.second, @disputed_spans())
+  agree_outside(excerpt.first, excerpt.second, excerpt.span, @disputed_spans())
 }
 
 // Whether the sheets agree wherever no dispute is marked.
-pub fn Seam.is_settled(self) -> Bool { agree_outside(@first.edge, @second.edge, @disputed_spans()) }
+pub fn Seam.is_settled(self) -> Bool {
+  agree_outside(@first.edge, @second.edge, @border.span, @disputed_spans())
+}
