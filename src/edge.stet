@@ -1,8 +1,7 @@
 // What one sheet says along a border. This is all that its neighbors are shown of it.
-import ./drawing { Drawing }
+import ./drawing { Drawing, Outline }
 import ./geometry/border { Border, Span }
-import ./geometry/boundary { net_sides }
-import ./geometry/plane { Coordinate }
+import ./geometry/plane { Coordinate, Point }
 
 pub data Run { from: Coordinate, to: Coordinate, unit: Text }
 
@@ -13,9 +12,11 @@ pub spec fn Run.has(self, meter: Int) -> Bool { @from <= meter < @to }
 // `faults` has the positions where a fault has a point on the border.
 pub data Edge { runs: List<Run>, faults: List<Coordinate> }
 
-pub spec fn Edge.says(self, unit: Str, meter: Int) -> Bool {
-  any run in @runs { run.has(meter) and run.unit == unit }
+spec fn runs_say(runs: [Run], unit: Str, meter: Int) -> Bool {
+  any run in runs { run.has(meter) and run.unit == unit }
 }
+
+pub spec fn Edge.says(self, unit: Str, meter: Int) -> Bool { runs_say(@runs, unit, meter) }
 
 // Whether the runs go from one end of the span to the other, each beginning where the last ended.
 pub fn Edge.fills(self, span: Span) -> Bool {
@@ -46,36 +47,203 @@ pub fn Edge.fills(self, span: Span) -> Bool {
   reached == span.to
 }
 
-// The drawing has to be complete.
+// Whether the side from `one` to `other` lies along this meter of the border.
+spec fn lies_on(one: Point, other: Point, border: Border, meter: Int) -> Bool {
+  border.position_of(one) is some(from)
+    and border.position_of(other) is some(to)
+    and min(from, to) <= meter < max(from, to)
+}
+
+spec fn sides_on(ring: [Point], border: Border, meter: Int) -> Int {
+  range_list(0, ring.size).count(i => lies_on(ring[i], ring[(i + 1) % ring.size], border, meter))
+}
+
+// Whoever steps onto the sheet over this meter is inside the outline if they've crossed an odd
+// number of its sides.
+spec fn reaches(outline: Outline, border: Border, meter: Int) -> Bool {
+  of_holes = outline.holes.sum(hole => sides_on(hole, border, meter))
+  (sides_on(outline.boundary, border, meter) + of_holes) % 2 == 1
+}
+
+pub spec fn has_unit_at(drawing: Drawing, border: Border, unit: Str, meter: Int) -> Bool {
+  any outline in drawing.outlines { outline.unit == unit and reaches(outline, border, meter) }
+}
+
+pub spec fn has_fault_at(drawing: Drawing, border: Border, at: Coordinate) -> Bool {
+  any fault in drawing.faults { fault.has(border.point(at)) }
+}
+
+// If the drawing is complete, the edge fills the border's span.
 pub fn edge_of(drawing: Drawing, border: Border) -> Edge {
+  // Each meter of the border has the unit that's drawn there, and no other.
+  claim every meter in border.span.from..border.span.to {
+    every unit: Text {
+      result.says(unit, meter) == has_unit_at(drawing, border, unit, meter)
+    }
+  }
+
+  // It has each fault that reaches the border, and no other.
+  claim every at: Coordinate {
+    result.faults.has(at) == (border.span.has(at) and has_fault_at(drawing, border, at))
+  }
+
   whole_side = Edge { runs: runs_along(drawing, border), faults: faults_along(drawing, border) }
   whole_side.within(border.span)
 }
 
 fn runs_along(drawing: Drawing, border: Border) -> List<Run> {
-  var parts = List<Run>()
-  for outline in drawing.outlines {
-    in_line = outline.sides().filter(
-      side => border.position_of(side.from) is not none and border.position_of(side.to) is not none
-    )
-    for side in net_sides(in_line) {
-      ends = [side.segment.from, side.segment.to].filter_map(point => border.position_of(point))
-      parts.push(Run { from: min(ends[0], ends[1]), to: max(ends[0], ends[1]), unit: outline.unit })
+  claim every meter: Coordinate {
+    every unit: Text {
+      runs_say(result, unit, meter) == has_unit_at(drawing, border, unit, meter)
     }
   }
 
+  var parts = List<Run>()
+  for at, outline in drawing.outlines {
+    invariant every meter: Coordinate {
+      every unit: Text {
+        runs_say(parts, unit, meter) == any i in 0..at {
+          drawing.outlines[i].unit == unit and reaches(drawing.outlines[i], border, meter)
+        }
+      }
+    }
+
+    parts.extend(runs_of(outline, border))
+  }
+
+  spec unsorted = parts
   parts.sort_by(part => part.from)
+  prove every meter: Coordinate {
+    every unit: Text {
+      runs_say(parts, unit, meter) == runs_say(unsorted, unit, meter)
+    }
+  }
+
+  joined(parts)
+}
+
+fn runs_of(outline: Outline, border: Border) -> List<Run> {
+  claim every run in result { run.unit == outline.unit }
+  claim every meter: Coordinate {
+    (any run in result { run.has(meter) }) == reaches(outline, border, meter)
+  }
+
+  var ends = ends_of_sides(outline.boundary, border)
+  for at, hole in outline.holes {
+    invariant ends.size % 2 == 0
+    invariant every meter: Coordinate {
+      ends_up_to(ends, meter) % 2
+        == (
+          sides_on(outline.boundary, border, meter)
+            + outline.holes[..at].sum(it => sides_on(it, border, meter))
+        ) % 2
+    }
+
+    ends.extend(ends_of_sides(hole, border))
+  }
+
+  spec unsorted = ends
+  ends.sort()
+  prove every meter: Coordinate { ends_up_to(ends, meter) == ends_up_to(unsorted, meter) }
+  paired(ends, outline.unit)
+}
+
+// An outline may double back along the border, so a run goes from each odd end to the next, and
+// needn't be one side. It may be empty.
+fn paired(ends: [Coordinate], unit: Str) -> List<Run> {
+  proved require ends.is_sorted() and ends.size % 2 == 0
+  claim every run in result { run.unit == unit }
+  claim every meter: Coordinate {
+    (any run in result { run.has(meter) }) == (ends_up_to(ends, meter) % 2 == 1)
+  }
+
   var runs = List<Run>()
-  for part in take parts {
-    if runs.last()?.unit == part.unit { runs[runs.size - 1].to = part.to } else { runs.push(part) }
+  for i in 0..ends.size / 2 {
+    invariant every meter: Coordinate {
+      (any run in runs { run.has(meter) })
+        == (ends_up_to(ends, meter) % 2 == 1 and ends_up_to(ends, meter) < 2 * i)
+    }
+
+    (from, to) = (ends[2 * i], ends[2 * i + 1])
+    prove every meter: Coordinate {
+      (from <= meter < to) == (ends_up_to(ends, meter) == 2 * i + 1)
+    } by {
+      sorted_ends(ends, meter)
+    }
+
+    runs.push(Run { from, to, unit })
+  }
+
+  runs
+}
+
+spec fn ends_up_to(ends: [Coordinate], meter: Int) -> Int { ends.count(end => end <= meter) }
+
+proof fn sorted_ends(ends: [Coordinate], meter: Int) {
+  require ends.is_sorted()
+  claim every i in 0..ends.size { (ends[i] <= meter) == (i < ends_up_to(ends, meter)) }
+
+  if ends.size > 0 { sorted_ends(ends[..ends.size - 1], meter) }
+}
+
+// Both ends of each side that's in line with the border.
+fn ends_of_sides(ring: [Point], border: Border) -> List<Coordinate> {
+  claim result.size % 2 == 0
+  claim every meter: Coordinate {
+    ends_up_to(result, meter) % 2 == sides_on(ring, border, meter) % 2
+  }
+
+  var ends = List<Coordinate>()
+  for at, point in ring {
+    invariant ends.size % 2 == 0
+    invariant every meter: Coordinate {
+      ends_up_to(ends, meter) % 2
+        == range_list(0, at).count(i => lies_on(ring[i], ring[(i + 1) % ring.size], border, meter))
+          % 2
+    }
+
+    from = border.position_of(point) else continue
+    to = border.position_of(ring[(at + 1) % ring.size]) else continue
+    ends.extend([from, to])
+  }
+
+  ends
+}
+
+// Makes one run of those that follow each other with the same unit, and drops empty ones.
+fn joined(parts: [Run]) -> List<Run> {
+  claim every meter: Coordinate {
+    every unit: Text {
+      runs_say(result, unit, meter) == runs_say(parts, unit, meter)
+    }
+  }
+
+  var runs = List<Run>()
+  for at, part in parts {
+    invariant every run in runs { run.from < run.to }
+    invariant every meter: Coordinate {
+      every unit: Text {
+        runs_say(runs, unit, meter) == runs_say(parts[..at], unit, meter)
+      }
+    }
+
+    if part.to <= part.from { continue }
+    if runs.last() is some(last) and last.to == part.from and last.unit == part.unit {
+      runs[runs.size - 1].to = part.to
+    } else {
+      runs.push(part)
+    }
   }
 
   runs
 }
 
 fn faults_along(drawing: Drawing, border: Border) -> List<Coordinate> {
+  claim every at: Coordinate { result.has(at) == has_fault_at(drawing, border, at) }
+
   var positions =
     drawing.faults.flat_map(fault => fault.filter_map(point => border.position_of(point)))
+  prove every at in positions { has_fault_at(drawing, border, at) }
   positions.sort()
   positions.dedup()
   positions

@@ -1,4 +1,5 @@
-import ./sketches { sketch }
+import ./coverage { is_complete }
+import ./sketches { AnyFan, edge_from, fan_bounds, rim_of, sketch }
 
 fn east_edge(text: Str, from: Int, to: Int) -> Edge {
   edge_of(sketch(text), Border { direction: :north_south, at: 100, span: Span { from, to } })
@@ -26,4 +27,33 @@ test "an east-west border is measured in x" {
   border = Border { direction: :east_west, at: 0, span: Span { from: 0, to: 100 } }
   edge = edge_of(sketch("a: 0,0 30,0 0,100; b: 30,0 100,0 100,100 0,100; fault: 5,0 9,9"), border)
   expect edge.runs.map(run => run.to) == [30, 100] and edge.faults == [5]
+}
+
+test "an outline that doubles back along the border has no ground there" {
+  drawing = "a: 0,0 100,0 100,60 100,40 0,40; b: 0,40 100,40 100,30 100,100 0,100"
+  expect east_edge(drawing, 0, 100) == edge_from("a 40 b")
+}
+
+test "a hole that opens onto the border is left to the outline that fills it" {
+  notch = "100,40 100,60 90,50"
+  drawing = "a: 0,0 100,0 100,40 100,60 100,100 0,100 / {notch}; b: {notch}"
+  expect east_edge(drawing, 0, 100) == edge_from("a 40 b 60 a")
+}
+
+test "a run doesn't bridge a gap" {
+  expect east_edge("a: 0,0 100,0 100,40; a: 0,0 100,41 100,100", 0, 100).runs.size == 2
+}
+
+test "each side of a complete drawing reads back as it was drawn" (
+  fan: AnyFan,
+  column: i8,
+  row: i8,
+) {
+  bounds = fan_bounds(column, row)
+  drawing = fan.drawing(bounds)
+  expect is_complete(drawing, bounds)
+  for side, border in rim_of(bounds) {
+    edge = edge_of(drawing, border)
+    expect edge == fan.edge(bounds, side) and edge.fills(border.span)
+  }
 }

@@ -2,7 +2,8 @@
 import ./camp { Sheet, Student }
 import ./drawing { Drawing, Outline, Ring }
 import ./edge { Edge, Run }
-import ./geometry/plane { Coordinate, Rectangle }
+import ./geometry/border { Border, Span }
+import ./geometry/plane { Coordinate, Point, Rectangle }
 import ./geometry/shapes { points }
 
 pub fn square_at(west: Int, south: Int) -> Rectangle {
@@ -71,4 +72,58 @@ pub fn level_beds(west: Int, edge: Edge) -> Text {
   edge.runs
     .map((Run { from, to, unit }) => "{unit}: {west},{from} {east},{from} {east},{to} {west},{to}")
     .join("; ")
+}
+
+// A generated drawing that fills a 200 m square. Each side has an `AnyEdge` at twice its scale,
+// whose contacts and faults run to the center. A wedge is cut across the middle if `cuts` has the
+// position where it begins, which puts corners partway along the sides of the wedges next to it.
+pub data AnyFan { sides: [AnyEdge; 4], cuts: List<Crowded>, is_reversed: Bool }
+
+pub fn fan_bounds(column: Int, row: Int) -> Rectangle {
+  (west, south) = (200 * column, 200 * row)
+  Rectangle { west, south, east: west + 200, north: south + 200 }
+}
+
+// The west, east, south and north sides.
+pub fn rim_of(bounds: Rectangle) -> List<Border> {
+  Rectangle { west, south, east, north } = bounds
+  (xs, ys) = (Span { from: west, to: east }, Span { from: south, to: north })
+  [west, east].map(at => Border { direction: :north_south, at, span: ys })
+    + [south, north].map(at => Border { direction: :east_west, at, span: xs })
+}
+
+// What the drawing is meant to say on one of its sides.
+pub fn AnyFan.edge(self, bounds: Rectangle, side: Int) -> Edge {
+  (edge, start) = (@sides[side].edge(), rim_of(bounds)[side].span.from)
+  Edge {
+    runs: edge.runs.map(run => Run { ..run, from: start + 2 * run.from, to: start + 2 * run.to }),
+    faults: edge.faults.map(at => Coordinate(start + 2 * at)),
+  }
+}
+
+fn halfway(a: Point, b: Point) -> Point { Point { x: (a.x + b.x) / 2, y: (a.y + b.y) / 2 } }
+
+pub fn AnyFan.drawing(self, bounds: Rectangle) -> Drawing {
+  center = halfway(bounds.corners()[0], bounds.corners()[2])
+  var drawing = Drawing {}
+  for side, border in rim_of(bounds) {
+    edge = @edge(bounds, side)
+    for at in edge.faults { drawing.faults.push([border.point(at), center]) }
+    for Run { from, to, unit } in edge.runs {
+      (a, b) = (border.point(from), border.point(to))
+      (near_a, near_b) = (halfway(a, center), halfway(b, center))
+      rings: List<Ring> = if @cuts.any(cut => border.span.from + 2 * cut == from) {
+        [[center, near_a, near_b], [near_a, a, b, near_b]]
+      } else {
+        [[center, a, b]]
+      }
+
+      for ring in rings {
+        boundary = if @is_reversed { ring.reversed() } else { ring }
+        drawing.outlines.push(Outline { unit, boundary })
+      }
+    }
+  }
+
+  drawing
 }
