@@ -34,6 +34,13 @@ test "a side bends at another outline's corner" {
   expect draft.slid(40, 44).adjusted.outlines[0].boundary == points("0,0 100,0 100,44 70,40 0,40")
 }
 
+test "a line whose ends both move bends at the corner nearest to each" {
+  spurs = "fault: 70,40 70,50; fault: 50,40 50,50; fault: 20,40 20,50"
+  steps = Map.of(points("0,40 100,40"), from => (from, Point { ..from, y: 44 }))
+  moved = draft_of("{beds(0, "a")}; fault: 0,40 100,40; {spurs}").moved(steps, square_at(0, 0), 10)
+  expect moved.adjusted.faults[0] == points("0,44 20,40 70,40 100,44")
+}
+
 test "a contact may pass a point that's only on the rim" {
   expect draft_of("a: 0,0 100,0 100,40 0,40; b: 0,40 100,40 100,42 100,100 0,100").refusal(40, 44)
     == "none"

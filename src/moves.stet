@@ -9,16 +9,53 @@ pub fn destination(moves: Moves, point: Point) -> Point { moves.get(point) else 
 
 pub fn as_segments(moves: Moves) -> List<Segment> { moves.map((from, to) => Segment { from, to }) }
 
-// Every point of `line` is in `moved`, at its destination.
-pub spec fn follows(moved: [Point], line: [Point], moves: Moves) -> Bool {
-  every point in line { moved.has(destination(moves, point)) }
+type Shape = open | closed
+
+// The far end of the side that leaves line[at]. An open line's last side has no length.
+fn next_point(line: [Point], shape: Shape, at: Size) -> Point {
+  require at < line.size
+
+  if at + 1 < line.size { line[at + 1] } else if shape is :closed { line[0] } else { line[at] }
 }
 
-pub spec fn outline_follows(moved: Outline, outline: Outline, moves: Moves) -> Bool {
+// Whether these are at most two points on the side, in order along it.
+spec fn are_bends(bends: [Point], from: Point, to: Point) -> Bool {
+  bends.size <= 2
+    and (every bend in bends { bend.is_between(from, to) })
+    and if bends.size == 2 { progress(bends[0], from, to) <= progress(bends[1], from, to) }
+}
+
+// Whether `moved` is the destinations of the line's first `count` points, in order, with nothing
+// after each but bends on the side that was drawn from it.
+spec fn follows_first(
+  moved: [Point],
+  line: [Point],
+  shape: Shape,
+  moves: Moves,
+  count: Int,
+) -> Bool {
+  decreases count
+
+  if not (0 < count <= line.size) { return moved.is_empty() }
+  (point, next) = (line[count - 1], next_point(line, shape, count - 1))
+  any at in 0..moved.size {
+    moved[at] == destination(moves, point)
+      and are_bends(moved[at + 1..], point, next)
+      and follows_first(moved[..at], line, shape, moves, count - 1)
+  }
+}
+
+spec fn follows(moved: [Point], line: [Point], shape: Shape, moves: Moves) -> Bool {
+  follows_first(moved, line, shape, moves, line.size)
+}
+
+spec fn outline_follows(moved: Outline, outline: Outline, moves: Moves) -> Bool {
   moved.unit == outline.unit
-    and follows(moved.boundary, outline.boundary, moves)
+    and follows(moved.boundary, outline.boundary, :closed, moves)
     and moved.holes.size == outline.holes.size
-    and every i in 0..outline.holes.size { follows(moved.holes[i], outline.holes[i], moves) }
+    and every i in 0..outline.holes.size {
+      follows(moved.holes[i], outline.holes[i], :closed, moves)
+    }
 }
 
 pub spec fn drawing_follows(moved: Drawing, drawing: Drawing, moves: Moves) -> Bool {
@@ -27,7 +64,9 @@ pub spec fn drawing_follows(moved: Drawing, drawing: Drawing, moves: Moves) -> B
     and (every i in 0..drawing.outlines.size {
       outline_follows(moved.outlines[i], drawing.outlines[i], moves)
     })
-    and (every i in 0..drawing.faults.size { follows(moved.faults[i], drawing.faults[i], moves) })
+    and (every i in 0..drawing.faults.size {
+      follows(moved.faults[i], drawing.faults[i], :open, moves)
+    })
 }
 
 pub fn apply(drawing: Drawing, moves: Moves) -> Drawing {
@@ -50,29 +89,45 @@ fn move_outline(outline: Outline, points: [Point], moves: Moves) -> Outline {
   }
 }
 
-type Shape = open | closed
-
 // Another outline may have a corner partway along a side. If the whole side swung with its end, it
 // would leave that corner behind and open a gap, so it bends at the nearest one instead.
 fn move_line(line: [Point], shape: Shape, points: [Point], moves: Moves) -> List<Point> {
-  claim follows(result, line, moves)
+  claim follows(result, line, shape, moves)
 
-  var bent = List<Point>()
+  var moved = List<Point>()
   for at, point in line {
-    bent.push(point)
-    if shape is :closed or at + 1 < line.size {
-      bent.extend(bends_between(point, line[(at + 1) % line.size], points, moves))
-    }
+    invariant follows_first(moved, line, shape, moves, at)
+
+    spec before = moved
+    bends = bends_between(point, next_point(line, shape, at), points, moves)
+    moved.push(destination(moves, point))
+    moved.extend(bends)
+    prove moved[..before.size] == before and moved[before.size + 1..] == bends
+    prove moved[before.size] == destination(moves, point)
   }
 
-  bent.map(point => destination(moves, point))
+  moved
 }
 
 fn bends_between(from: Point, to: Point, points: [Point], moves: Moves) -> List<Point> {
-  [(from, to), (to, from)].filter_map(((end, other_end)) => {
-    swings = end.to(destination(moves, end)).cross(end.to(other_end)) != 0
-    if not swings { return none }
-    on_side = points.filter(point => point.is_between(end, other_end))
-    on_side.min_by(point => end.to(point).dot(end.to(other_end)))
-  })
+  claim are_bends(result, from, to)
+
+  (start_swings, end_swings) = (swings(from, to, moves), swings(to, from, moves))
+  if not start_swings and not end_swings { return [] }
+  on_side = points.filter(point => point.is_between(from, to))
+  var bends = List<Point>()
+  if start_swings and on_side.min_by(it => progress(it, from, to)) is some(bend) {
+    bends.push(bend)
+  }
+
+  if end_swings and on_side.max_by(it => progress(it, from, to)) is some(bend) { bends.push(bend) }
+  bends
 }
+
+// Whether `end` moves off the line of its side.
+fn swings(end: Point, other_end: Point, moves: Moves) -> Bool {
+  end.to(destination(moves, end)).cross(end.to(other_end)) != 0
+}
+
+// This grows as the point goes along the side.
+fn progress(point: Point, from: Point, to: Point) -> Int { from.to(point).dot(from.to(to)) }

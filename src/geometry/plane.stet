@@ -25,6 +25,13 @@ pub fn Point.to(self, other: Point) -> Vector { Vector { x: other.x - @x, y: oth
 
 // Whether the point is on the segment from `one` to `other`, and at neither end.
 pub fn Point.is_between(self, one: Point, other: Point) -> Bool {
+  claim result
+    == ((@x - one.x) * (other.y - one.y) == (@y - one.y) * (other.x - one.x)
+      and min(one.x, other.x) <= @x <= max(one.x, other.x)
+      and min(one.y, other.y) <= @y <= max(one.y, other.y)
+      and self != one
+      and self != other)
+
   @to(one).cross(@to(other)) == 0 and @to(one).dot(@to(other)) < 0
 }
 
