@@ -28,7 +28,17 @@ pub fn Draft.new(revision: Int, drawn: Drawing, bounds: Rectangle) -> Draft {
 }
 
 pub fn Draft.is_within(self, limit: Limit) -> Bool {
+  claim result
+    == every from, to in @moves { (to.x - from.x).abs() + (to.y - from.y).abs() <= limit }
+
   @moves.all((from, to) => from.grid_distance(to) <= limit)
+}
+
+// Whether `moves` accounts for all that differs between what was drawn and what's published.
+pub fn Draft.matches_moves(self) -> Bool {
+  claim if result { drawing_follows(@adjusted, @drawn, @moves) }
+
+  @adjusted == apply(@drawn, @moves)
 }
 
 // Makes more moves in a complete draft. `steps` start from where the points are now.

@@ -8,6 +8,9 @@ fn Draft.slid(self, from: Int, to: Int) -> Draft {
   @moved(Map.of_pairs([(Point { x: 100, y: from }, Point { x: 100, y: to })]), square_at(0, 0), 10)
 }
 
+// A draft that no code should make, whose other fields don't describe what would be published.
+pub fn forged(draft: Draft, adjusted: Drawing) -> Draft { Draft { ..draft, adjusted } }
+
 fn Draft.refusal(self, from: Int, to: Int) -> Text {
   _ = @slid(from, to) catch e { return e.client_code() }
   "none"

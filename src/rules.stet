@@ -30,7 +30,10 @@ fn check_authors(before: State, after: State, edit tx: Tx) {
 // This can be broken by moving a point, or by lowering the limit.
 fn check_limits(before: State, after: State, edit tx: Tx) {
   drafts_fit = after.drafts.all_changes(before.drafts, (sheet_id, _, now) => {
-    now is some(draft) and after.camp_of(sheet_id) is some(camp) and draft.is_within(camp.limit)
+    now is some(draft)
+      and after.camp_of(sheet_id) is some(camp)
+      and draft.is_within(camp.limit)
+      and draft.matches_moves()
   })
 
   limits_fit = after.camps.all_changes(before.camps, (_, was, now) => {

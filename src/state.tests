@@ -1,5 +1,6 @@
 // These tests break each rule in `State.rules` on purpose. The routes never do, so nothing else
 // would notice if a rule were weakened or removed.
+import ./draft { forged }
 import ./geometry/plane { Point }
 import ./sketches { beds, sheet_for, sketch, square_at }
 
@@ -95,6 +96,18 @@ test "no point is moved beyond the limit" {
   start.slide(45)
   expect broken_rule(start, "ida", state => state.edit_camp(camp => camp.limit = 5)) == ""
   expect broken_rule(start, "ida", state => state.edit_camp(camp => camp.limit = 4)) == rule
+}
+
+// Changes what would be published of the west sheet, and leaves the rest of its draft alone.
+fn State.forge(edit self, text: Str) {
+  @save_draft("west", forged(@work_for("ida", "west").draft, sketch(text)))
+}
+
+test "what's published can't stray from the recorded moves" {
+  var start = with_beds("a 40 b", "a")
+  if each(false, true) { start.slide(45) }
+  expect broken_rule(start, "ida", state => state.forge(beds(0, "a 70 b")))
+    == "no point is moved beyond the limit"
 }
 
 const map_rule = "published sheets are complete, and agree or dispute"
