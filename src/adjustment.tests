@@ -1,6 +1,10 @@
+import ./coverage { Flaws, find_flaws }
 import ./draft { Draft, Work }
-import ./edge { Edge }
-import ./sketches { AnyEdge, edge_from, level_beds, sheet_for, sketch, square_at }
+import ./edge { Edge, edge_of }
+import ./geometry/plane { Point, Rectangle }
+import ./sketches {
+  AnyEdge, AnyFan, edge_from, fan_bounds, level_beds, rim_of, sheet_for, sketch, square_at,
+}
 
 fn work_with(west: Int, edge: Edge) -> Work {
   faults = edge.faults.map(at => "; fault: {west},{at} {west + 100},{at}").join("")
@@ -72,4 +76,100 @@ test "each adjustment removes its difference, within the limit" (
       expect adjusted[i].x == point.x and (adjusted[i].y - point.y).abs() <= limit
     }
   }
+}
+
+// Four sheets in a square, numbered from the southwest, and the pairs of them that adjoin.
+type Quarter = Int where 0 <= it <= 3
+const adjoining = [(0, 1), (0, 2), (1, 3), (2, 3)]
+
+fn quarter_with(at: Quarter, fan: AnyFan) -> Work {
+  sheet = sheet_for("ann", "{at}", fan_bounds(at % 2 - 1, at / 2 - 1))
+  Work { sheet, draft: Draft(1, fan.drawing(sheet.bounds), sheet.bounds) }
+}
+
+// Reads only the two lines, and not the record of moves.
+fn expect_near(adjusted: [Point], drawn: [Point], bounds: Rectangle, limit: Int) {
+  var next = 0
+  for point in adjusted {
+    if rim_of(bounds).any(side => side.position_of(point) is not none) {
+      (east, north) = (point.x - drawn[next].x, point.y - drawn[next].y)
+      expect east * north == 0 and east * east + north * north <= limit * limit
+      next += 1
+    } else if drawn.get(next) == point {
+      next += 1
+    } else {
+      expect point.is_between(drawn[next - 1], drawn[next % drawn.size])
+    }
+  }
+
+  expect next == drawn.size
+}
+
+fn expect_sound(work: Work, limit: Int) {
+  (drawn, adjusted, bounds) = (work.draft.drawn, work.draft.adjusted, work.sheet.bounds)
+  expect adjusted.validate(bounds) succeeds
+  expect find_flaws(adjusted, bounds) == Flaws { gaps: [], overlaps: [] }
+  for at, outline in drawn.outlines {
+    expect_near(adjusted.outlines[at].boundary, outline.boundary, bounds, limit)
+  }
+
+  for at, fault in drawn.faults { expect_near(adjusted.faults[at], fault, bounds, limit) }
+}
+
+// Returns none if the moves would tangle the sheet.
+fn moved_along(border: Border, work: Work, steps: Moves, limit: Int) -> Work? {
+  draft = work.draft.moved(steps, work.sheet.bounds, limit) catch e {
+    // Straight contacts keep their order. One can only run into the corner of a cut wedge.
+    is_cut = work.draft.drawn.outlines.any(outline => outline.boundary.size == 4)
+    if e.client_code() == "would_tangle" and is_cut { return none }
+    fail e
+  }
+
+  for side in rim_of(work.sheet.bounds).filter(side => side != border) {
+    expect edge_of(draft.adjusted, side) == edge_of(work.draft.adjusted, side)
+  }
+
+  Work { ..work, draft }
+}
+
+fn adjust_every_edge(edit works: List<Work>, limit: Int, only: Mover?) {
+  for (a, b) in adjoining {
+    for difference in Seam(works[a], works[b], limit).differences() {
+      seam = Seam(works[b], works[a], limit)
+      adjustment = propose(seam, difference, only) else continue
+      first = moved_along(seam.border, works[a], adjustment.first, limit) else continue
+      second = moved_along(seam.border, works[b], adjustment.second, limit) else continue
+      after = Seam(first, second, limit).excerpt(difference.span)
+      expect after.first == after.second
+      (works[a], works[b]) = (first, second)
+    }
+  }
+
+  for work in works { expect_sound(work, limit) }
+}
+
+test "sheets that are adjusted on two edges, again and again, stay whole and within the limit" (
+  fans: [AnyFan; 4],
+  redrawn: [(Quarter, AnyFan, Mover?); 3],
+  limit: SmallLimit,
+) {
+  var works = List.filled_by(4, at => quarter_with(at, fans[at]))
+  adjust_every_edge(edit works, limit, none)
+  for (at, fan, only) in redrawn {
+    works[at] = quarter_with(at, fan)
+    adjust_every_edge(edit works, limit, only)
+  }
+}
+
+test "a sheet bends toward both its east and its north neighbor" {
+  var works = List<Work>()
+  for at, contact in [44, 46, 48, 46] {
+    side = AnyEdge { changes: [(contact, false)], faults: [] }
+    works.push(quarter_with(at, AnyFan { sides: [side; 4], cuts: [contact], is_reversed: false }))
+  }
+
+  adjust_every_edge(edit works, 10, none)
+  bent = sketch("u0: -100,-100 0,-200 0,-110 -50,-106; u0: -100,-100 -200,0 -108,0 -106,-50")
+  expect bent.outlines.all(outline => works[0].draft.adjusted.outlines.has(outline))
+  expect adjoining.all(((a, b)) => Seam(works[a], works[b], 10).is_settled())
 }
