@@ -21,11 +21,11 @@ fn as_instructor(user: Str, take found: Camp?) -> Camp {
 }
 
 pub fn State.camp_for(self, user: Str, camp_id: Str) -> Camp {
-  as_member(user, @camps.get(camp_id))
+  as_member(user, @find_camp(camp_id))
 }
 
 pub fn State.taught_camp(self, user: Str, camp_id: Str) -> Camp {
-  as_instructor(user, @camps.get(camp_id))
+  as_instructor(user, @find_camp(camp_id))
 }
 
 pub fn State.taught_camp_of(self, user: Str, sheet_id: Str) -> Camp {

@@ -1,5 +1,5 @@
 import ./coverage { Flaws, find_flaws }
-import ./draft { Draft, Work }
+import ./draft { Draft, Submission, Work }
 import ./edge { Edge, edge_of }
 import ./geometry/plane { Point, Rectangle }
 import ./sketches {
@@ -9,7 +9,7 @@ import ./sketches {
 fn work_with(west: Int, edge: Edge) -> Work {
   faults = edge.faults.map(at => "; fault: {west},{at} {west + 100},{at}").join("")
   sheet = sheet_for("ann", "sheet", square_at(west, 0))
-  Work { sheet, draft: Draft(1, sketch(level_beds(west, edge) + faults), sheet.bounds) }
+  Work { sheet, draft: Draft(1, Submission(sketch(level_beds(west, edge) + faults), sheet.bounds)) }
 }
 
 fn proposed(west: Work, east: Work, only: Mover? = none) -> Text {
@@ -84,7 +84,7 @@ const adjoining = [(0, 1), (0, 2), (1, 3), (2, 3)]
 
 fn quarter_with(at: Quarter, fan: AnyFan) -> Work {
   sheet = sheet_for("ann", "{at}", fan_bounds(at % 2 - 1, at / 2 - 1))
-  Work { sheet, draft: Draft(1, fan.drawing(sheet.bounds), sheet.bounds) }
+  Work { sheet, draft: Draft(1, Submission(fan.drawing(sheet.bounds), sheet.bounds)) }
 }
 
 // Reads only the two lines, and not the record of moves.

@@ -21,10 +21,17 @@ pub fn Draft.blank() -> Draft {
   Draft { revision: 0, drawn: Drawing {}, is_complete: false, moves: Map(), adjusted: Drawing {} }
 }
 
-pub fn Draft.new(revision: Int, drawn: Drawing, bounds: Rectangle) -> Draft {
-  drawn.validate(bounds)
-  is_complete = coverage.is_complete(drawn, bounds)
-  Draft { revision, drawn, is_complete, moves: Map(), adjusted: drawn }
+// A drawing whose geometry has been checked, which is too slow to do while other writers wait.
+pub type Submission { drawing: Drawing, is_complete: Bool }
+
+pub fn Submission.new(drawing: Drawing, bounds: Rectangle) -> Submission {
+  drawing.validate(bounds)
+  Submission { drawing, is_complete: coverage.is_complete(drawing, bounds) }
+}
+
+pub fn Draft.new(revision: Int, submission: Submission) -> Draft {
+  Submission { drawing, is_complete } = submission
+  Draft { revision, drawn: drawing, is_complete, moves: Map(), adjusted: drawing }
 }
 
 pub fn Draft.is_within(self, limit: Limit) -> Bool {

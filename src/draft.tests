@@ -1,7 +1,7 @@
 import ./geometry/shapes { points }
 import ./sketches { beds, sketch, square_at }
 
-fn draft_of(text: Str) -> Draft { Draft(1, sketch(text), square_at(0, 0)) }
+fn draft_of(text: Str) -> Draft { Draft(1, Submission(sketch(text), square_at(0, 0))) }
 
 // Slides a point along the east side, with a limit of 10 m.
 fn Draft.slid(self, from: Int, to: Int) -> Draft {

@@ -1,30 +1,41 @@
 // The rules that every change to the stored data follows, whichever route makes it.
 part of state
 
-fn check_authors(before: State, after: State, edit tx: Tx) {
-  user = tx.user_id
-  own_camp = after.camps.all_old_rows(before.camps, camp => camp.instructor == user)
+fn instructor_changes_camps(before: State, after: State, user: Str) -> Bool {
+  after.camps.all_old_rows(before.camps, camp => camp.instructor == user)
     and after.camps.all_new_values(before.camps, camp => camp.instructor, id => id == user)
-  tx.guard_rule("only its instructor changes a camp", own_camp)
+}
 
-  own_drawing = after.drafts.all_changes(before.drafts, (sheet_id, was, now) => {
-    was?.drawn == now?.drawn
-      or (before.find_sheet(sheet_id) is some(sheet) and sheet.is_mapped_by(user))
+fn is_redrawn(was: Draft?, now: Draft?) -> Bool {
+  was?.revision != now?.revision or was?.drawn != now?.drawn
+}
+
+fn pair_draws(before: State, after: State, user: Str) -> Bool {
+  after.drafts.all_changes(before.drafts, (sheet_id, was, now) => {
+    not is_redrawn(was, now)
+      or (before.find_sheet(sheet_id) is some(sheet) and sheet.pair.any(it => it.id == user))
   })
+}
 
-  tx.guard_rule("only its pair draws on a sheet", own_drawing)
-
-  own_moves = after.drafts.all_changes(before.drafts, (sheet_id, _, now) => {
-    (now is some(draft) and draft.moves.is_empty()) or before.camp_of(sheet_id)?.instructor == user
+// Partners tell by the revision that the other has saved, and so does the instructor who publishes.
+fn revisions_count_up(before: State, after: State) -> Bool {
+  after.drafts.all_changes(before.drafts, (_, was, now) => {
+    not is_redrawn(was, now) or now?.revision == (was?.revision else 0) + 1
   })
+}
 
-  tx.guard_rule("only the instructor adjusts a sheet", own_moves)
+// Redrawing a sheet undoes its adjustments.
+fn instructor_adjusts(before: State, after: State, user: Str) -> Bool {
+  after.drafts.all_changes(before.drafts, (sheet_id, was, now) => {
+    (is_redrawn(was, now) and now is some(draft) and draft.moves.is_empty())
+      or before.camp_of(sheet_id)?.instructor == user
+  })
+}
 
-  own_disputes = after.disputes.all_changes(before.disputes, ((sheet_id, _), _, _) => {
+fn instructor_disputes(before: State, after: State, user: Str) -> Bool {
+  after.disputes.all_changes(before.disputes, ((sheet_id, _), _, _) => {
     before.camp_of(sheet_id)?.instructor == user
   })
-
-  tx.guard_rule("only the instructor marks disputes", own_disputes)
 }
 
 // This can be broken by moving a point, or by lowering the limit.

@@ -1,4 +1,4 @@
-import ./draft { Draft }
+import ./draft { Draft, Submission }
 import ./geometry/plane { Rectangle }
 import ./sketches { sheet_for, sketch }
 
@@ -8,7 +8,7 @@ fn seam_with_faults(count: Int) -> Seam {
   works = [(0, faults[..]), (1, "")].map(((west, extra)) => {
     sheet = sheet_for("ann", "{west}", Rectangle { west, south: 0, east: west + 1, north: 300 })
     drawing = sketch("a: {west},0 {west + 1},0 {west + 1},300 {west},300{extra}")
-    Work { sheet, draft: Draft(1, drawing, sheet.bounds) }
+    Work { sheet, draft: Draft(1, Submission(drawing, sheet.bounds)) }
   })
 
   Seam(works[0], works[1], 10)

@@ -26,6 +26,10 @@ data CampIndexes {
 
 CampIndexes is store.Indexes<Text, Camp> {
   fn add_keys(edit self, _id: Text, camp: Camp) {
+    claim every id: Text {
+      @sheet.has(id) == ((old @sheet).has(id) or camp.has_sheet(id))
+    }
+
     @instructor.add(camp.instructor)
     @member.add(camp.instructor)
     for sheet in camp.sheets {
@@ -39,6 +43,8 @@ pub const database = saved_state.Database<State>.new()
 
 const max_camps = 50
 
+pub fn State.add_camp(edit self, camp: Camp) { @camps.insert(camp.id, camp) }
+
 pub fn State.save_camp(edit self, camp: Camp) { @camps.put(camp.id, camp) }
 
 pub fn State.save_draft(edit self, sheet_id: Str, take draft: Draft) {
@@ -49,8 +55,24 @@ pub fn State.save_disputes(edit self, seam: Seam) { @disputes.put(key_of(seam), 
 
 fn key_of(seam: Seam) -> (Text, Text) { (seam.first.sheet.id, seam.second.sheet.id) }
 
+fn stored_under(key: Str, take camp: Camp) -> Camp {
+  if camp.id != key { panic("a camp isn't stored under its own id") }
+  camp
+}
+
+fn State.find_camp(self, camp_id: Str) -> Camp? { stored_under(camp_id, try @camps.get(camp_id)) }
+
 fn State.camp_of(self, sheet_id: Str) -> Camp? {
-  @camps.find(it => it.sheet, sheet_id).map(((_, camp)) => camp)
+  // It finds the camp that has the sheet, and no other camp has it.
+  claim if result is some(camp) { @camps.row(camp.id) == camp and camp.has_sheet(sheet_id) }
+  claim every id: Text {
+    if @camps.row(id) is some(camp) and camp.has_sheet(sheet_id) {
+      result == camp and id == camp.id
+    }
+  }
+
+  (camp_id, camp) = try @camps.find(it => it.sheet, sheet_id)
+  stored_under(camp_id, camp)
 }
 
 fn State.find_sheet(self, sheet_id: Str) -> Sheet? {
@@ -74,7 +96,28 @@ pub State is saved_state.Stored {
   // This runs after every change, whichever route made it. If a rule is broken, nothing is saved.
   fn rules(before: State, after: State, edit tx: Tx) {
     State { camps: _, drafts: _, disputes: _ } = after  // A new table needs rules too.
-    check_authors(before, after, edit tx)
+    user = copy tx.user_id
+
+    own_camp = instructor_changes_camps(before, after, user)
+    kept_own_camp = tx.keeps_rule("only its instructor changes a camp", own_camp)
+    proved require kept_own_camp
+
+    own_drawing = pair_draws(before, after, user)
+    kept_own_drawing = tx.keeps_rule("only its pair draws on a sheet", own_drawing)
+    proved require kept_own_drawing
+
+    in_turn = revisions_count_up(before, after)
+    kept_in_turn = tx.keeps_rule("each new drawing has the next revision", in_turn)
+    proved require kept_in_turn
+
+    own_moves = instructor_adjusts(before, after, user)
+    kept_own_moves = tx.keeps_rule("only the instructor adjusts a sheet", own_moves)
+    proved require kept_own_moves
+
+    own_disputes = instructor_disputes(before, after, user)
+    kept_own_disputes = tx.keeps_rule("only the instructor marks disputes", own_disputes)
+    proved require kept_own_disputes
+
     check_limits(before, after, edit tx)
     check_published(before, after, edit tx)
     tx.guard_rule(

@@ -1,6 +1,6 @@
 // These tests break each rule in `State.rules` on purpose. The routes never do, so nothing else
 // would notice if a rule were weakened or removed.
-import ./draft { forged }
+import ./draft { Submission, forged }
 import ./geometry/plane { Point }
 import ./sketches { beds, sheet_for, sketch, square_at }
 
@@ -40,9 +40,10 @@ test "an instructor has at most 50 camps" {
     == "You have too many camps."
 }
 
-fn State.draw(edit self, sheet_id: Str, text: Str) {
+fn State.draw(edit self, sheet_id: Str, text: Str, revision: Int? = none) {
   sheet = @find_sheet(sheet_id) else panic("no such sheet")
-  @save_draft(sheet_id, Draft(1, sketch(text), sheet.bounds))
+  next = revision else (@work_on(sheet).draft.revision + 1)
+  @save_draft(sheet_id, Draft(next, Submission(sketch(text), sheet.bounds)))
 }
 
 test "only its pair draws on a sheet" {
@@ -56,6 +57,13 @@ fn with_beds(west_units: Str, east_units: Str) -> State {
   state.draw("west", beds(0, west_units))
   state.draw("east", beds(100, east_units))
   state
+}
+
+test "each new drawing has the next revision" {
+  start = with_beds("a", "a")
+  expect broken_rule(start, "ann", state => state.draw("west", beds(0, "b"), 2)) == ""
+  expect broken_rule(start, "ann", state => state.draw("west", beds(0, "b"), each(0, 1, 3)))
+    == "each new drawing has the next revision"
 }
 
 fn State.dispute(edit self) {
@@ -86,6 +94,15 @@ fn State.edit_camp(edit self, change: fn(edit Camp) fails error.Error) {
 test "only the instructor adjusts a sheet" {
   expect broken_rule(with_beds("a 40 b", "a"), "bo", state => state.slide(41))
     == "only the instructor adjusts a sheet"
+}
+
+test "a neighbor can't undo a sheet's adjustments" {
+  var start = with_beds("a 40 b", "a")
+  start.slide(45)
+  expect broken_rule(start, "bo", state => state.draw("west", beds(0, "a 40 b"), 1))
+    == "only the instructor adjusts a sheet"
+  expect broken_rule(start, "bo", state => state.draw("west", beds(0, "a 40 b"), 2))
+    == "only its pair draws on a sheet"
 }
 
 test "no point is moved beyond the limit" {

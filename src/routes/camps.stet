@@ -68,7 +68,7 @@ data NewCamp is Json { name: Name, limit: Limit }
 fn create(caller: SignedIn<Text>, request: Request, new: NewCamp) -> Response {
   database.write(request, caller, (state, tx) => {
     camp = Camp(tx.new_id(), new.name, tx.user_id, new.limit)
-    state.save_camp(camp)
+    state.add_camp(camp)
     Created(view(camp)).respond()
   })
 }

@@ -3,7 +3,7 @@ import json { Json }
 import server/http { Request, Response, SignedIn }
 import server/verbs { Verbs }
 import /src/coverage { Flaws, find_flaws }
-import /src/draft { Draft }
+import /src/draft { Draft, Submission }
 import /src/drawing { Drawing }
 import /src/geometry/plane { Rectangle, Segment }
 import /src/geometry/regions { Region }
@@ -49,17 +49,17 @@ data NewDraft is Json { revision: Size, drawing: Drawing }
 fn save(caller: SignedIn<Text>, request: Request, sheet_id: Str, new: NewDraft) -> Response {
   // The geometry is checked first, so that other writers don't wait for it. A sheet's bounds never
   // change.
-  (draft, response) = database.read(request, state => {
+  (submission, response) = database.read(request, state => {
     bounds = state.own_work(caller.id, sheet_id).sheet.bounds
-    checked = Draft(new.revision + 1, new.drawing, bounds)
-    (checked, http.json_of(200, view(checked, bounds)))
+    checked = Submission(new.drawing, bounds)
+    (checked, http.json_of(200, view(Draft(new.revision + 1, checked), bounds)))
   })
 
   database.write(request, caller, (state, tx) => {
     work = state.own_work(tx.user_id, sheet_id)
     work.sheet.check_unpublished()
     work.check_revision(new.revision)
-    state.save_draft(sheet_id, draft)
+    state.save_draft(sheet_id, Draft(new.revision + 1, submission))
     response
   })
 }
