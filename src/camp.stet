@@ -64,9 +64,7 @@ pub fn Camp.new(id: Str, name: Name, instructor: Str, limit: Limit) -> Camp {
   Camp { id, name, instructor, limit }
 }
 
-pub spec fn Camp.has_sheet(self, sheet_id: Str) -> Bool {
-  any sheet in @sheets { sheet.id == sheet_id }
-}
+pub fn Camp.has_sheet(self, sheet_id: Str) -> Bool { @sheets.any(sheet => sheet.id == sheet_id) }
 
 fn Camp.position_of(self, sheet_id: Str) -> Size {
   error.found(@sheets.find_where(sheet => sheet.id == sheet_id))

@@ -5,7 +5,7 @@ import ./camp { Limit, Sheet }
 import ./coverage
 import ./drawing { Drawing, is_one_point }
 import ./geometry/plane { Point, Rectangle }
-import ./moves { Moves, apply, destination, drawing_follows }
+import ./moves { Moves, apply, destination, drawing_follows, unmoved_drawing_follows }
 
 pub type Draft {
   pub readonly revision: Int,      // How many times the pair has saved.
@@ -30,6 +30,10 @@ pub fn Submission.new(drawing: Drawing, bounds: Rectangle) -> Submission {
 }
 
 pub fn Draft.new(revision: Int, submission: Submission) -> Draft {
+  claim drawing_follows(result.adjusted, result.drawn, result.moves) by {
+    unmoved_drawing_follows(result.drawn, result.moves)
+  }
+
   Submission { drawing, is_complete } = submission
   Draft { revision, drawn: drawing, is_complete, moves: Map(), adjusted: drawing }
 }
@@ -52,12 +56,10 @@ pub fn Draft.matches_moves(self) -> Bool {
 pub fn Draft.moved(self, steps: Moves, bounds: Rectangle, limit: Limit) -> Draft {
   // Whatever was moved before, each point ends within the limit of where the students drew it.
   claim if succeeds {
-    result.drawn == @drawn and drawing_follows(result.adjusted, @drawn, result.moves)
+    result.drawn == @drawn and result.matches_moves() and result.is_within(limit)
   }
 
-  claim if succeeds {
-    every from, to in result.moves { (to.x - from.x).abs() + (to.y - from.y).abs() <= limit }
-  }
+  claim if succeeds { drawing_follows(result.adjusted, @drawn, result.moves) }
 
   var moves = Map<Point, Point>()
   for point in @drawn.points() {

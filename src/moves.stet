@@ -59,6 +59,8 @@ spec fn outline_follows(moved: Outline, outline: Outline, moves: Moves) -> Bool 
 }
 
 pub spec fn drawing_follows(moved: Drawing, drawing: Drawing, moves: Moves) -> Bool {
+  opaque
+
   moved.outlines.size == drawing.outlines.size
     and moved.faults.size == drawing.faults.size
     and (every i in 0..drawing.outlines.size {
@@ -69,8 +71,32 @@ pub spec fn drawing_follows(moved: Drawing, drawing: Drawing, moves: Moves) -> B
     })
 }
 
+proof fn unmoved_line_follows(line: [Point], shape: Shape, moves: Moves, count: Int) {
+  require moves.is_empty(), 0 <= count <= line.size
+  claim follows_first(line[..count], line, shape, moves, count)
+  decreases count
+
+  if count > 0 {
+    unmoved_line_follows(line, shape, moves, count - 1)
+    prove line[..count][..count - 1] == line[..count - 1]
+    prove line[..count][count - 1] == destination(moves, line[count - 1])
+  }
+}
+
+pub proof fn unmoved_drawing_follows(drawing: Drawing, moves: Moves) {
+  require moves.is_empty()
+  claim drawing_follows(drawing, drawing, moves)
+
+  prove every line: List<Point> {
+    every shape: Shape { follows(line, line, shape, moves) }
+  } by {
+    unmoved_line_follows(line, shape, moves, line.size)
+  }
+}
+
 pub fn apply(drawing: Drawing, moves: Moves) -> Drawing {
   claim drawing_follows(result, drawing, moves)
+  claim if moves.is_empty() { result == drawing }
 
   points = drawing.points()
   Drawing {
@@ -81,6 +107,7 @@ pub fn apply(drawing: Drawing, moves: Moves) -> Drawing {
 
 fn move_outline(outline: Outline, points: [Point], moves: Moves) -> Outline {
   claim outline_follows(result, outline, moves)
+  claim if moves.is_empty() { result == outline }
 
   Outline {
     unit: outline.unit,
@@ -93,10 +120,12 @@ fn move_outline(outline: Outline, points: [Point], moves: Moves) -> Outline {
 // would leave that corner behind and open a gap, so it bends at the nearest one instead.
 fn move_line(line: [Point], shape: Shape, points: [Point], moves: Moves) -> List<Point> {
   claim follows(result, line, shape, moves)
+  claim if moves.is_empty() { result == line }
 
   var moved = List<Point>()
   for at, point in line {
     invariant follows_first(moved, line, shape, moves, at)
+    invariant if moves.is_empty() { moved == line[..at] }
 
     spec before = moved
     bends = bends_between(point, next_point(line, shape, at), points, moves)
@@ -111,6 +140,7 @@ fn move_line(line: [Point], shape: Shape, points: [Point], moves: Moves) -> List
 
 fn bends_between(from: Point, to: Point, points: [Point], moves: Moves) -> List<Point> {
   claim are_bends(result, from, to)
+  claim if not moves.has(from) and not moves.has(to) { result.is_empty() }
 
   (start_swings, end_swings) = (swings(from, to, moves), swings(to, from, moves))
   if not start_swings and not end_swings { return [] }

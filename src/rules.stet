@@ -38,8 +38,24 @@ fn instructor_disputes(before: State, after: State, user: Str) -> Bool {
   })
 }
 
-// This can be broken by moving a point, or by lowering the limit.
-fn check_limits(before: State, after: State, edit tx: Tx) {
+// Every adjusted drawing is what its students drew, after moves that are within its camp's limit.
+spec fn State.is_within_limits(self) -> Bool {
+  every camp_id: Text {
+    if @camps.row(camp_id) is some(camp) {
+      every sheet in camp.sheets {
+        if @drafts.row(sheet.id) is some(draft) {
+          drawing_follows(draft.adjusted, draft.drawn, draft.moves) and draft.is_within(camp.limit)
+        }
+      }
+    }
+  }
+}
+
+pub proof fn new_state_is_within_limits() { claim State {}.is_within_limits() }
+
+// This can be broken by moving a point, by lowering the limit, or by adding a sheet that has a
+// draft.
+fn points_stay_near(before: State, after: State) -> Bool {
   drafts_fit = after.drafts.all_changes(before.drafts, (sheet_id, _, now) => {
     now is some(draft)
       and after.camp_of(sheet_id) is some(camp)
@@ -49,11 +65,13 @@ fn check_limits(before: State, after: State, edit tx: Tx) {
 
   limits_fit = after.camps.all_changes(before.camps, (_, was, now) => {
     camp = now else return true
-    was?.limit == camp.limit
-      or camp.sheets.all(sheet => after.work_on(sheet).draft.is_within(camp.limit))
+    camp.sheets.all(sheet => {
+      (was is some(earlier) and earlier.limit <= camp.limit and earlier.has_sheet(sheet.id))
+        or after.work_on(sheet).draft.is_within(camp.limit)
+    })
   })
 
-  tx.guard_rule("no point is moved beyond the limit", drafts_fit and limits_fit)
+  drafts_fit and limits_fit
 }
 
 // The map can be spoiled by changing a published drawing, by publishing, or by removing a dispute.

@@ -8,6 +8,7 @@ import server/store
 import ./camp { Camp, Limit, Sheet }
 import ./class_map { ClassMap }
 import ./draft { Draft, Work }
+import ./moves { drawing_follows }
 import ./seam { Dispute, Seam }
 
 pub type State {
@@ -42,6 +43,13 @@ CampIndexes is store.Indexes<Text, Camp> {
 pub const database = saved_state.Database<State>.new()
 
 const max_camps = 50
+
+// A proof can't know that the id is new unless that's tested.
+pub fn State.new_sheet_id(self, edit tx: Tx) -> Text {
+  id = tx.new_id()
+  if @drafts.has(id) or @camp_of(id) is not none { panic("a new id is in use") }
+  id
+}
 
 pub fn State.add_camp(edit self, camp: Camp) { @camps.insert(camp.id, camp) }
 
@@ -118,7 +126,14 @@ pub State is saved_state.Stored {
     kept_own_disputes = tx.keeps_rule("only the instructor marks disputes", own_disputes)
     proved require kept_own_disputes
 
-    check_limits(before, after, edit tx)
+    in_limit = points_stay_near(before, after)
+    kept_in_limit = tx.keeps_rule("no point is moved beyond the limit", in_limit)
+    proved require kept_in_limit
+
+    if not tx.skips_proof {
+      proved require if before.is_within_limits() { after.is_within_limits() }
+    }
+
     check_published(before, after, edit tx)
     tx.guard_rule(
       "an instructor has at most 50 camps",

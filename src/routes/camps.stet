@@ -144,7 +144,7 @@ fn add_sheet(caller: SignedIn<Text>, request: Request, camp_id: Str, new: NewShe
   database.write(request, caller, (state, tx) => {
     var camp = state.taught_camp(tx.user_id, camp_id)
     pair = find_students(tx, new.pair)
-    sheet = Sheet { id: tx.new_id(), name: new.name, bounds: new.bounds, pair }
+    sheet = Sheet { id: state.new_sheet_id(edit tx), name: new.name, bounds: new.bounds, pair }
     camp.add_sheet(sheet)
     state.save_camp(camp)
     Created(sheet_view(camp, sheet)).respond()
