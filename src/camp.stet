@@ -57,6 +57,11 @@ pub type Camp {
   claim every i in 0..@sheets.size {
     every j in 0..i { not @sheets[j].bounds.overlaps(@sheets[i].bounds) }
   }
+  // No two sheets have the same id.
+  // allow(slow-guard): a camp has at most 100 sheets
+  claim every i in 0..@sheets.size {
+    every j in 0..i { @sheets[j].id != @sheets[i].id }
+  }
 
 pub Camp is store.Row
 
@@ -77,6 +82,8 @@ pub fn Camp.neighbors(self, sheet: Sheet) -> List<Sheet> {
 }
 
 pub fn Camp.add_sheet(edit self, take sheet: Sheet) {
+  require not @has_sheet(sheet.id)
+
   if @sheets.size >= max_sheets {
     fail error.conflict("a camp has at most {max_sheets} sheets", code: "too_many_sheets")
   }
@@ -88,7 +95,10 @@ pub fn Camp.add_sheet(edit self, take sheet: Sheet) {
   @sheets.push(sheet)
 }
 
-pub fn Camp.remove_sheet(edit self, sheet_id: Str) { _ = @sheets.remove(@position_of(sheet_id)) }
+pub fn Camp.remove_sheet(edit self, sheet_id: Str) {
+  @sheet(sheet_id).check_unpublished()
+  _ = @sheets.remove(@position_of(sheet_id))
+}
 
 pub fn Camp.set_pair(edit self, sheet_id: Str, take pair: List<Student>) {
   @sheet(sheet_id).check_unpublished()

@@ -38,6 +38,17 @@ pub fn Draft.new(revision: Int, submission: Submission) -> Draft {
   Draft { revision, drawn: drawing, is_complete, moves: Map(), adjusted: drawing }
 }
 
+// Whether what would be published has no gap and no overlap. This doesn't take the saved flag's
+// word for it.
+pub fn Draft.covers(self, bounds: Rectangle) -> Bool {
+  @is_complete and coverage.is_complete(@adjusted, bounds)
+}
+
+// `covers` returns true, and doesn't panic.
+pub spec fn Draft.is_known_to_cover(self, bounds: Rectangle) -> Bool {
+  @covers(bounds) returns _ and if @covers(bounds) returns answer { answer }
+}
+
 pub fn Draft.is_within(self, limit: Limit) -> Bool {
   claim result
     == every from, to in @moves { (to.x - from.x).abs() + (to.y - from.y).abs() <= limit }
@@ -92,10 +103,13 @@ fn stays_sound(before: Drawing, after: Drawing, bounds: Rectangle) -> Bool {
 
 pub data Work { sheet: Sheet, draft: Draft }
 
+// Neighbors get this too, so it says nothing of what the flaws are.
+pub fn incomplete_sheet() -> error.Error {
+  error.conflict("a sheet still has gaps or overlaps", code: "incomplete_sheet")
+}
+
 pub fn Work.check_complete(self) {
-  if not @draft.is_complete {
-    fail error.conflict("a sheet still has gaps or overlaps", code: "incomplete_sheet")
-  }
+  if not @draft.is_complete { fail incomplete_sheet() }
 }
 
 // Fails unless the caller has seen the latest save.

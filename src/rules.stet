@@ -74,14 +74,40 @@ fn points_stay_near(before: State, after: State) -> Bool {
   drafts_fit and limits_fit
 }
 
-// The map can be spoiled by changing a published drawing, by publishing, or by removing a dispute.
-fn check_published(before: State, after: State, edit tx: Tx) {
-  is_untouched = after.drafts.all_changes(before.drafts, (sheet_id, _, _) => {
+fn published_drawings_stay(before: State, after: State) -> Bool {
+  after.drafts.all_changes(before.drafts, (sheet_id, _, _) => {
     after.find_sheet(sheet_id)?.is_published != true
   })
+}
 
-  tx.guard_rule("a published drawing doesn't change", is_untouched)
+fn published_sheets_stay(before: State, after: State) -> Bool {
+  after.camps.all_changes(before.camps, (_, was, now) => {
+    earlier = was else return true
+    earlier.sheets.all(sheet => {
+      not sheet.is_published
+        or (now is some(camp)
+          and camp.sheets.any(it => Sheet { ..it, is_published: true } == sheet))
+    })
+  })
+}
 
+// No published sheet has a gap or an overlap.
+spec fn State.has_whole_sheets(self) -> Bool {
+  every camp_id: Text {
+    if @camps.row(camp_id) is some(camp) {
+      every sheet in camp.sheets {
+        if sheet.is_published {
+          @drafts.row(sheet.id) is some(draft) and draft.is_known_to_cover(sheet.bounds)
+        }
+      }
+    }
+  }
+}
+
+pub proof fn new_state_has_whole_sheets() { claim State {}.has_whole_sheets() }
+
+// The map can be spoiled by publishing a sheet, or by removing a dispute.
+fn published_sheets_fit(before: State, after: State) -> Bool {
   sheets_fit = after.camps.all_changes(before.camps, (_, was, now) => {
     camp = now else return true
     camp.sheets.all(
@@ -95,10 +121,7 @@ fn check_published(before: State, after: State, edit tx: Tx) {
       and after.fits_map(camp, sheet)
   })
 
-  tx.guard_rule(
-    "published sheets are complete, and agree or dispute",
-    sheets_fit and disputes_suffice,
-  )
+  sheets_fit and disputes_suffice
 }
 
 fn State.fits_map(self, camp: Camp, sheet: Sheet) -> Bool {
@@ -110,5 +133,5 @@ fn State.fits_map(self, camp: Camp, sheet: Sheet) -> Bool {
     if not seam.is_settled() { return false }
   }
 
-  work.draft.is_complete
+  work.draft.covers(sheet.bounds)
 }

@@ -8,7 +8,7 @@ import server/store
 import ./camp { Camp, Limit, Sheet }
 import ./class_map { ClassMap }
 import ./draft { Draft, Work }
-import ./moves { drawing_follows }
+import ./moves { Moves, drawing_follows }
 import ./seam { Dispute, Seam }
 
 pub type State {
@@ -57,6 +57,17 @@ pub fn State.save_camp(edit self, camp: Camp) { @camps.put(camp.id, camp) }
 
 pub fn State.save_draft(edit self, sheet_id: Str, take draft: Draft) {
   @drafts.put(sheet_id, draft)
+}
+
+pub fn State.adjust(edit self, user: Str, sheet_id: Str, steps: Moves) {
+  claim if (old self).is_within_limits() { @is_within_limits() }
+  claim if (old self).has_whole_sheets() { @has_whole_sheets() }
+
+  if steps.is_empty() { return }
+  limit = @taught_camp_of(user, sheet_id).limit
+  work = @work_for(user, sheet_id)
+  work.sheet.check_unpublished()
+  @save_draft(sheet_id, work.draft.moved(steps, work.sheet.bounds, limit))
 }
 
 pub fn State.save_disputes(edit self, seam: Seam) { @disputes.put(key_of(seam), seam.disputes) }
@@ -130,15 +141,28 @@ pub State is saved_state.Stored {
     kept_in_limit = tx.keeps_rule("no point is moved beyond the limit", in_limit)
     proved require kept_in_limit
 
-    if not tx.skips_proof {
-      proved require if before.is_within_limits() { after.is_within_limits() }
-    }
+    same_drawings = published_drawings_stay(before, after)
+    kept_same_drawings = tx.keeps_rule("a published drawing doesn't change", same_drawings)
+    proved require kept_same_drawings
 
-    check_published(before, after, edit tx)
+    same_sheets = published_sheets_stay(before, after)
+    kept_same_sheets = tx.keeps_rule("a published sheet keeps its ground and its pair", same_sheets)
+    proved require kept_same_sheets
+
+    tx.guard_rule(
+      "published sheets are complete, and agree or dispute",
+      published_sheets_fit(before, after),
+    )
     tx.guard_rule(
       "an instructor has at most 50 camps",
       after.camps.count_by(it => it.instructor, tx.user_id) <= max_camps,
       message: "You have too many camps.",
     )
+
+    // The rules above read only the rows that changed. These are proved of all the rows.
+    if not tx.skips_proof {
+      proved require if before.is_within_limits() { after.is_within_limits() }
+      proved require if before.has_whole_sheets() { after.has_whole_sheets() }
+    }
   }
 }

@@ -142,6 +142,23 @@ test "a published sheet is complete, and its drawing doesn't change" {
   expect broken_rule(start, "ida", state => state.slide(41)) == rule
 }
 
+test "a sheet isn't published on the word of its saved flag" {
+  var start = with_beds("a", "a")
+  start.forge("{beds(0, "a")} / 50,50 51,50 51,51")
+  expect broken_rule(start, "ida", state => state.publish("west")) == map_rule
+}
+
+test "a published sheet keeps its ground and its pair" {
+  var start = with_beds("a", "a"), camp = Camp("camp", "Poleta", "ida", 10)
+  start.publish("west")
+  west = start.work_for("ida", "west").sheet
+  replacement: Sheet? =
+    each(none, Sheet { ..west, pair: [] }, Sheet { ..west, bounds: square_at(0, 1) })
+  if replacement is some(sheet) { camp.add_sheet(sheet) }
+  expect broken_rule(start, "ida", state => state.save_camp(camp))
+    == "a published sheet keeps its ground and its pair"
+}
+
 test "published sheets that differ need their dispute" {
   var start = with_beds("a", "b")
   start.publish("west")

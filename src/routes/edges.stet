@@ -8,9 +8,9 @@ import /src/differences { Difference, Kind }
 import /src/edge { Edge }
 import /src/geometry/border { Border, Span }
 import /src/geometry/plane { Segment }
-import /src/moves { Moves, as_segments }
+import /src/moves { as_segments }
 import /src/seam { Note, Seam }
-import /src/state { State, database }
+import /src/state { database }
 
 pub fn add_routes(edit router: http.Router<Text>) {
   router.read("GET /sheets/:sheet_id/edges/:neighbor_id", show)
@@ -94,18 +94,10 @@ fn accept_adjustment(
     seam = state.taught_seam(tx.user_id, sheet_id, neighbor_id)
     adjustment = propose(seam, seam.difference(accepted.difference), accepted.move_only)
       else fail error.conflict("no allowed move removes that difference", code: "not_adjustable")
-    adjust(edit state, tx.user_id, seam.first.sheet.id, adjustment.first)
-    adjust(edit state, tx.user_id, seam.second.sheet.id, adjustment.second)
+    state.adjust(tx.user_id, seam.first.sheet.id, adjustment.first)
+    state.adjust(tx.user_id, seam.second.sheet.id, adjustment.second)
     respond_with(state.seam_for(tx.user_id, sheet_id, neighbor_id))
   })
-}
-
-fn adjust(edit state: State, user: Str, sheet_id: Str, steps: Moves) {
-  if steps.is_empty() { return }
-  limit = state.taught_camp_of(user, sheet_id).limit
-  work = state.work_for(user, sheet_id)
-  work.sheet.check_unpublished()
-  state.save_draft(sheet_id, work.draft.moved(steps, work.sheet.bounds, limit))
 }
 
 data NewDispute is Json { difference: Text, note: Note }

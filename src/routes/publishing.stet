@@ -3,6 +3,7 @@ import error
 import json { Json }
 import server/http { Request, Response, SignedIn }
 import server/verbs { Verbs }
+import /src/draft { incomplete_sheet }
 import /src/picture
 import /src/state { database }
 
@@ -27,7 +28,7 @@ fn publish(
     var camp = state.taught_camp_of(tx.user_id, sheet_id)
     work = state.work_for(tx.user_id, sheet_id)
     work.check_revision(approval.revision)
-    work.check_complete()
+    if not work.draft.covers(work.sheet.bounds) { fail incomplete_sheet() }
     for at, neighbor in camp.neighbors(work.sheet) {
       if neighbor.is_published
           and not state.seam_for(tx.user_id, sheet_id, neighbor.id).is_settled() {
