@@ -106,6 +106,35 @@ spec fn State.has_whole_sheets(self) -> Bool {
 
 pub proof fn new_state_has_whole_sheets() { claim State {}.has_whole_sheets() }
 
+// This is about the two sheets only if `second` adjoins the east or the north side of `first`.
+spec fn State.meets_next(self, first: Sheet, second: Sheet) -> Bool {
+  if shared_border(first.bounds, second.bounds) is some(border) and border.follows(first.bounds) {
+    @drafts.row(first.id) is some(one)
+      and @drafts.row(second.id) is some(other)
+      and are_known_to_meet(
+        one.adjusted,
+        other.adjusted,
+        border,
+        @disputes.row((first.id, second.id)) else [],
+      )
+  }
+}
+
+// Published sheets that adjoin agree, except where a dispute stands.
+spec fn State.has_settled_edges(self) -> Bool {
+  every camp_id: Text {
+    if @camps.row(camp_id) is some(camp) {
+      every first in camp.sheets {
+        every second in camp.sheets {
+          if first.is_published and second.is_published { @meets_next(first, second) }
+        }
+      }
+    }
+  }
+}
+
+pub proof fn new_state_has_settled_edges() { claim State {}.has_settled_edges() }
+
 // The map can be spoiled by publishing a sheet, or by removing a dispute.
 fn published_sheets_fit(before: State, after: State) -> Bool {
   sheets_fit = after.camps.all_changes(before.camps, (_, was, now) => {

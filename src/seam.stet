@@ -8,6 +8,7 @@ import ./agreement { agree_outside }
 import ./camp { Limit, Sheet }
 import ./differences { Difference, compare }
 import ./draft { Work }
+import ./drawing { Drawing }
 import ./edge { Edge, edge_of }
 import ./geometry/border { Border, Span, shared_border }
 import ./moves { Moves }
@@ -51,9 +52,11 @@ pub fn Seam.differences(self) -> List<Difference> { compare(@first.edge, @second
 pub data Excerpt { span: Span, first: Edge, second: Edge }
 Excerpt is Json
 
-pub fn Seam.excerpt(self, span: Span) -> Excerpt {
-  Excerpt { span, first: @first.edge.within(span), second: @second.edge.within(span) }
+fn excerpt_of(first: Edge, second: Edge, span: Span) -> Excerpt {
+  Excerpt { span, first: first.within(span), second: second.within(span) }
 }
+
+pub fn Seam.excerpt(self, span: Span) -> Excerpt { excerpt_of(@first.edge, @second.edge, span) }
 
 // The id changes with what either sheet says, so an instructor can't act on a difference that has
 // changed since they looked at it.
@@ -71,8 +74,12 @@ pub type Note = Text
 pub data Dispute { excerpt: Excerpt, note: Note }
 
 // A dispute stands only while both sheets still say what it was marked for.
+fn standing(saved: [Dispute], first: Edge, second: Edge) -> List<Dispute> {
+  saved.filter(dispute => dispute.excerpt == excerpt_of(first, second, dispute.excerpt.span))
+}
+
 pub fn Seam.restore_disputes(edit self, saved: [Dispute]) {
-  @disputes = saved.filter(dispute => dispute.excerpt == @excerpt(dispute.excerpt.span))
+  @disputes = standing(saved, @first.edge, @second.edge)
 }
 
 // The new dispute replaces any that lie within it.
@@ -91,13 +98,32 @@ pub fn Seam.withdraw_dispute(edit self, id: Str) {
   _ = @disputes.remove(error.found(@disputes.find_where(dispute => dispute.excerpt.id() == id)))
 }
 
-fn Seam.disputed_spans(self) -> List<Span> { @disputes.map(dispute => dispute.excerpt.span) }
+fn spans_of(disputes: [Dispute]) -> List<Span> { disputes.map(dispute => dispute.excerpt.span) }
 
 pub fn Seam.is_settled_in(self, excerpt: Excerpt) -> Bool {
-  agree_outside(excerpt.first, excerpt.second, excerpt.span, @disputed_spans())
+  agree_outside(excerpt.first, excerpt.second, excerpt.span, spans_of(@disputes))
 }
 
 // Whether the sheets agree wherever no dispute is marked.
 pub fn Seam.is_settled(self) -> Bool {
-  agree_outside(@first.edge, @second.edge, @border.span, @disputed_spans())
+  agree_outside(@first.edge, @second.edge, @border.span, spans_of(@disputes))
+}
+
+// Whether the seam between these drawings is settled. It's given only what that depends on.
+pub fn drawings_meet(first: Drawing, second: Drawing, border: Border, saved: [Dispute]) -> Bool {
+  (one, other) = (edge_of(first, border), edge_of(second, border))
+  agree_outside(one, other, border.span, spans_of(standing(saved, one, other)))
+}
+
+// `drawings_meet` returns true, and doesn't panic.
+pub spec fn are_known_to_meet(
+  first: Drawing,
+  second: Drawing,
+  border: Border,
+  saved: [Dispute],
+) -> Bool {
+  opaque
+
+  drawings_meet(first, second, border, saved) returns _
+    and if drawings_meet(first, second, border, saved) returns answer { answer }
 }

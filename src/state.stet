@@ -1,15 +1,16 @@
 // The stored data. The tables are private, so other modules can only read them through access.stet,
 // and whatever they save has to pass rules.stet.
-part access, rules
+part access, changes, rules
 
 import error
 import server/saved_state { Tx }
 import server/store
 import ./camp { Camp, Limit, Sheet }
 import ./class_map { ClassMap }
-import ./draft { Draft, Work }
+import ./draft { Draft, Work, incomplete_sheet }
+import ./geometry/border { shared_border }
 import ./moves { Moves, drawing_follows }
-import ./seam { Dispute, Seam }
+import ./seam { Dispute, Seam, are_known_to_meet, drawings_meet }
 
 pub type State {
   camps: store.Table<Text, Camp, store.InMemory, CampIndexes> = store.Table(),
@@ -58,19 +59,6 @@ pub fn State.save_camp(edit self, camp: Camp) { @camps.put(camp.id, camp) }
 pub fn State.save_draft(edit self, sheet_id: Str, take draft: Draft) {
   @drafts.put(sheet_id, draft)
 }
-
-pub fn State.adjust(edit self, user: Str, sheet_id: Str, steps: Moves) {
-  claim if (old self).is_within_limits() { @is_within_limits() }
-  claim if (old self).has_whole_sheets() { @has_whole_sheets() }
-
-  if steps.is_empty() { return }
-  limit = @taught_camp_of(user, sheet_id).limit
-  work = @work_for(user, sheet_id)
-  work.sheet.check_unpublished()
-  @save_draft(sheet_id, work.draft.moved(steps, work.sheet.bounds, limit))
-}
-
-pub fn State.save_disputes(edit self, seam: Seam) { @disputes.put(key_of(seam), seam.disputes) }
 
 fn key_of(seam: Seam) -> (Text, Text) { (seam.first.sheet.id, seam.second.sheet.id) }
 
@@ -163,6 +151,7 @@ pub State is saved_state.Stored {
     if not tx.skips_proof {
       proved require if before.is_within_limits() { after.is_within_limits() }
       proved require if before.has_whole_sheets() { after.has_whole_sheets() }
+      proved require if before.has_settled_edges() { after.has_settled_edges() }
     }
   }
 }

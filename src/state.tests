@@ -129,14 +129,14 @@ test "what's published can't stray from the recorded moves" {
 
 const map_rule = "published sheets are complete, and agree or dispute"
 
-fn State.publish(edit self, sheet_id: Str) {
+fn State.force_publish(edit self, sheet_id: Str) {
   @edit_camp(camp => camp.set_published(sheet_id, true))
 }
 
 test "a published sheet is complete, and its drawing doesn't change" {
-  expect broken_rule(with_camp(), "ida", state => state.publish("west")) == map_rule
+  expect broken_rule(with_camp(), "ida", state => state.force_publish("west")) == map_rule
   var start = with_beds("a 40 b", "a")
-  start.publish("west")
+  start.force_publish("west")
   rule = "a published drawing doesn't change"
   expect broken_rule(start, "ann", state => state.draw("west", beds(0, "a"))) == rule
   expect broken_rule(start, "ida", state => state.slide(41)) == rule
@@ -145,12 +145,12 @@ test "a published sheet is complete, and its drawing doesn't change" {
 test "a sheet isn't published on the word of its saved flag" {
   var start = with_beds("a", "a")
   start.forge("{beds(0, "a")} / 50,50 51,50 51,51")
-  expect broken_rule(start, "ida", state => state.publish("west")) == map_rule
+  expect broken_rule(start, "ida", state => state.force_publish("west")) == map_rule
 }
 
 test "a published sheet keeps its ground and its pair" {
   var start = with_beds("a", "a"), camp = Camp("camp", "Poleta", "ida", 10)
-  start.publish("west")
+  start.force_publish("west")
   west = start.work_for("ida", "west").sheet
   replacement: Sheet? =
     each(none, Sheet { ..west, pair: [] }, Sheet { ..west, bounds: square_at(0, 1) })
@@ -161,10 +161,10 @@ test "a published sheet keeps its ground and its pair" {
 
 test "published sheets that differ need their dispute" {
   var start = with_beds("a", "b")
-  start.publish("west")
-  expect broken_rule(start, "ida", state => state.publish("east")) == map_rule
+  start.force_publish("west")
+  expect broken_rule(start, "ida", state => state.force_publish("east")) == map_rule
   start.dispute()
-  expect broken_rule(start, "ida", state => state.publish("east")) == ""
-  start.publish("east")
+  expect broken_rule(start, "ida", state => state.force_publish("east")) == ""
+  start.force_publish("east")
   expect broken_rule(start, "ida", state => state.disputes.remove(("west", "east"))) == map_rule
 }

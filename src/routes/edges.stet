@@ -127,10 +127,6 @@ fn withdraw_dispute(
   database.write(request, caller, (state, tx) => {
     var seam = state.taught_seam(tx.user_id, sheet_id, neighbor_id)
     seam.withdraw_dispute(dispute_id)
-    if seam.first.sheet.is_published and seam.second.sheet.is_published and not seam.is_settled() {
-      fail error.conflict("both sheets are published, and still differ", code: "unsettled_edge")
-    }
-
     state.save_disputes(seam)
     respond_with(seam)
   })

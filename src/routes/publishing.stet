@@ -1,9 +1,7 @@
 // Putting sheets on the class map, releasing it and reading it.
-import error
 import json { Json }
 import server/http { Request, Response, SignedIn }
 import server/verbs { Verbs }
-import /src/draft { incomplete_sheet }
 import /src/picture
 import /src/state { database }
 
@@ -25,22 +23,7 @@ fn publish(
   approval: Approval,
 ) -> Response {
   database.write(request, caller, (state, tx) => {
-    var camp = state.taught_camp_of(tx.user_id, sheet_id)
-    work = state.work_for(tx.user_id, sheet_id)
-    work.check_revision(approval.revision)
-    if not work.draft.covers(work.sheet.bounds) { fail incomplete_sheet() }
-    for at, neighbor in camp.neighbors(work.sheet) {
-      if neighbor.is_published
-          and not state.seam_for(tx.user_id, sheet_id, neighbor.id).is_settled() {
-        fail error.conflict(
-          "the edge with neighbors[{at}] has a difference that isn't disputed",
-          code: "unsettled_edge",
-        )
-      }
-    }
-
-    camp.set_published(sheet_id, true)
-    state.save_camp(camp)
+    state.publish(tx.user_id, sheet_id, approval.revision)
     http.empty(204)
   })
 }

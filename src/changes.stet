@@ -1,0 +1,72 @@
+// The changes that could spoil the class map. Each claims to keep what rules.stet says of all the
+// stored rows, which keeps its route's proof short.
+part of state
+
+pub fn State.adjust(edit self, user: Str, sheet_id: Str, steps: Moves) {
+  claim if (old self).is_within_limits() { @is_within_limits() }
+  claim if (old self).has_whole_sheets() { @has_whole_sheets() }
+  claim if (old self).has_settled_edges() { @has_settled_edges() }
+
+  if steps.is_empty() { return }
+  limit = @taught_camp_of(user, sheet_id).limit
+  work = @work_for(user, sheet_id)
+  work.sheet.check_unpublished()
+  @save_draft(sheet_id, work.draft.moved(steps, work.sheet.bounds, limit))
+}
+
+pub fn State.publish(edit self, user: Str, sheet_id: Str, reviewed: Int) {
+  claim if (old self).is_within_limits() { @is_within_limits() }
+  claim if (old self).has_whole_sheets() { @has_whole_sheets() }
+  claim if (old self).has_settled_edges() { @has_settled_edges() }
+
+  var camp = @taught_camp_of(user, sheet_id)
+  work = @work_on(camp.sheet(sheet_id))
+  work.check_revision(reviewed)
+  if not work.draft.covers(work.sheet.bounds) { fail incomplete_sheet() }
+  @check_edges(camp, work.sheet)
+  camp.set_published(sheet_id, true)
+  @save_camp(camp)
+}
+
+fn State.check_edges(self, camp: Camp, sheet: Sheet) {
+  claim if succeeds {
+    every other in camp.sheets {
+      if other.is_published { @meets_next(sheet, other) and @meets_next(other, sheet) }
+    }
+  }
+
+  unsettled =
+    camp.neighbors(sheet).find_where(it => it.is_published and not @sheets_meet(sheet, it))
+  if unsettled is some(at) {
+    fail error.conflict(
+      "the edge with neighbors[{at}] has a difference that isn't disputed",
+      code: "unsettled_edge",
+    )
+  }
+}
+
+fn State.sheets_meet(self, one: Sheet, other: Sheet) -> Bool {
+  claim if result { @meets_next(one, other) and @meets_next(other, one) }
+
+  border = shared_border(one.bounds, other.bounds) else return true
+  key: (Text, Text) = if border.follows(one.bounds) {
+    (one.id, other.id)
+  } else {
+    (other.id, one.id)
+  }
+
+  @drafts.get(key.0) is some(first)
+    and @drafts.get(key.1) is some(second)
+    and drawings_meet(first.adjusted, second.adjusted, border, @disputes.get(key) else [])
+}
+
+pub fn State.save_disputes(edit self, seam: Seam) {
+  claim if succeeds and (old self).has_settled_edges() { @has_settled_edges() }
+
+  camp = error.found(@camp_of(seam.first.sheet.id))
+  (first, second) = (camp.sheet(seam.first.sheet.id), camp.sheet(seam.second.sheet.id))
+  @disputes.put(key_of(seam), seam.disputes)
+  if first.is_published and second.is_published and not @sheets_meet(first, second) {
+    fail error.conflict("both sheets are published, and still differ", code: "unsettled_edge")
+  }
+}
