@@ -86,6 +86,19 @@ fn State.published_work(self, user: Str, camp: Camp) -> List<Work> {
     every work in result { work.sheet.is_published and camp.sheets.has(work.sheet) }
   }
 
+  // No published sheet is left out, and each has its saved drawing.
+  claim if succeeds {
+    every work in result { @is_current(work) }
+  }
+
+  claim if succeeds {
+    every sheet in camp.sheets {
+      if sheet.is_published {
+        any work in result { work.sheet == sheet }
+      }
+    }
+  }
+
   if not camp.is_released and camp.instructor != user {
     fail error.forbidden("the class map hasn't been released", code: "not_released")
   }
@@ -94,14 +107,26 @@ fn State.published_work(self, user: Str, camp: Camp) -> List<Work> {
 }
 
 pub fn State.map_for(self, user: Str, camp_id: Str) -> ClassMap {
-  camp = @camp_for(user, camp_id)
-  works = @published_work(user, camp)
-  var seams = List<Seam>()
-  for at, work in works {
-    for other in works[..at] {
-      if work.sheet.adjoins(other.sheet) { seams.push(@seam_between(work, other, camp.limit)) }
+  // Published neighbors differ only where the map marks a dispute.
+  claim if succeeds and @has_settled_edges() and @camps.row(camp_id) is some(camp) {
+    every first in camp.sheets {
+      every second in camp.sheets {
+        if first.is_published and second.is_published { @shows_differences(result, first, second) }
+      }
     }
   }
 
-  ClassMap(camp.name, works, seams)
+  camp = @camp_for(user, camp_id)
+  works = @published_work(user, camp)
+  seams = @seams_among(works, camp.limit)
+  map = ClassMap(camp.name, works, seams)
+  prove every one in works {
+    every other in works {
+      if @meets_next(one.sheet, other.sheet) { @shows_differences(map, one.sheet, other.sheet) }
+    }
+  } by {
+    @seam_is_shown(map, seams, one.sheet, other.sheet)
+  }
+
+  map
 }

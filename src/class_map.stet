@@ -3,9 +3,10 @@ import json { Json }
 import ./camp { Sheet }
 import ./draft { Work }
 import ./edge { Edge }
+import ./geometry/border { Border, Span }
 import ./geometry/plane { Point, Rectangle }
 import ./joining { join_areas }
-import ./seam { Seam }
+import ./seam { Seam, spans_of }
 
 pub data Credit { sheet: Text, pair: List<Text> }
 pub data MapSheet { id: Text, name: Text, bounds: Rectangle, pair: List<Text> }
@@ -32,8 +33,19 @@ pub data ClassMap is Json {
   disputes: List<MapDispute>,
 }
 
+// Whether the map marks a dispute over just this span of the border.
+pub spec fn ClassMap.marks(self, border: Border, span: Span) -> Bool {
+  any it in @disputes {
+    it.from == border.point(span.from) and it.to == border.point(span.to)
+  }
+}
+
 // `seams` has the seam between each two of the sheets that adjoin.
 pub fn ClassMap.new(name: Str, works: [Work], seams: [Seam]) -> ClassMap {
+  claim every seam in seams {
+    every span in spans_of(seam.disputes) { result.marks(seam.border, span) }
+  }
+
   ClassMap {
     name,
     sheets: works.map((Work { sheet, .. }) => MapSheet {

@@ -9,8 +9,9 @@ import ./camp { Limit, Sheet }
 import ./differences { Difference, compare }
 import ./draft { Work }
 import ./drawing { Drawing }
-import ./edge { Edge, edge_of }
+import ./edge { Edge, edge_of, has_fault_at, has_unit_at }
 import ./geometry/border { Border, Span, shared_border }
+import ./geometry/plane { Coordinate }
 import ./moves { Moves }
 
 const max_disputes = 200
@@ -98,7 +99,7 @@ pub fn Seam.withdraw_dispute(edit self, id: Str) {
   _ = @disputes.remove(error.found(@disputes.find_where(dispute => dispute.excerpt.id() == id)))
 }
 
-fn spans_of(disputes: [Dispute]) -> List<Span> { disputes.map(dispute => dispute.excerpt.span) }
+pub fn spans_of(disputes: [Dispute]) -> List<Span> { disputes.map(dispute => dispute.excerpt.span) }
 
 pub fn Seam.is_settled_in(self, excerpt: Excerpt) -> Bool {
   agree_outside(excerpt.first, excerpt.second, excerpt.span, spans_of(@disputes))
@@ -109,10 +110,63 @@ pub fn Seam.is_settled(self) -> Bool {
   agree_outside(@first.edge, @second.edge, @border.span, spans_of(@disputes))
 }
 
+// Both drawings have rock on this meter of the border, and give it the same name.
+pub spec fn have_same_unit(first: Drawing, second: Drawing, border: Border, meter: Int) -> Bool {
+  (any unit: Text { has_unit_at(first, border, unit, meter) }) and every unit: Text {
+    has_unit_at(first, border, unit, meter) == has_unit_at(second, border, unit, meter)
+  }
+}
+
+// The rule for published neighbors, in terms of their outlines and faults.
+pub spec fn agree_or_dispute(
+  first: Drawing,
+  second: Drawing,
+  border: Border,
+  disputed: [Span],
+) -> Bool {
+  opaque
+
+  units_agree = every meter in border.span.from..border.span.to {
+    have_same_unit(first, second, border, meter)
+      or any span in disputed { span.from <= meter < span.to }
+  }
+
+  faults_agree = every at: Coordinate {
+    if border.span.has(at) and has_fault_at(first, border, at) != has_fault_at(second, border, at) {
+      any span in disputed { span.from <= at <= span.to }
+    }
+  }
+
+  units_agree and faults_agree
+}
+
 // Whether the seam between these drawings is settled. It's given only what that depends on.
 pub fn drawings_meet(first: Drawing, second: Drawing, border: Border, saved: [Dispute]) -> Bool {
+  claim if result {
+    agree_or_dispute(
+      first,
+      second,
+      border,
+      spans_of(standing(saved, edge_of(first, border), edge_of(second, border))),
+    )
+  }
+
   (one, other) = (edge_of(first, border), edge_of(second, border))
-  agree_outside(one, other, border.span, spans_of(standing(saved, one, other)))
+  disputed = spans_of(standing(saved, one, other))
+  agrees = agree_outside(one, other, border.span, disputed)
+  prove every meter in border.span.from..border.span.to {
+    if agrees and not any span in disputed { span.from <= meter < span.to } {
+      have_same_unit(first, second, border, meter)
+    }
+  } by {
+    prove every run in one.runs {
+      if run.has(meter) { one.says(run.unit, meter) }
+    }
+
+    prove every unit: Text { one.says(unit, meter) == other.says(unit, meter) }
+  }
+
+  agrees
 }
 
 // `drawings_meet` returns true, and doesn't panic.

@@ -1,6 +1,6 @@
 // The stored data. The tables are private, so other modules can only read them through access.stet,
 // and whatever they save has to pass rules.stet.
-part access, changes, rules
+part access, changes, rules, stored_seams
 
 import error
 import server/saved_state { Tx }
@@ -8,9 +8,9 @@ import server/store
 import ./camp { Camp, Limit, Sheet }
 import ./class_map { ClassMap }
 import ./draft { Draft, Work, incomplete_sheet }
-import ./geometry/border { shared_border }
+import ./geometry/border { Border, Span, shared_border }
 import ./moves { Moves, drawing_follows }
-import ./seam { Dispute, Seam, are_known_to_meet, drawings_meet }
+import ./seam { Dispute, Seam, agree_or_dispute, are_known_to_meet, drawings_meet, spans_of }
 
 pub type State {
   camps: store.Table<Text, Camp, store.InMemory, CampIndexes> = store.Table(),
@@ -89,12 +89,6 @@ fn State.find_sheet(self, sheet_id: Str) -> Sheet? {
 
 fn State.work_on(self, sheet: Sheet) -> Work {
   Work { sheet, draft: @drafts.get(sheet.id) else Draft.blank() }
-}
-
-fn State.seam_between(self, one: Work, other: Work, limit: Limit) -> Seam {
-  var seam = Seam(one, other, limit)
-  if @disputes.get(key_of(seam)) is some(saved) { seam.restore_disputes(saved) }
-  seam
 }
 
 pub State is saved_state.Stored {

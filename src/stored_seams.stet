@@ -1,0 +1,92 @@
+// Builds seams from the stored drafts and disputes. The claims here carry the rule for published
+// neighbors from those rows to the class map.
+part of state
+
+spec fn State.is_current(self, work: Work) -> Bool {
+  if @drafts.row(work.sheet.id) is some(draft) { draft.adjusted == work.draft.adjusted }
+}
+
+// If `first` meets `second` as published sheets do, they differ only in this seam's disputes.
+spec fn State.explains(self, seam: Seam, first: Sheet, second: Sheet) -> Bool {
+  if shared_border(first.bounds, second.bounds) is some(border)
+      and border.follows(first.bounds)
+      and @meets_next(first, second) {
+    seam.border == border and @differ_only_in(first, second, border, spans_of(seam.disputes))
+  }
+}
+
+spec fn State.differ_only_in(
+  self,
+  first: Sheet,
+  second: Sheet,
+  border: Border,
+  spans: [Span],
+) -> Bool {
+  @drafts.row(first.id) is some(one)
+    and @drafts.row(second.id) is some(other)
+    and agree_or_dispute(one.adjusted, other.adjusted, border, spans)
+}
+
+fn State.seam_between(self, one: Work, other: Work, limit: Limit) -> Seam {
+  claim if succeeds and @is_current(one) and @is_current(other) {
+    @explains(result, one.sheet, other.sheet) and @explains(result, other.sheet, one.sheet)
+  }
+
+  var seam = Seam(one, other, limit)
+  if @disputes.get(key_of(seam)) is some(saved) { seam.restore_disputes(saved) }
+  seam
+}
+
+fn State.seams_among(self, works: [Work], limit: Limit) -> List<Seam> {
+  proved require every work in works { @is_current(work) }
+  claim if succeeds {
+    every one in works {
+      every other in works { @has_seam(result, one.sheet, other.sheet) }
+    }
+  }
+
+  var seams = List<Seam>()
+  for at, work in works {
+    invariant every i in 0..at {
+      every j in 0..i { @has_seam(seams, works[i].sheet, works[j].sheet) }
+    }
+
+    for earlier, other in works[..at] {
+      invariant every i in 0..at {
+        every j in 0..i { @has_seam(seams, works[i].sheet, works[j].sheet) }
+      }
+
+      invariant every j in 0..earlier { @has_seam(seams, work.sheet, works[j].sheet) }
+
+      if work.sheet.adjoins(other.sheet) { seams.push(@seam_between(work, other, limit)) }
+    }
+  }
+
+  seams
+}
+
+spec fn State.has_seam(self, seams: [Seam], one: Sheet, other: Sheet) -> Bool {
+  if one.adjoins(other) {
+    any seam in seams { @explains(seam, one, other) and @explains(seam, other, one) }
+  }
+}
+
+// If `second` adjoins the east or the north side of `first`, they differ only where the map marks
+// a dispute.
+spec fn State.shows_differences(self, map: ClassMap, first: Sheet, second: Sheet) -> Bool {
+  if shared_border(first.bounds, second.bounds) is some(border) and border.follows(first.bounds) {
+    any disputes: List<Dispute> {
+      @differ_only_in(first, second, border, spans_of(disputes))
+        and every span in spans_of(disputes) { map.marks(border, span) }
+    }
+  }
+}
+
+proof fn State.seam_is_shown(self, map: ClassMap, seams: [Seam], first: Sheet, second: Sheet) {
+  require @meets_next(first, second), @has_seam(seams, first, second)
+  require every seam in seams {
+    every span in spans_of(seam.disputes) { map.marks(seam.border, span) }
+  }
+
+  claim @shows_differences(map, first, second)
+}
