@@ -1,7 +1,7 @@
 // Works out which points to slide along a border so that a slightly displaced boundary meets.
 import ./differences { Difference, Match }
 import ./geometry/border { Border }
-import ./geometry/plane { Coordinate }
+import ./geometry/plane { Coordinate, Segment }
 import ./moves { Moves, destination }
 import ./seam { Seam, Side }
 
@@ -52,7 +52,7 @@ fn reach(seam: Seam, side: Side, position: Coordinate, is_held: Bool) -> Reach {
   }
 
   var origins = List<Coordinate>()
-  for from, to in side.moves {
+  for Segment { from, to } in side.moves {
     if to == seam.border.point(position) and seam.border.position_of(from) is some(origin) {
       origins.push(origin)
     }

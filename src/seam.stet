@@ -11,13 +11,13 @@ import ./draft { Work }
 import ./drawing { Drawing }
 import ./edge { Edge, edge_of, has_fault_at, has_unit_at }
 import ./geometry/border { Border, Span, shared_border }
-import ./geometry/plane { Coordinate }
-import ./moves { Moves }
+import ./geometry/plane { Coordinate, Segment }
+import ./moves { as_segments }
 
 const max_disputes = 200
 
 // `moves` has the earlier adjustments along this border.
-pub data Side { sheet: Sheet, edge: Edge, moves: Moves }
+pub data Side { sheet: Sheet, edge: Edge, moves: List<Segment> }
 
 // `first` is the sheet to the west or the south.
 pub data Seam {
@@ -42,8 +42,8 @@ pub fn Seam.new(one: Work, other: Work, limit: Limit) -> Seam {
 }
 
 fn side_of(work: Work, border: Border) -> Side {
-  var moves = copy work.draft.moves
-  moves.retain((from, _) => border.position_of(from) is some(at) and border.span.has(at))
+  moves = as_segments(work.draft.moves)
+    .filter(move => border.position_of(move.from) is some(at) and border.span.has(at))
   Side { sheet: work.sheet, edge: edge_of(work.draft.adjusted, border), moves }
 }
 
