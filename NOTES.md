@@ -9,7 +9,7 @@
 ## Rules that must always hold
 1. Two published sheets that adjoin agree all along their shared edge, on rock units and on faults, except where the map shows a marked dispute.
 2. No adjustment leaves a point further than the instructor's limit from where its students drew it, however many are accepted. Every point stays on whole meters.
-3. Until the class map is released, I see nothing of another pair's drawing but the edge that we share.
+3. Until the class map is released, I see nothing of another pair's drawing but the edge that we share, and whether it's ready to compare. If it's blank, or has a gap or an overlap anywhere, I get the same `incomplete_sheet` in place of the edge. The edge includes how far its points can still be adjusted, and its disputes.
 4. A published sheet has no gap and no overlap, and doesn't change while it's published.
 5. Only my partner and I draw on our sheet, and neither of us overwrites the other unawares. Only our instructor adjusts, disputes, publishes and releases.
 6. The class map shows each piece of published ground once, as the unit that its pair named, and credits that pair.

@@ -64,6 +64,8 @@ A point is `[x, y]`, in whole meters east and north. A refusal is `{"error": cod
 | `PUT /camps/:id/release` | instructor | `is_released` |
 | `GET /camps/:id/map`, `GET /camps/:id/map.svg` | instructor, and the class once released | Joined areas, faults, disputes and credits |
 
+A gap or an overlap anywhere in either sheet turns the reply for their edge into `incomplete_sheet`. So a pair can learn that a neighbor isn't ready to compare, but not why.
+
 On an edge, `first` is the sheet to the west or the south, and a position is the coordinate that varies along it. A difference is one of these:
 
 | Kind | Meaning |
