@@ -3,7 +3,8 @@ import ./draft { Draft, Submission, Work }
 import ./edge { Edge, edge_of }
 import ./geometry/plane { Point, Rectangle }
 import ./sketches {
-  AnyEdge, AnyFan, edge_from, fan_bounds, level_beds, rim_of, sheet_for, sketch, square_at,
+  AnyEdge, AnyFan, Quarter, adjoining_quarters, edge_from, level_beds, quarter_bounds, rim_of,
+  sheet_for, sketch, square_at,
 }
 
 fn work_with(west: Int, edge: Edge) -> Work {
@@ -78,12 +79,8 @@ test "each adjustment removes its difference, within the limit" (
   }
 }
 
-// Four sheets in a square, numbered from the southwest, and the pairs of them that adjoin.
-type Quarter = Int where 0 <= it <= 3
-const adjoining = [(0, 1), (0, 2), (1, 3), (2, 3)]
-
 fn quarter_with(at: Quarter, fan: AnyFan) -> Work {
-  sheet = sheet_for("ann", "{at}", fan_bounds(at % 2 - 1, at / 2 - 1))
+  sheet = sheet_for("ann", "{at}", quarter_bounds(at))
   Work { sheet, draft: Draft(1, Submission(fan.drawing(sheet.bounds), sheet.bounds)) }
 }
 
@@ -133,7 +130,7 @@ fn moved_along(border: Border, work: Work, steps: Moves, limit: Int) -> Work? {
 }
 
 fn adjust_every_edge(edit works: List<Work>, limit: Int, only: Mover?) {
-  for (a, b) in adjoining {
+  for (a, b) in adjoining_quarters {
     for difference in Seam(works[a], works[b], limit).differences() {
       seam = Seam(works[b], works[a], limit)
       adjustment = propose(seam, difference, only) else continue
@@ -171,5 +168,5 @@ test "a sheet bends toward both its east and its north neighbor" {
   adjust_every_edge(edit works, 10, none)
   bent = sketch("u0: -100,-100 0,-200 0,-110 -50,-106; u0: -100,-100 -200,0 -108,0 -106,-50")
   expect bent.outlines.all(outline => works[0].draft.adjusted.outlines.has(outline))
-  expect adjoining.all(((a, b)) => Seam(works[a], works[b], 10).is_settled())
+  expect adjoining_quarters.all(((a, b)) => Seam(works[a], works[b], 10).is_settled())
 }

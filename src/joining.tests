@@ -1,6 +1,5 @@
 import ./drawing { Outline }
-import ./geometry/plane { Point }
-import ./geometry/shapes { box }
+import ./geometry/shapes { box, crossings }
 import ./sketches { beds, sketch }
 
 fn summary(sketches: [Text]) -> Text {
@@ -26,18 +25,6 @@ test "a sheet that's wholly inside an area is credited" {
   })
 
   expect join_areas(drawings).map(area => area.sources.size) == [9]
-}
-
-// How many sides of the ring are east of (x, y).
-fn crossings(ring: [Point], x: F64, y: F64) -> Int {
-  var count = 0
-  for i, a in ring {
-    b = ring[(i + 1) % ring.size]
-    if (F64(a.y) < y) == (F64(b.y) < y) { continue }
-    if x < F64(a.x) + (y - F64(a.y)) * F64(b.x - a.x) / F64(b.y - a.y) { count += 1 }
-  }
-
-  count
 }
 
 // Four sheets of 2 by 2 m, with each square meter cut into two triangles.

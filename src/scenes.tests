@@ -56,9 +56,11 @@ pub fn assign_sheet(instructor: TestClient, camp: Str, body: Str) -> Text {
 
 data NewDraft is json.Json { revision: Int, drawing: Drawing }
 
-pub fn draft_body(revision: Int, text: Str) -> Text {
-  json.encode(NewDraft { revision, drawing: sketch(text) })
+pub fn drawing_body(revision: Int, drawing: Drawing) -> Text {
+  json.encode(NewDraft { revision, drawing })
 }
+
+pub fn draft_body(revision: Int, text: Str) -> Text { drawing_body(revision, sketch(text)) }
 
 // Saves a sketch over the sheet's latest draft.
 pub fn draw(student: TestClient, sheet: Str, text: Str) -> Reply {

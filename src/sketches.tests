@@ -84,6 +84,12 @@ pub fn fan_bounds(column: Int, row: Int) -> Rectangle {
   Rectangle { west, south, east: west + 200, north: south + 200 }
 }
 
+// Four sheets around the origin, numbered from the southwest, and the pairs of them that adjoin.
+pub type Quarter = Int where 0 <= it <= 3
+pub const adjoining_quarters: [(Int, Int); 4] = [(0, 1), (0, 2), (1, 3), (2, 3)]
+
+pub fn quarter_bounds(at: Quarter) -> Rectangle { fan_bounds(at % 2 - 1, at / 2 - 1) }
+
 // The west, east, south and north sides.
 pub fn rim_of(bounds: Rectangle) -> List<Border> {
   Rectangle { west, south, east, north } = bounds

@@ -18,3 +18,15 @@ pub type Small = Int where 0 <= it <= 6
 pub data Triangle { corners: [(Small, Small); 3] }
 
 pub fn Triangle.ring(self) -> List<Point> { @corners.map(((x, y)) => Point { x, y }) }
+
+// How many sides of the ring are east of (x, y).
+pub fn crossings(ring: [Point], x: F64, y: F64) -> Int {
+  var count = 0
+  for i, a in ring {
+    b = ring[(i + 1) % ring.size]
+    if (F64(a.y) < y) == (F64(b.y) < y) { continue }
+    if x < F64(a.x) + (y - F64(a.y)) * F64(b.x - a.x) / F64(b.y - a.y) { count += 1 }
+  }
+
+  count
+}

@@ -1,0 +1,122 @@
+// Takes generated sheets through the server, and judges the class map from its JSON alone.
+import server/scenarios { TestClient }
+import ./geometry/shapes { crossings }
+import ./scenes {
+  adjustment_body, assign_sheet, dispute_body, drawing_body, edge_path, id_in, new_sheet, refusal,
+  sign_up, with_server,
+}
+import ./sketches { AnyFan, Quarter, adjoining_quarters, quarter_bounds }
+
+// The one area that has this place.
+fn ClassMap.area_at(self, x: F64, y: F64) -> MapArea {
+  found = @areas.filter(
+    area => (crossings(area.boundary, x, y) + area.holes.sum(hole => crossings(hole, x, y))) % 2
+      == 1
+  )
+  expect found.size == 1
+  found[0]
+}
+
+fn ClassMap.has_fault(self, sheet: MapSheet, point: Point) -> Bool {
+  @faults.any(fault => fault.credit.sheet == sheet.id and fault.trace.has(point))
+}
+
+// `second` is just east or just north of `first`.
+fn ClassMap.expect_to_meet(self, first: MapSheet, second: MapSheet) {
+  (east, north) = if first.bounds.east == second.bounds.west { (0, 1) } else { (1, 0) }
+  for meter in 0..200 {
+    from = Point { x: second.bounds.west + meter * east, y: second.bounds.south + meter * north }
+    to = Point { x: from.x + east, y: from.y + north }
+    units = [(first, -0.01), (second, 0.01)].map(((sheet, aside)) => {
+      area = @area_at(F64(from.x + to.x) / 2.0 + aside, F64(from.y + to.y) / 2.0 + aside)
+      expect area.credits.any(credit => credit.sheet == sheet.id)
+      area.unit
+    })
+
+    expect units[0] == units[1] or @disputes.any(it => it.has(from) and it.has(to))
+    expect @has_fault(first, from) == @has_fault(second, from) or @disputes.any(it => it.has(from))
+  }
+}
+
+fn MapDispute.has(self, point: Point) -> Bool {
+  @from.x <= point.x <= @to.x and @from.y <= point.y <= @to.y
+}
+
+// Ida teaches the camp, and draws its four sheets too.
+data Survey { ida: TestClient, camp: Text, sheets: List<Text> }
+
+fn Survey.expect_sound_map(self) {
+  map = json.decode<ClassMap>(@ida.get("{@camp}/map").body)
+  for (a, b) in adjoining_quarters {
+    shown = [a, b].filter_map(at => map.sheets.find_where(it => it.id == id_in(@sheets[at])))
+    if shown is [first, second] { map.expect_to_meet(map.sheets[first], map.sheets[second]) }
+  }
+
+  expect @ida.get("{@camp}/map.svg").body.count("<circle") == map.disputes.size
+}
+
+fn Survey.revision(self, sheet: Str) -> Int { @ida.get("{sheet}/draft").int_at("revision") }
+
+fn Survey.draw(self, at: Quarter, fan: AnyFan) {
+  body = drawing_body(@revision(@sheets[at]), fan.drawing(quarter_bounds(at)))
+  expect @ida.put("{@sheets[at]}/draft", body).status() == 200
+}
+
+fn Survey.publish(self, sheet: Str) -> Bool {
+  reply = @ida.post("{sheet}/publish", json.object().put("revision", @revision(sheet)).finish())
+  expect reply.status() == 204 or refusal(reply) == "409 unsettled_edge"
+  reply.status() == 204
+}
+
+// The path of the edge and the id, for each of the "differences" or the "disputes".
+fn Survey.listed(self, field: Str) -> List<(Text, Text)> {
+  adjoining_quarters.flat_map(((a, b)) => {
+    edge = edge_path(@sheets[b], @sheets[a])
+    reply = @ida.get(edge)
+    List.filled_by(reply.int_at("{field}.size"), i => (edge, reply.text_at("{field}.{i}.id")))
+  })
+}
+
+fn Survey.publish_all(self) {
+  for (edge, id) in @listed("differences") {
+    reply = @ida.post("{edge}/adjustments", adjustment_body(id))
+    expect reply.status() == 200 or refusal(reply) is "409 not_adjustable" | "409 would_tangle"
+  }
+
+  for sheet in @sheets { _ = @publish(sheet) }
+  @expect_sound_map()
+
+  for (edge, id) in @listed("differences") {
+    expect @ida.post("{edge}/disputes", dispute_body(id, "Go and look.")).status() == 200
+  }
+
+  for sheet in @sheets { expect @publish(sheet) }
+  for (edge, id) in @listed("disputes") {
+    reply = @ida.delete("{edge}/disputes/{id}")
+    expect reply.status() == 200 or refusal(reply) == "409 unsettled_edge"
+  }
+
+  @expect_sound_map()
+}
+
+test "any four sheets can be published, and differ on the map only in its disputes" (
+  fans: [AnyFan; 4],
+  redrawn: Quarter,
+  new_fan: AnyFan,
+) with scenarios {
+  set_time_limit(5m)
+  with_server(() => {
+    ida = sign_up("ida")
+    camp = "/camps/{ida.post("/camps", `{"name":"Poleta","limit":10}`).text_at("id")}"
+    sheets = List.filled_by(4, at => assign_sheet(ida, camp, new_sheet("{at}", quarter_bounds(at), [
+      "ida",
+    ])))
+    survey = Survey { ida, camp, sheets }
+    for at, fan in fans { survey.draw(at, fan) }
+    survey.publish_all()
+
+    expect ida.post("{sheets[redrawn]}/unpublish", "").status() == 204
+    survey.draw(redrawn, new_fan)
+    survey.publish_all()
+  })
+}
