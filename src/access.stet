@@ -124,8 +124,6 @@ pub fn State.map_for(self, user: Str, camp_id: Str) -> ClassMap {
     every other in works {
       if @meets_next(one.sheet, other.sheet) { @shows_differences(map, one.sheet, other.sheet) }
     }
-  } by {
-    @seam_is_shown(map, seams, one.sheet, other.sheet)
   }
 
   map

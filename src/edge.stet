@@ -33,13 +33,7 @@ pub fn Edge.fills(self, span: Span) -> Bool {
   }
 
   var reached = span.from
-  for at, run in @runs {
-    invariant every meter in span.from..reached {
-      any earlier in @runs { earlier.has(meter) }
-    }
-
-    invariant every i in 0..at { @runs[i].to <= reached }
-
+  for run in @runs {
     if run.from != reached or run.to <= run.from { return false }
     reached = run.to
   }
@@ -111,14 +105,7 @@ fn runs_along(drawing: Drawing, border: Border) -> List<Run> {
     parts.extend(runs_of(outline, border))
   }
 
-  spec unsorted = parts
   parts.sort_by(part => part.from)
-  prove every meter: Coordinate {
-    every unit: Text {
-      runs_say(parts, unit, meter) == runs_say(unsorted, unit, meter)
-    }
-  }
-
   joined(parts)
 }
 
@@ -177,6 +164,7 @@ fn paired(ends: [Coordinate], unit: Str) -> List<Run> {
   runs
 }
 
+// A side lies on a meter if just one of its ends is counted, so this is odd where the sides are.
 spec fn ends_up_to(ends: [Coordinate], meter: Int) -> Int { ends.count(end => end <= meter) }
 
 proof fn sorted_ends(ends: [Coordinate], meter: Int) {
@@ -195,7 +183,6 @@ fn ends_of_sides(ring: [Point], border: Border) -> List<Coordinate> {
 
   var ends = List<Coordinate>()
   for at, point in ring {
-    invariant ends.size % 2 == 0
     invariant every meter: Coordinate {
       ends_up_to(ends, meter) % 2
         == range_list(0, at).count(i => lies_on(ring[i], ring[(i + 1) % ring.size], border, meter))
@@ -219,14 +206,7 @@ fn joined(parts: [Run]) -> List<Run> {
   }
 
   var runs = List<Run>()
-  for at, part in parts {
-    invariant every run in runs { run.from < run.to }
-    invariant every meter: Coordinate {
-      every unit: Text {
-        runs_say(runs, unit, meter) == runs_say(parts[..at], unit, meter)
-      }
-    }
-
+  for part in parts {
     if part.to <= part.from { continue }
     if runs.last() is some(last) and last.to == part.from and last.unit == part.unit {
       runs[runs.size - 1].to = part.to

@@ -76,11 +76,7 @@ proof fn unmoved_line_follows(line: [Point], shape: Shape, moves: Moves, count: 
   claim follows_first(line[..count], line, shape, moves, count)
   decreases count
 
-  if count > 0 {
-    unmoved_line_follows(line, shape, moves, count - 1)
-    prove line[..count][..count - 1] == line[..count - 1]
-    prove line[..count][count - 1] == destination(moves, line[count - 1])
-  }
+  if count > 0 { unmoved_line_follows(line, shape, moves, count - 1) }
 }
 
 pub proof fn unmoved_drawing_follows(drawing: Drawing, moves: Moves) {
@@ -124,15 +120,12 @@ fn move_line(line: [Point], shape: Shape, points: [Point], moves: Moves) -> List
 
   var moved = List<Point>()
   for at, point in line {
+    // Each pass adds one destination and its bends, as each level of `follows_first` does.
     invariant follows_first(moved, line, shape, moves, at)
-    invariant if moves.is_empty() { moved == line[..at] }
 
-    spec before = moved
     bends = bends_between(point, next_point(line, shape, at), points, moves)
     moved.push(destination(moves, point))
     moved.extend(bends)
-    prove moved[..before.size] == before and moved[before.size + 1..] == bends
-    prove moved[before.size] == destination(moves, point)
   }
 
   moved

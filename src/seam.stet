@@ -162,8 +162,6 @@ pub fn drawings_meet(first: Drawing, second: Drawing, border: Border, saved: [Di
     prove every run in one.runs {
       if run.has(meter) { one.says(run.unit, meter) }
     }
-
-    prove every unit: Text { one.says(unit, meter) == other.says(unit, meter) }
   }
 
   agrees

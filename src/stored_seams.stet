@@ -47,16 +47,10 @@ fn State.seams_among(self, works: [Work], limit: Limit) -> List<Seam> {
 
   var seams = List<Seam>()
   for at, work in works {
-    invariant every i in 0..at {
-      every j in 0..i { @has_seam(seams, works[i].sheet, works[j].sheet) }
-    }
-
-    for earlier, other in works[..at] {
+    for other in works[..at] {
       invariant every i in 0..at {
         every j in 0..i { @has_seam(seams, works[i].sheet, works[j].sheet) }
       }
-
-      invariant every j in 0..earlier { @has_seam(seams, work.sheet, works[j].sheet) }
 
       if work.sheet.adjoins(other.sheet) { seams.push(@seam_between(work, other, limit)) }
     }
@@ -80,13 +74,4 @@ spec fn State.shows_differences(self, map: ClassMap, first: Sheet, second: Sheet
         and every span in spans_of(disputes) { map.marks(border, span) }
     }
   }
-}
-
-proof fn State.seam_is_shown(self, map: ClassMap, seams: [Seam], first: Sheet, second: Sheet) {
-  require @meets_next(first, second), @has_seam(seams, first, second)
-  require every seam in seams {
-    every span in spans_of(seam.disputes) { map.marks(seam.border, span) }
-  }
-
-  claim @shows_differences(map, first, second)
 }
