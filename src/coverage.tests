@@ -1,7 +1,7 @@
 import ./drawing { Outline }
 import ./geometry/plane { Point }
 import ./geometry/shapes { Triangle, box, points }
-import ./sketches { sketch, square_at }
+import ./sketches { AnyFan, fan_bounds, sketch, square_at }
 
 fn flaws_of(text: Str) -> Flaws { find_flaws(sketch(text), square_at(0, 0)) }
 
@@ -79,6 +79,21 @@ test "the flaws have the areas that thin strips add up to" (triangles: [Triangle
   expect (flaws.gaps.sum(region => region.area) - gap).abs() < 0.002
   expect (flaws.overlaps.sum(region => region.area) - overlap).abs() < 0.002
   expect (flaws.gaps + flaws.overlaps).all(region => region.area > 0.0)
+}
+
+test "a complete sheet isn't, once an outline is lost, doubled or a meter out" (
+  fan: AnyFan,
+  chosen: u8,
+) {
+  bounds = fan_bounds(0, 0)
+  whole = fan.drawing(bounds)
+  at = chosen % whole.outlines.size
+  var lost = copy whole, doubled = copy whole, nudged = copy whole
+  doubled.outlines.push(lost.outlines.remove(at))
+  nudged.outlines[at].boundary[0].x += 1
+  nudged.outlines[at].boundary[0].y += 1
+  expect [whole, lost, doubled, nudged].map(it => is_complete(it, bounds))
+    == [true, false, false, false]
 }
 
 test "a lattice with too many crossings is refused" {
