@@ -10,7 +10,7 @@
 1. Two published sheets that adjoin agree all along their shared edge, on rock units and on faults, except where the map shows a marked dispute.
 2. No adjustment leaves a point further than the instructor's limit from where its students drew it, however many are accepted. Every point stays on whole meters.
 3. Until the class map is released, I see nothing of another pair's drawing but the edge that we share, and whether it's ready to compare. If it's blank, or has a gap or an overlap anywhere, I get the same `incomplete_sheet` in place of the edge. The edge includes how far its points can still be adjusted, and its disputes.
-4. A published sheet has no gap and no overlap, and doesn't change while it's published.
+4. A published sheet has no gap and no overlap, and its drawing and its pair don't change while it's published.
 5. Only my partner and I draw on our sheet, and neither of us overwrites the other unawares. Only our instructor adjusts, disputes, publishes and releases.
 6. The class map shows each piece of published ground once, as the unit that its pair named, and credits that pair.
 
@@ -23,6 +23,8 @@
 - A fault meets an edge wherever it has a point on it, even at the edge's very end.
 - A displaced contact or fault that touches or lies in a different identification is part of that one difference.
 - An adjustment only slides points along the shared edge, and never moves one that's at the edge's end. A fault and a contact at the same point move together.
+- A fault can be slid to the edge's end to meet one that's there. It then meets the next edge too.
+- A line whose end is slid bends at the nearest point where another line meets it.
 - An offered adjustment is still refused if a moved contact would run into another.
 - Saving a draft undoes that sheet's adjustments. The neighbor keeps its own.
 - The limit can't be lowered below a move that stands.

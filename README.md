@@ -79,18 +79,37 @@ Coordinates are within ±10,000,000. An instructor has up to 50 camps, a camp 10
 
 ## What's proved, and what isn't
 
-Proved:
-- No ground is on two sheets of a camp. Any two sheets that share more than a point are found to adjoin, along exactly the line that they share.
-- The check for publishing passes two edges only if they have the same unit on every meter and the same faults, outside the disputed stretches. Reading the edges from the drawings, and working out which disputes still stand, are only tested.
-- Moving points keeps each outline's unit, and puts every point that the students drew at its recorded destination, which is measured from their original.
-- The function that hands out a draft refuses all but that sheet's pair and instructor. The one that gathers sheets for the map refuses students before the release, and gathers only published ones. An edge that's cut to the shared stretch has nothing from outside it. That the routes show nothing more is only tested.
+### Proved for every route
 
-Checked on every change, which isn't saved if it fails:
-- Adjoining published sheets pass the check above, have no gap or overlap, and don't change.
-- No point is further than the limit from where it was drawn.
-- Only the pair draws, and only the instructor adjusts, disputes, publishes and releases.
+These hold of all data that this version saves, starting from an empty folder. They take the store's word for what it keeps, and sign-in's for who the caller is.
 
-Only tested:
-- Finding gaps and overlaps, naming differences, choosing adjustments, and joining and crediting areas, each with examples and generated inputs.
-- That a neighbor gets the same replies for two drawings with the same shared edge, and that camps are kept apart.
+- **Published neighbors agree or dispute.** On every meter of their border, both drawings have a unit and it's the same one, and a fault that reaches the border is on both, except where the class map marks a dispute. This goes from the outlines to the map's list of disputes. Joining those outlines into the map's areas, and writing the JSON and the picture, are only tested.
+- **No point is beyond the limit.** Each adjusted line is the points that the students drew, in order, each within the camp's present limit of where they drew it. It gains nothing but bends, at most two to a side, which lie in order on the side that they drew. Each outline keeps its unit. That the map shows the adjusted lines is only tested.
+- **A published sheet passes the test for gaps and overlaps, and doesn't change:** not its drawing, its bounds or its pair. That this test finds every gap and overlap is only tested.
+- **Only the pair draws,** and each new drawing has the next revision. That a save is refused if it names an old revision is only tested.
+- **Only the instructor** adjusts, disputes, publishes, releases or otherwise changes a camp. The pair's next save undoes their sheet's adjustments.
+- **No ground is on two sheets** of a camp. Any two sheets that share more than a point are found to adjoin, along exactly the line that they share.
+
+A server that refused everything would keep these too. It's proved that two equal edges pass the comparison if they fill their border, but that valid requests are accepted is only tested.
+
+### Proved of what a student is shown
+
+- A whole draft goes only to its pair and their instructor. Students are refused the map before its release, and only published sheets are gathered for it.
+- Replacing another pair's draft changes nothing that a student gets when they ask for a camp, the list of camps, a draft, an edge or an unreleased map, and no refusal either. The exception is an edge that they share with that sheet. That depends on whether the draft is ready to compare, and if it is, on its edge along the shared stretch and on the adjustments of the points that were drawn there.
+- An edge has the units and faults that are drawn on the shared stretch, and no others.
+- Disputes between two other pairs' sheets change none of those answers.
+
+These stop at the functions in src/access.stet, through which the handlers read. That each handler passes them the real caller, and that the routes which write give nothing away, are only tested. Nothing covers how long a reply takes.
+
+### Checked on every change, which isn't saved if it fails
+
+- An instructor has at most 50 camps.
+- The first five rules above are checked again, on the rows that changed. Rows that an earlier version saved aren't checked until then.
+
+### Only tested
+
+- Finding gaps and overlaps, naming differences, choosing adjustments, and joining and crediting areas, each with examples and generated inputs. Adjustments are tried on all four sides, with sides that bend, and on two edges of one sheet.
+- That a dispute lapses when either sheet changes what it says there.
+- That four generated sheets can be adjusted, disputed and published, and that the map's areas then differ along an edge only in its disputes.
+- That no route shows a neighbor the inside of a sheet, the unshared part of its side, the adjustments and disputes on its other edges, or why it isn't ready to compare. Camps are kept apart too.
 - Simultaneous requests, crashes, the picture, and the largest camp on the built server.
