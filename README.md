@@ -104,7 +104,7 @@ These stop at the functions in src/access.stet, through which the handlers read.
 ### Checked on every change, which isn't saved if it fails
 
 - An instructor has at most 50 camps.
-- The first five rules above are checked again, on the rows that changed. Rows that an earlier version saved aren't checked until then.
+- The first five rules above are checked again, on the rows that changed. Rows that an earlier version saved aren't checked until they change.
 
 ### Only tested
 

@@ -5,24 +5,22 @@ import ./geometry/plane { Point, Segment }
 // From each point that moves to its new place.
 pub type Moves = Map<Point, Point>
 
-pub fn destination(moves: Moves, point: Point) -> Point { moves.get(point) else point }
+pub fn destination(moves: Moves, point: Point) -> Point {
+  // The code and its claims both call this, so only this claim would notice a mistake in it.
+  claim if moves.has(point) { result == moves[point] } else { result == point }
+
+  moves.get(point) else point
+}
 
 pub fn as_segments(moves: Moves) -> List<Segment> { moves.map((from, to) => Segment { from, to }) }
 
 type Shape = open | closed
 
-// The far end of the side that leaves line[at]. An open line's last side has no length.
-fn next_point(line: [Point], shape: Shape, at: Size) -> Point {
-  require at < line.size
-
-  if at + 1 < line.size { line[at + 1] } else if shape is :closed { line[0] } else { line[at] }
-}
-
 // Whether these are at most two points on the side, in order along it.
 spec fn are_bends(bends: [Point], from: Point, to: Point) -> Bool {
   bends.size <= 2
     and (every bend in bends { bend.is_between(from, to) })
-    and if bends.size == 2 { progress(bends[0], from, to) <= progress(bends[1], from, to) }
+    and if bends.size == 2 { bends[0].to(bends[1]).dot(from.to(to)) >= 0 }
 }
 
 // Whether `moved` is the destinations of the line's first `count` points, in order, with nothing
@@ -37,7 +35,8 @@ spec fn follows_first(
   decreases count
 
   if not (0 < count <= line.size) { return moved.is_empty() }
-  (point, next) = (line[count - 1], next_point(line, shape, count - 1))
+  point = line[count - 1]
+  next = if shape is :open and count == line.size { point } else { line[count % line.size] }
   any at in 0..moved.size {
     moved[at] == destination(moves, point)
       and are_bends(moved[at + 1..], point, next)
@@ -129,6 +128,13 @@ fn move_line(line: [Point], shape: Shape, points: [Point], moves: Moves) -> List
   }
 
   moved
+}
+
+// The far end of the side that leaves line[at]. An open line's last side has no length.
+fn next_point(line: [Point], shape: Shape, at: Size) -> Point {
+  require at < line.size
+
+  if at + 1 < line.size { line[at + 1] } else if shape is :closed { line[0] } else { line[at] }
 }
 
 fn bends_between(from: Point, to: Point, points: [Point], moves: Moves) -> List<Point> {
