@@ -1,5 +1,6 @@
 import tasks
 import server/scenarios { kill, start }
+import /src/geometry/plane { Rectangle }
 import /src/scenes {
   adjustment_body, assign_sheet, draft_body, draw, edge_path, new_class, new_sheet, refusal,
   with_server,
@@ -163,5 +164,42 @@ test "a sheet that straddles two others has to meet both" {
     map = class.ida.get("{class.camp}/map")
     expect map.int_at("areas.size") == 2 and map.int_at("areas.1.credits.size") == 3
     expect map.json_at("faults.1.trace.0") == "[120,100]"
+  })
+}
+
+test "a fault along the edge has to be on both sheets, wherever its points are" {
+  with_server(() => {
+    class = new_class()
+    north = assign_sheet(class.ida, class.camp, new_sheet("North", square_at(50, 100), ["bo"]))
+    _ = draw(class.ann, class.west, "{beds(0, "a")}; fault: 0,20 100,20 100,60 0,60")
+    _ = draw(class.bo, class.east, "{beds(100, "a")}; fault: 100,20 200,20; fault: 100,60 200,60")
+    expect class.publish(class.west).status() == 204
+    expect class.publish(class.east).status() == 409
+    expect class.ida.get(class.edge()).json_at("differences.0.span") == `{"from":20,"to":60}`
+    expect class.ida.get(class.edge()).text_at("differences.0.kind") == "unmatched_fault"
+    expect class.dispute(0).json_at("is_settled") == "true"
+
+    _ = draw(class.bo, class.east, "{beds(100, "a")}; fault: 100,60 100,40 100,20")
+    expect class.ida.get(class.edge()).json_at("differences") == "[]"
+    expect class.publish(class.east).status() == 204
+
+    // This fault runs from one edge onto the next.
+    _ = draw(class.bo, north, "a: 50,100 150,100 150,200 50,200; fault: 50,100 150,100")
+    expect class.ida.get(edge_path(north, class.west)).json_at("differences.0.span")
+      == `{"from":50,"to":100}`
+  })
+}
+
+test "a fault that runs past both ends of an edge is a difference all along it" {
+  with_server(() => {
+    class = new_class()
+    bounds = Rectangle { west: 30, south: 100, east: 70, north: 200 }
+    north = assign_sheet(class.ida, class.camp, new_sheet("North", bounds, ["bo"]))
+    _ = draw(class.ann, class.west, "{beds(0, "a")}; fault: 0,100 100,100")
+    _ = draw(class.bo, north, "a: 30,100 70,100 70,200 30,200")
+    expect class.publish(class.west).status() == 204
+    expect class.publish(north).status() == 409
+    expect class.bo.get(edge_path(north, class.west)).json_at("differences.0.span")
+      == `{"from":30,"to":70}`
   })
 }
