@@ -67,6 +67,21 @@ pub spec fn has_fault_at(drawing: Drawing, border: Border, at: Coordinate) -> Bo
   any fault in drawing.faults { fault.has(border.point(at)) }
 }
 
+spec fn runs_on(fault: [Point], border: Border, meter: Int) -> Bool {
+  any i in 1..fault.size { lies_on(fault[i - 1], fault[i], border, meter) }
+}
+
+pub spec fn has_fault_along(drawing: Drawing, border: Border, meter: Int) -> Bool {
+  any fault in drawing.faults { runs_on(fault, border, meter) }
+}
+
+// Whether a fault has a point at this position, or runs through it.
+pub spec fn is_faulted_at(drawing: Drawing, border: Border, at: Coordinate) -> Bool {
+  has_fault_at(drawing, border, at)
+    or has_fault_along(drawing, border, at - 1)
+    or has_fault_along(drawing, border, at)
+}
+
 // If the drawing is complete, the edge fills the border's span.
 pub fn edge_of(drawing: Drawing, border: Border) -> Edge {
   // Each meter of the border has the unit that's drawn there, and no other.

@@ -9,7 +9,7 @@ import ./camp { Limit, Sheet }
 import ./differences { Difference, compare }
 import ./draft { Work }
 import ./drawing { Drawing }
-import ./edge { Edge, edge_of, has_fault_at, has_unit_at }
+import ./edge { Edge, edge_of, has_fault_along, has_fault_at, has_unit_at, is_faulted_at }
 import ./geometry/border { Border, Span, shared_border }
 import ./geometry/plane { Coordinate, Segment }
 import ./moves { as_segments }
@@ -131,13 +131,20 @@ pub spec fn agree_or_dispute(
       or any span in disputed { span.from <= meter < span.to }
   }
 
-  faults_agree = every at: Coordinate {
-    if border.span.has(at) and has_fault_at(first, border, at) != has_fault_at(second, border, at) {
-      any span in disputed { span.from <= at <= span.to }
+  same_faults_along = every meter in border.span.from..border.span.to {
+    has_fault_along(first, border, meter) == has_fault_along(second, border, meter)
+      or any span in disputed { span.from <= meter < span.to }
+  }
+
+  fault_points_are_met = every at: Coordinate {
+    if border.span.has(at)
+        and (has_fault_at(first, border, at) or has_fault_at(second, border, at)) {
+      (is_faulted_at(first, border, at) and is_faulted_at(second, border, at))
+        or any span in disputed { span.from <= at <= span.to }
     }
   }
 
-  units_agree and faults_agree
+  units_agree and same_faults_along and fault_points_are_met
 }
 
 // Whether the seam between these drawings is settled. It's given only what that depends on.
