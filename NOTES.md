@@ -20,7 +20,7 @@
 - Sheets that touch only at a corner aren't neighbors, and areas that touch only at a point aren't joined.
 - An outline encloses one piece of ground. It may touch itself or its holes only where both lines have a point. A drawing that breaks this, or leaves its sheet, isn't saved.
 - The outline of a gap or an overlap is rounded to whole meters, but its area isn't.
-- A fault meets an edge wherever it has a point on it, even at the edge's very end.
+- A fault meets an edge wherever it touches it, even at the edge's very end. One that lies along an edge has to do so on both sheets, whatever points each pair drew it with.
 - A displaced contact or fault that touches or lies in a different identification is part of that one difference.
 - An adjustment only slides points along the shared edge, and never moves one that's at the edge's end. A fault and a contact at the same point move together.
 - A fault can be slid to the edge's end to meet one that's there. It then meets the next edge too.

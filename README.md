@@ -66,7 +66,7 @@ A point is `[x, y]`, in whole meters east and north. A refusal is `{"error": cod
 
 A gap or an overlap anywhere in either sheet turns the reply for their edge into `incomplete_sheet`. So a pair can learn that a neighbor isn't ready to compare, but not why.
 
-On an edge, `first` is the sheet to the west or the south, and a position is the coordinate that varies along it. A difference is one of these:
+On an edge, `first` is the sheet to the west or the south, and a position is the coordinate that varies along it. Each side has `runs` of units, the `faults` that have a point on the edge, and `faults_along`, the stretches where a fault lies on it. A difference is one of these:
 
 | Kind | Meaning |
 |-|-|
@@ -83,7 +83,7 @@ Coordinates are within ±10,000,000. An instructor has up to 50 camps, a camp 10
 
 These hold of all data that this version saves, starting from an empty folder. They take the store's word for what it keeps, and sign-in's for who the caller is.
 
-- **Published neighbors agree or dispute.** On every meter of their border, both drawings have a unit and it's the same one, and a fault that reaches the border is on both, except where the class map marks a dispute. This goes from the outlines to the map's list of disputes. Joining those outlines into the map's areas, and writing the JSON and the picture, are only tested.
+- **Published neighbors agree or dispute.** On every meter of their border, both drawings have a unit and it's the same one, and a fault that reaches the border or lies along it is on both, except where the class map marks a dispute. This goes from the outlines to the map's list of disputes. Joining those outlines into the map's areas, and writing the JSON and the picture, are only tested.
 - **No point is beyond the limit.** Each adjusted line is the points that the students drew, in order, each within the camp's present limit of where they drew it. It gains nothing but bends, at most two to a side, which lie in order on the side that they drew. Each outline keeps its unit. That the map shows the adjusted lines is only tested.
 - **A published sheet passes the test for gaps and overlaps, and doesn't change:** not its drawing, its bounds or its pair. That this test finds every gap and overlap is only tested.
 - **Only the pair draws,** and each new drawing has the next revision. That a save is refused if it names an old revision is only tested.

@@ -1,7 +1,8 @@
 // The test that two sheets have to pass to be published side by side. It doesn't rely on
 // differences.stet, so a mistake in describing differences can't let one through.
 import ./edge { Edge, Run }
-import ./geometry/border { Span }
+import ./geometry/border { Span, has_meter, merged }
+import ./geometry/plane { Coordinate }
 
 pub fn agree_outside(first: Edge, second: Edge, whole: Span, disputed: [Span]) -> Bool {
   // Both edges give every meter a unit, so neither can pass by leaving one out.
@@ -27,8 +28,16 @@ pub fn agree_outside(first: Edge, second: Edge, whole: Span, disputed: [Span]) -
   // No fault stops at the border, unless it's in a dispute.
   claim if result {
     every fault in first.faults + second.faults {
-      (first.faults.has(fault) and second.faults.has(fault))
+      (is_faulted(first, fault) and is_faulted(second, fault))
         or any span in disputed { span.from <= fault <= span.to }
+    }
+  }
+
+  // No fault lies along the border on just one sheet, unless it's in a dispute.
+  claim if result {
+    every meter: Int {
+      has_meter(first.faults_along, meter) == has_meter(second.faults_along, meter)
+        or has_meter(disputed, meter)
     }
   }
 
@@ -48,5 +57,13 @@ fn runs_agree(one: Run, other: Run, disputed: [Span]) -> Bool {
 }
 
 fn faults_continue(edge: Edge, across: Edge, disputed: [Span]) -> Bool {
-  edge.faults.all(fault => across.faults.has(fault) or disputed.any(span => span.has(fault)))
+  allowed = merged(across.faults_along + disputed)
+  edge.faults.all(fault => is_faulted(across, fault) or disputed.any(span => span.has(fault)))
+    and edge.faults_along.all(
+      along => allowed.any(it => it.from <= along.from and along.to <= it.to)
+    )
+}
+
+fn is_faulted(edge: Edge, at: Coordinate) -> Bool {
+  edge.faults.has(at) or has_meter(edge.faults_along, at - 1) or has_meter(edge.faults_along, at)
 }

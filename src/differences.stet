@@ -1,14 +1,14 @@
 // Compares two sheets' edges, and tells a displaced boundary from a different identification.
 import ./camp { Limit }
 import ./edge { Edge }
-import ./geometry/border { Span }
+import ./geometry/border { Span, has_meter, merged }
 import ./geometry/plane { Coordinate }
 
 pub type Kind =
   | slightly_displaced        // The same contacts and faults, no further apart than the limit.
   | far_displaced             // The same contacts and faults, but further apart.
   | different_identification  // Different units, or the same ones in another order.
-  | unmatched_fault           // The same units, but one sheet has more faults.
+  | unmatched_fault           // The same units, but one sheet has a fault that the other doesn't.
 
 // Where each sheet puts the same contact or fault.
 pub data Match { first: Coordinate, second: Coordinate }
@@ -64,22 +64,29 @@ fn disagreements(first: Edge, second: Edge) -> List<Span> {
     if other.to == to { j += 1 }
   }
 
-  shared_faults = Set.of(first.faults).intersection(Set.of(second.faults))
-  for fault in first.faults + second.faults {
+  (ours, theirs) = (fault_marks(first), fault_marks(second))
+  shared_faults = Set.of(ours).intersection(Set.of(theirs))
+  for fault in ours + theirs {
     if not shared_faults.has(fault) { parts.push(Span { from: fault, to: fault }) }
   }
 
-  parts.sort_by(part => part.from)
-  var spans = List<Span>()
-  for part in parts {
-    if spans.last() is some(before) and part.from <= before.to {
-      spans[spans.size - 1].to = max(before.to, part.to)
-    } else {
-      spans.push(part)
-    }
+  // From each odd end to the next, just one sheet has a fault along the border.
+  ends = (stretch_ends(first) + stretch_ends(second)).sorted()
+  for at in 1..ends.size by 2 {
+    if ends[at - 1] < ends[at] { parts.push(Span { from: ends[at - 1], to: ends[at] }) }
   }
 
-  spans
+  merged(parts)
+}
+
+fn stretch_ends(edge: Edge) -> List<Coordinate> {
+  edge.faults_along.flat_map(along => [along.from, along.to])
+}
+
+// Where a fault meets the border or leaves it. The points partway along a stretch don't count.
+fn fault_marks(edge: Edge) -> List<Coordinate> {
+  alone = edge.faults.filter(at => not edge.faults_along.any(along => along.has(at)))
+  (alone + stretch_ends(edge)).sorted()
 }
 
 // How many more contacts and faults the first sheet has than the second.
@@ -97,15 +104,24 @@ fn balanced_at(surpluses: [Surplus]) -> Int? {
   none
 }
 
-// The contact at contacts[i] is between units[i] and units[i + 1].
-data Marks { units: List<Text>, contacts: List<Coordinate>, faults: List<Coordinate> }
-data MarksIn { units: [Text], contacts: [Coordinate], faults: [Coordinate] }
+// The contact at contacts[i] is between units[i] and units[i + 1]. In the same way, is_along[i] and
+// is_along[i + 1] say whether a fault lies along the border just before and just after faults[i].
+data Marks {
+  units: List<Text>,
+  contacts: List<Coordinate>,
+  is_along: List<Bool>,
+  faults: List<Coordinate>,
+}
+
+data MarksIn { units: [Text], contacts: [Coordinate], is_along: [Bool], faults: [Coordinate] }
 
 fn marks_of(edge: Edge) -> Marks {
+  faults = fault_marks(edge)
   Marks {
     units: edge.runs.map(run => run.unit),
     contacts: edge.runs[1..].map(run => run.from),
-    faults: edge.faults,
+    is_along: [false] + faults.map(at => has_meter(edge.faults_along, at)),
+    faults,
   }
 }
 
@@ -115,6 +131,7 @@ fn Marks.within(self, span: Span) -> MarksIn {
   MarksIn {
     units: @units[start..end + 1],
     contacts: @contacts[start..end],
+    is_along: @is_along[first_fault..fault_end + 1],
     faults: @faults[first_fault..fault_end],
   }
 }
@@ -136,7 +153,7 @@ fn Matcher.surplus(self, span: Span) -> Surplus {
 fn Matcher.classify(self, span: Span) -> Difference {
   (one, other) = (@first.within(span), @second.within(span))
   if one.units != other.units { return Difference { span, kind: :different_identification } }
-  if one.faults.size != other.faults.size { return Difference { span, kind: :unmatched_fault } }
+  if one.is_along != other.is_along { return Difference { span, kind: :unmatched_fault } }
   matches = in_order(one.contacts, other.contacts) + in_order(one.faults, other.faults)
   is_slight = matches.all(it => (it.first - it.second).abs() <= @limit)
   Difference { span, kind: if is_slight { :slightly_displaced } else { :far_displaced }, matches }

@@ -1,6 +1,6 @@
 // What one sheet says along a border. This is all that its neighbors are shown of it.
 import ./drawing { Drawing, Outline }
-import ./geometry/border { Border, Span }
+import ./geometry/border { Border, Span, has_meter, merged }
 import ./geometry/plane { Coordinate, Point }
 
 pub data Run { from: Coordinate, to: Coordinate, unit: Text }
@@ -8,9 +8,10 @@ pub data Run { from: Coordinate, to: Coordinate, unit: Text }
 // A meter is named by the position where it begins.
 pub spec fn Run.has(self, meter: Int) -> Bool { @from <= meter < @to }
 
-// Both lists are in order. Each run begins where the last one ended, and has a different unit.
-// `faults` has the positions where a fault has a point on the border.
-pub data Edge { runs: List<Run>, faults: List<Coordinate> }
+// Each list is in order. Each run begins where the last one ended, and has a different unit.
+// `faults` has the positions where a fault has a point on the border, and `faults_along` has the
+// stretches where one lies on it, which don't touch each other.
+pub data Edge { runs: List<Run>, faults: List<Coordinate>, faults_along: List<Span> = [] }
 
 spec fn runs_say(runs: [Run], unit: Str, meter: Int) -> Bool {
   any run in runs { run.has(meter) and run.unit == unit }
@@ -96,7 +97,17 @@ pub fn edge_of(drawing: Drawing, border: Border) -> Edge {
     result.faults.has(at) == (border.span.has(at) and has_fault_at(drawing, border, at))
   }
 
-  whole_side = Edge { runs: runs_along(drawing, border), faults: faults_along(drawing, border) }
+  claim every meter: Int {
+    has_meter(result.faults_along, meter)
+      == (border.span.from <= meter < border.span.to and has_fault_along(drawing, border, meter))
+  }
+
+  whole_side = Edge {
+    runs: runs_along(drawing, border),
+    faults: fault_points(drawing, border),
+    faults_along: fault_stretches(drawing, border),
+  }
+
   whole_side.within(border.span)
 }
 
@@ -233,7 +244,7 @@ fn joined(parts: [Run]) -> List<Run> {
   runs
 }
 
-fn faults_along(drawing: Drawing, border: Border) -> List<Coordinate> {
+fn fault_points(drawing: Drawing, border: Border) -> List<Coordinate> {
   claim every at: Coordinate { result.has(at) == has_fault_at(drawing, border, at) }
 
   var positions =
@@ -244,10 +255,38 @@ fn faults_along(drawing: Drawing, border: Border) -> List<Coordinate> {
   positions
 }
 
+fn fault_stretches(drawing: Drawing, border: Border) -> List<Span> {
+  claim every meter: Int {
+    has_meter(result, meter) == has_fault_along(drawing, border, meter)
+  }
+
+  merged(drawing.faults.flat_map(fault => stretches_of(fault, border)))
+}
+
+// Each side of the fault that's in line with the border.
+fn stretches_of(fault: [Point], border: Border) -> List<Span> {
+  claim every meter: Int { has_meter(result, meter) == runs_on(fault, border, meter) }
+
+  var stretches = List<Span>()
+  for at in 1..fault.size {
+    invariant every meter: Int {
+      has_meter(stretches, meter)
+        == any i in 1..at { lies_on(fault[i - 1], fault[i], border, meter) }
+    }
+
+    from = border.position_of(fault[at - 1]) else continue
+    to = border.position_of(fault[at]) else continue
+    stretches.push(Span { from: min(from, to), to: max(from, to) })
+  }
+
+  stretches
+}
+
 pub fn Edge.within(self, span: Span) -> Edge {
   // Nothing from outside the span is shown.
   claim every run in result.runs { span.from <= run.from < run.to <= span.to }
   claim every fault in result.faults { span.from <= fault <= span.to }
+  claim every along in result.faults_along { span.from <= along.from < along.to <= span.to }
 
   // Inside it, nothing is lost and nothing is added.
   claim every meter in span.from..span.to {
@@ -258,8 +297,15 @@ pub fn Edge.within(self, span: Span) -> Edge {
     if span.from <= at <= span.to { result.faults.has(at) == @faults.has(at) }
   }
 
+  claim every meter in span.from..span.to {
+    has_meter(result.faults_along, meter) == has_meter(@faults_along, meter)
+  }
+
   runs = @runs
     .filter(run => max(run.from, span.from) < min(run.to, span.to))
     .map(run => Run { from: max(run.from, span.from), to: min(run.to, span.to), unit: run.unit })
-  Edge { runs, faults: @faults.filter(fault => span.has(fault)) }
+  faults_along = @faults_along
+    .map(along => Span { from: max(along.from, span.from), to: min(along.to, span.to) })
+    .filter(along => along.from < along.to)
+  Edge { runs, faults: @faults.filter(fault => span.has(fault)), faults_along }
 }

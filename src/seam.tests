@@ -1,5 +1,6 @@
 import ./draft { Draft, Submission }
-import ./geometry/plane { Rectangle }
+import ./drawing { Outline }
+import ./geometry/plane { Point, Rectangle }
 import ./sketches { sheet_for, sketch }
 
 // A seam 300 m long, where only the west sheet has faults.
@@ -21,4 +22,63 @@ test "an edge has at most 200 disputes, which can still be reworded" {
   expect seam.mark_dispute(ids[200], "Go and look.") fails error.Error { status: 409, .. }
   seam.mark_dispute(ids[0], "Try acid.")
   expect seam.disputes.size == 200 and seam.disputes[0].note == "Try acid."
+}
+
+// A fault that comes to the line x = 100, and then may run up and down it.
+type Height = Int where 0 <= it <= 12
+data RimFault { from: Height, through: List<Height> }
+
+fn RimFault.heights(self) -> List<Height> { [@from] + @through.first_items(2) }
+
+fn RimFault.on_edge(self) -> RimFault {
+  RimFault { from: 3 + @from / 2, through: @through.map(y => Height(3 + y / 2)) }
+}
+
+fn work_with_faults(bounds: Rectangle, faults: [RimFault]) -> Work {
+  var drawing = Drawing { outlines: [Outline { unit: "a", boundary: bounds.corners() }] }
+  inland = Point { x: bounds.west + 50, y: 5 }
+  for fault in faults {
+    drawing.faults.push([inland] + fault.heights().map(y => Point { x: 100, y }))
+  }
+
+  sheet = sheet_for("ann", "{bounds.west}", bounds)
+  Work { sheet, draft: Draft(1, Submission(drawing, bounds)) }
+}
+
+fn is_on_fault(faults: [RimFault], half_meters: Int) -> Bool {
+  faults.any(fault => {
+    fault.heights().any(y => 2 * y <= half_meters)
+      and fault.heights().any(y => half_meters <= 2 * y)
+  })
+}
+
+// The west sheet goes on past both ends of the edge, which is from y = 3 to 9.
+test "an edge is settled just when each place that only one sheet has faulted is disputed" (
+  west: List<RimFault>,
+  east: List<RimFault>,
+  limit: Height,
+) {
+  (ours, theirs) = (west.first_items(3), east.first_items(3).map(fault => fault.on_edge()))
+  var seam = Seam(
+    work_with_faults(Rectangle { west: 0, south: 0, east: 100, north: 12 }, ours),
+    work_with_faults(Rectangle { west: 100, south: 3, east: 200, north: 9 }, theirs),
+    limit,
+  )
+  differences = seam.differences()
+  var is_same = true
+  for half in 6..=18 {
+    if is_on_fault(ours, half) == is_on_fault(theirs, half) { continue }
+    expect differences.count(it => 2 * it.span.from <= half <= 2 * it.span.to) == 1
+    is_same = false
+  }
+
+  expect differences.is_empty() == is_same
+  for difference in differences {
+    excerpt = seam.excerpt(difference.span)
+    expect not seam.is_settled() and not seam.is_settled_in(excerpt)
+    seam.mark_dispute(excerpt.id(), "Go and look.")
+    expect seam.is_settled_in(excerpt)
+  }
+
+  expect seam.is_settled()
 }

@@ -7,6 +7,37 @@ pub data Span { from: Coordinate, to: Coordinate }
 
 pub fn Span.has(self, position: Int) -> Bool { @from <= position <= @to }
 
+// A meter is named by the position where it begins.
+pub fn has_meter(spans: [Span], meter: Int) -> Bool {
+  claim result == any span in spans { span.from <= meter < span.to }
+
+  spans.any(span => span.from <= meter < span.to)
+}
+
+// Makes one span of those that touch or overlap, and puts them in order.
+pub fn merged(spans: [Span]) -> List<Span> {
+  claim every meter: Int { has_meter(result, meter) == has_meter(spans, meter) }
+  claim every span in spans {
+    any whole in result { whole.from <= span.from and span.to <= whole.to }
+  }
+
+  sorted = spans.sorted_by(it => it.from)
+  var wholes = List<Span>()
+  for at, span in sorted {
+    invariant every meter: Int {
+      has_meter(wholes, meter) == any i in 0..at { sorted[i].from <= meter < sorted[i].to }
+    }
+
+    if wholes.last() is some(last) and last.has(span.from) {
+      wholes[wholes.size - 1].to = max(last.to, span.to)
+    } else {
+      wholes.push(span)
+    }
+  }
+
+  wholes
+}
+
 pub type Direction = north_south | east_west
 
 // `at` is the coordinate that's the same all along the border.

@@ -13,3 +13,8 @@ expect border_with(-9, -10)
 
 expect border_with(10, 10) is none
 expect border_with(11, 0) is none
+
+test "spans are merged if they touch, overlap or nest" {
+  spans = [(9, 9), (4, 6), (0, 4), (1, 2), (7, 8), (5, 6)].map(((from, to)) => Span { from, to })
+  expect merged(spans).map(span => (span.from, span.to)) == [(0, 6), (7, 8), (9, 9)]
+}

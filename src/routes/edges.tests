@@ -119,6 +119,20 @@ test "the instructor accepts a small adjustment, and can't then lower the limit 
   })
 }
 
+test "a fault along the edge is adjusted only to meet another that's along it" {
+  with_server(() => {
+    class = new_class()
+    _ = draw(class.ann, class.west, "{beds(0, "a")}; fault: 0,0 100,20 100,40 100,60")
+    _ = draw(class.bo, class.east, "{beds(100, "a")}; fault: 100,22 150,40 100,60")
+    expect refusal(class.adjust(0)) == "409 not_adjustable"
+
+    _ = draw(class.bo, class.east, "{beds(100, "a")}; fault: 100,26 100,60")
+    adjusted = class.adjust(0)
+    expect adjusted.json_at("first.faults_along") == `[{"from":23,"to":60}]`
+    expect adjusted.json_at("differences") == "[]"
+  })
+}
+
 test "an adjustment that would tangle one sheet moves neither, but the other can go all the way" {
   with_server(() => {
     class = new_class()
