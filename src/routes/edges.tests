@@ -133,6 +133,20 @@ test "a fault along the edge is adjusted only to meet another that's along it" {
   })
 }
 
+test "a fault that has been joined isn't then matched with the disputed ones beside it" {
+  with_server(() => {
+    class = new_class()
+    _ = draw(class.ann, class.west, "{beds(0, "a")}; fault: 0,52 100,52; fault: 0,59 100,59")
+    _ = draw(class.bo, class.east, "{beds(100, "a")}; fault: 100,41 200,41; fault: 100,48 200,48")
+    for at in [0, 2] { expect class.dispute(at).status() == 200 }
+    joined = class.adjust(1)
+    expect joined.json_at("first.faults") == "[50,59]"
+    expect joined.text_at("differences.0.kind") == "unmatched_fault"
+    expect joined.text_at("differences.1.kind") == "unmatched_fault"
+    expect refusal(class.adjust(0)) == "409 not_adjustable"
+  })
+}
+
 test "an adjustment that would tangle one sheet moves neither, but the other can go all the way" {
   with_server(() => {
     class = new_class()
