@@ -79,6 +79,46 @@ test "each adjustment removes its difference, within the limit" (
   }
 }
 
+// A contact or a fault, which is `after` meters beyond the last one.
+type Spacing = Int where 1 <= it <= 6
+type SeenBy = west | east | both
+data Feature { is_fault: Bool, seen_by: SeenBy, after: Spacing }
+
+// The beds alternate, so that any contact could be taken for the one two further on.
+fn edge_with(features: [Feature], sheet: SeenBy) -> Edge {
+  var at = 0, units = "u0", contacts = 0, faults = List<Coordinate>()
+  for feature in features {
+    at += feature.after
+    if feature.seen_by != sheet and feature.seen_by is not :both { continue }
+    if feature.is_fault {
+      faults.push(at)
+    } else {
+      contacts += 1
+      units.add(" {at} u{contacts % 2}")
+    }
+  }
+
+  edge_from(units, faults)
+}
+
+test "an adjustment leaves every other difference as it was" (
+  features: [Feature; 16],
+  only: Mover?,
+) {
+  (west, east) =
+    (work_with(0, edge_with(features, :west)), work_with(100, edge_with(features, :east)))
+  for limit in 1..=12 {
+    seam = Seam(west, east, limit)
+    differences = seam.differences()
+    for difference in differences {
+      adjustment = propose(seam, difference, only) else continue
+      first = Work { ..west, draft: west.draft.moved(adjustment.first, west.sheet.bounds, limit) }
+      second = Work { ..east, draft: east.draft.moved(adjustment.second, east.sheet.bounds, limit) }
+      expect Seam(first, second, limit).differences() == differences.filter(it => it != difference)
+    }
+  }
+}
+
 fn quarter_with(at: Quarter, fan: AnyFan) -> Work {
   sheet = sheet_for("ann", "{at}", quarter_bounds(at))
   Work { sheet, draft: Draft(1, Submission(fan.drawing(sheet.bounds), sheet.bounds)) }
