@@ -20,9 +20,15 @@ pub data Difference { span: Span, kind: Kind, matches: List<Match> = [] }
 pub fn Difference.offset(self) -> Int? { @matches.map(it => (it.first - it.second).abs()).max() }
 
 // Both edges have to be from the same border. The differences are in order, and don't touch.
-pub fn compare(first: Edge, second: Edge, limit: Limit) -> List<Difference> {
+// `moved_to` has the positions that adjustments have moved either sheet's points to.
+pub fn compare(
+  first: Edge,
+  second: Edge,
+  limit: Limit,
+  moved_to: [Coordinate] = [],
+) -> List<Difference> {
   spans = disagreements(first, second)
-  matcher = Matcher { first: marks_of(first), second: marks_of(second), limit }
+  matcher = Matcher(marks_of(first), marks_of(second), limit, moved_to)
   surpluses = spans.map(span => matcher.surplus(span))
 
   // A displaced fault, or a bed that's displaced by more than its width, makes two disagreements
@@ -32,7 +38,9 @@ pub fn compare(first: Edge, second: Edge, limit: Limit) -> List<Difference> {
     plans[i] = Plan { ..plans[i + 1], last: i, unexplained: plans[i + 1].unexplained + 1 }
     last = i + (balanced_at(surpluses[i..]) else continue)
     group = matcher.classify(Span { from: spans[i].from, to: spans[last].to })
-    if group.kind is :slightly_displaced and group.offset() is some(offset) {
+    if group.kind is :slightly_displaced
+        and matcher.keeps_joins(group.span)
+        and group.offset() is some(offset) {
       grouped = Plan { ..plans[last + 1], last, offsets: plans[last + 1].offsets + offset }
       if grouped.cost() <= plans[i].cost() { plans[i] = grouped }
     }
@@ -65,7 +73,7 @@ fn disagreements(first: Edge, second: Edge) -> List<Span> {
   }
 
   (ours, theirs) = (fault_marks(first), fault_marks(second))
-  shared_faults = Set.of(ours).intersection(Set.of(theirs))
+  shared_faults = in_both(ours, theirs)
   for fault in ours + theirs {
     if not shared_faults.has(fault) { parts.push(Span { from: fault, to: fault }) }
   }
@@ -140,7 +148,41 @@ fn indexes_in(positions: [Coordinate], span: Span) -> (Size, Size) {
   (positions.partition_point(at => at < span.from), positions.partition_point(at => at <= span.to))
 }
 
-data Matcher { first: Marks, second: Marks, limit: Limit }
+// A contact or a fault is joined if an adjustment has put it in the same place on both sheets.
+data Matcher {
+  first: Marks,
+  second: Marks,
+  limit: Limit,
+  joined_contacts: Set<Coordinate>,
+  joined_faults: Set<Coordinate>,
+}
+
+fn Matcher.new(
+  take first: Marks,
+  take second: Marks,
+  limit: Limit,
+  moved_to: [Coordinate],
+) -> Matcher {
+  joined_contacts = in_both(first.contacts, second.contacts).intersection(Set.of(moved_to))
+  joined_faults = in_both(first.faults, second.faults).intersection(Set.of(moved_to))
+  Matcher { first, second, limit, joined_contacts, joined_faults }
+}
+
+fn in_both(firsts: [Coordinate], seconds: [Coordinate]) -> Set<Coordinate> {
+  Set.of(firsts).intersection(Set.of(seconds))
+}
+
+// Whether matching the span's marks in order matches each joined one with itself. The sheets have
+// to have equally many there.
+fn Matcher.keeps_joins(self, span: Span) -> Bool {
+  (one, other) = (@first.within(span), @second.within(span))
+  keeps(in_order(one.contacts, other.contacts), @joined_contacts)
+    and keeps(in_order(one.faults, other.faults), @joined_faults)
+}
+
+fn keeps(matches: [Match], joined: Set<Coordinate>) -> Bool {
+  matches.all(it => it.first == it.second or not joined.has(it.first))
+}
 
 fn Matcher.surplus(self, span: Span) -> Surplus {
   (one, other) = (@first.within(span), @second.within(span))

@@ -47,7 +47,10 @@ fn side_of(work: Work, border: Border) -> Side {
   Side { sheet: work.sheet, edge: edge_of(work.draft.adjusted, border), moves }
 }
 
-pub fn Seam.differences(self) -> List<Difference> { compare(@first.edge, @second.edge, @limit) }
+pub fn Seam.differences(self) -> List<Difference> {
+  moved_to = (@first.moves + @second.moves).filter_map(move => @border.position_of(move.to))
+  compare(@first.edge, @second.edge, @limit, moved_to)
+}
 
 // What each sheet says over one span of the border.
 pub data Excerpt { span: Span, first: Edge, second: Edge }
