@@ -1,13 +1,14 @@
 // Draws a class map as an SVG picture with north at the top, and its legend below.
 import markup
 import math { tau }
+import extra/ucd/breaks
 import ./class_map { ClassMap, MapArea, MapDispute, MapFault, MapSheet }
 import ./geometry/plane { Point }
 
 const map_size = 900.0  // The longer side of the map, in pixels.
 const margin = 50.0
 const row_height = 22.0
-const note_width = 120  // In characters.
+const font_size = 13.0
 
 pub fn draw(map: ClassMap) -> Html {
   frame = Frame.around(map.sheets) else return page(map.name, 2.0 * margin, [
@@ -29,11 +30,13 @@ pub fn draw(map: ClassMap) -> Html {
     parts.push(
       "<rect x='{margin}' y='{y - 12.0}' width='24' height='15' fill='{fill}' stroke='#555'/>"
     )
-    parts.push(label(margin + 32.0, y, unit))
-    y += row_height
+    for line in wrapped(unit, map_size - 32.0) {
+      parts.push(label(margin + 32.0, y, line))
+      y += row_height
+    }
   }
 
-  for line in captions(map) {
+  for line in captions(map).flat_map(caption => wrapped(caption, map_size)) {
     y += row_height
     parts.push(label(margin, y, line))
   }
@@ -44,22 +47,26 @@ pub fn draw(map: ClassMap) -> Html {
 fn captions(map: ClassMap) -> List<Text> {
   var lines = map.sheets.map(sheet => "{sheet.name}: mapped by {sheet.pair.join(" and ")}")
   for at, dispute in map.disputes {
-    lines.push("Dispute {at + 1}:")
-    for word in dispute.note.words() {
-      if lines[lines.size - 1].char_count() + word.char_count() >= note_width { lines.push("") }
-      lines[lines.size - 1].add(" {word}")
-    }
+    lines.push("Dispute {at + 1}: {dispute.note.words().list().join(" ")}")
   }
 
   lines
 }
 
+// The reader's font isn't known, so each character is given room to be as wide as it's high.
+fn wrapped(text: Str, width: F64) -> List<Text> {
+  breaks
+    .wrap_with_measure(text, width, it => F64(it.char_count()) * font_size)
+    .map(row => row.to_text())
+}
+
 fn page(title: Str, height: F64, parts: List<Html>) -> Html {
   width = map_size + 2.0 * margin
+  title_size = min(20.0, (map_size / F64(title.char_count())).floor())
   """
-    <svg xmlns="http://www.w3.org/2000/svg" viewBox="0 0 {width} {height}" font-family="sans-serif" font-size="13">
+    <svg xmlns="http://www.w3.org/2000/svg" viewBox="0 0 {width} {height}" font-family="sans-serif" font-size="{font_size}">
     <rect width="{width}" height="{height}" fill="white"/>
-    <text x="{margin}" y="32" font-size="20">{title}</text>
+    <text x="{margin}" y="32" font-size="{title_size}">{title}</text>
     {parts}
     </svg>
     """
