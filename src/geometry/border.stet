@@ -76,6 +76,10 @@ pub fn shared_border(one: Rectangle, other: Rectangle) -> Border? {
     }
   }
 
+  // Just one of the two is to its west or south. The rules for neighbors start from that one, so
+  // they'd say nothing if neither were.
+  claim if result is some(border) { border.follows(one) != border.follows(other) }
+
   // No pair of neighbors is missed.
   claim if result is none and not one.overlaps(other) {
     every a: Point {
