@@ -24,6 +24,7 @@
 - A displaced contact or fault that touches or lies in a different identification is part of that one difference.
 - An adjustment only slides points along the shared edge, and never moves one that's at the edge's end. A fault and a contact at the same point move together.
 - A contact or a fault that an adjustment has joined stays matched with itself, and isn't paired with its neighbors instead.
+- The end of a fault that lies along an edge isn't slid past another of that sheet's fault points.
 - A fault can be slid to the edge's end to meet one that's there. It then meets the next edge too.
 - A line whose end is slid bends at the nearest point where another line meets it.
 - An offered adjustment is still refused if a moved contact would run into another.

@@ -1,6 +1,6 @@
 // Works out which points to slide along a border so that a slightly displaced boundary meets.
 import ./differences { Difference, Match }
-import ./geometry/border { Border }
+import ./geometry/border { Border, Span }
 import ./geometry/plane { Coordinate, Segment }
 import ./moves { Moves, destination }
 import ./seam { Seam, Side }
@@ -13,18 +13,18 @@ pub type Mover = first | second
 // The sheets meet as near to halfway as they can, unless only one of them is to move.
 pub fn propose(seam: Seam, difference: Difference, only: Mover? = none) -> Adjustment? {
   if difference.kind is not :slightly_displaced { return none }
-  if only is not none { return attempt(seam, difference.matches, only) }
+  if only is not none { return attempt(seam, difference, only) }
 
   // If a fault and a contact share a point on one sheet, that point can't go halfway to both.
-  attempt(seam, difference.matches, none)
-    else attempt(seam, difference.matches, :first)
-    else attempt(seam, difference.matches, :second)
+  attempt(seam, difference, none)
+    else attempt(seam, difference, :first)
+    else attempt(seam, difference, :second)
 }
 
-fn attempt(seam: Seam, matches: [Match], only: Mover?) -> Adjustment? {
+fn attempt(seam: Seam, difference: Difference, only: Mover?) -> Adjustment? {
   border = seam.border
   var adjustment = Adjustment { first: Map(), second: Map() }
-  for Match { first, second } in matches {
+  for Match { first, second } in difference.matches {
     one = reach(seam, seam.first, first, is_held: only == :second)
     other = reach(seam, seam.second, second, is_held: only == :first)
     target = try meeting_place(first, one, second, other)
@@ -34,7 +34,15 @@ fn attempt(seam: Seam, matches: [Match], only: Mover?) -> Adjustment? {
     }
   }
 
-  if matches.all(it => adjustment.joins(border, it)) { adjustment } else { none }
+  is_sound = difference.matches.all(it => adjustment.joins(border, it))
+    and keeps_order(adjustment.first, border, seam.first.edge.faults, difference.span)
+    and keeps_order(adjustment.second, border, seam.second.edge.faults, difference.span)
+  if is_sound { adjustment } else { none }
+}
+
+// If the end of a fault along the border passed its next point, the fault would end there instead.
+fn keeps_order(moves: Moves, border: Border, faults: [Coordinate], span: Span) -> Bool {
+  faults.filter(at => span.has(at)).map(at => destination(moves, border.point(at))).is_sorted()
 }
 
 fn Adjustment.joins(self, border: Border, ends: Match) -> Bool {

@@ -3,7 +3,7 @@ import ./draft { Draft, Submission, Work }
 import ./edge { Edge, edge_of }
 import ./geometry/plane { Point, Rectangle }
 import ./sketches {
-  AnyEdge, AnyFan, Quarter, adjoining_quarters, edge_from, level_beds, quarter_bounds, rim_of,
+  AnyEdge, AnyFan, Quarter, adjoining_quarters, beds, edge_from, level_beds, quarter_bounds, rim_of,
   sheet_for, sketch, square_at,
 }
 
@@ -42,6 +42,36 @@ test "a faulted contact stays in one piece" {
 
 test "a corner doesn't move" {
   expect of_edges(edge_from("a", [0]), edge_from("a", [6])) == "|6>0"
+}
+
+fn with_fault_through(west: Int, heights: [Int]) -> Work {
+  fault = heights.map(y => "100,{y}").join(" ")
+  sheet = sheet_for("ann", "sheet", square_at(west, 0))
+  drawing = sketch("{beds(west, "a")}; fault: {west + 50},50 {fault}")
+  Work { sheet, draft: Draft(1, Submission(drawing, sheet.bounds)) }
+}
+
+test "the end of a fault along the edge isn't slid back past its next point" {
+  expect proposed(with_fault_through(0, [40, 41, 60]), with_fault_through(100, [46, 60]))
+    == "|46>40"
+}
+
+type Height = Int where 40 <= it <= 52
+
+test "adjusting a fault along the edge removes its difference" (
+  ours: [Height; 3],
+  theirs: [Height; 3],
+  only: Mover?,
+) {
+  var west = with_fault_through(0, ours.map(y => Int(y)))
+  var east = with_fault_through(100, theirs.map(y => Int(y)))
+  for difference in Seam(west, east, 10).differences() {
+    adjustment = propose(Seam(west, east, 10), difference, only) else continue
+    west.draft = west.draft.moved(adjustment.first, west.sheet.bounds, 10)
+    east.draft = east.draft.moved(adjustment.second, east.sheet.bounds, 10)
+    after = Seam(west, east, 10)
+    expect after.is_settled_in(after.excerpt(difference.span))
+  }
 }
 
 test "a point that has used up most of its limit moves less" {
