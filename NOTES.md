@@ -4,7 +4,10 @@
 - **Is "release" the same as publishing a sheet?** Taken as two steps. The instructor publishes sheets one at a time, and then releases the class map, so a pair that finishes early can't be copied.
 - **Who may see a released map?** Taken as the camp's instructor and students, since it has students' names on it.
 - **Who is an instructor?** Anyone may join and start a camp, and is that camp's instructor. They may give a sheet to any account by name, without its consent.
-- **Is there a shared legend?** Taken as no. Students name their own units, and names are compared exactly, since `Tr` and `TR` can be different units. A misspelling shows up as a different identification.
+- **Is there a shared legend?** Taken as no. Students name their own units, and names are compared exactly, since `Tr` and `TR` can be different units. A misspelling shows up as a different identification, and so does an accent that's encoded another way, though the names look alike.
+- **Should an adjustment be undone when its reason has gone?** Taken as no. If contacts at 40 and 48 meet at 44, and the second pair then redraws theirs at 40, the first sheet stays at 44, and they're offered 42. Only the first pair can undo that, by saving again. The instructor could have an undo instead.
+- **Should a line near a corner be compared across it?** Taken as no, since each edge is compared alone. So a fault through the point where four sheets meet needs four disputes. And a contact that two sheets put 2 m either side of where one edge gives way to the next is two different identifications, which can't be adjusted.
+- **How much may a stranger store?** Anyone may join and start 50 camps, and a camp of the largest drawings takes about 170 MB of memory. So one account could fill the server. Sign-up could be by invitation, or accounts could have a quota.
 
 ## Rules that must always hold
 1. Two published sheets that adjoin agree all along their shared edge, on rock units and on faults, except where the map shows a marked dispute.

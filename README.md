@@ -71,7 +71,7 @@ On an edge, `first` is the sheet to the west or the south, and a position is the
 | Kind | Meaning |
 |-|-|
 | `slightly_displaced` | The same contacts and faults, no further apart than the limit. Only this kind can be adjusted. The sheets meet halfway where they can, but a published one never moves |
-| `far_displaced` | The same contacts and faults, further apart than the limit |
+| `far_displaced` | The same contacts and faults, further apart than the limit. A fault or a thin bed that's so far out shows as two differences of the next kinds instead |
 | `different_identification` | The sheets name different units |
 | `unmatched_fault` | One sheet has a fault that the other doesn't |
 
@@ -83,7 +83,7 @@ Coordinates are within ±10,000,000. An instructor has up to 50 camps, a camp 10
 
 These hold of all data that this version saves, starting from an empty folder. They take the store's word for what it keeps, and sign-in's for who the caller is.
 
-- **Published neighbors agree or dispute.** On every meter of their border, both drawings have a unit and it's the same one, and a fault that reaches the border or lies along it is on both, except where the class map marks a dispute. This goes from the outlines to the map's list of disputes. Joining those outlines into the map's areas, and writing the JSON and the picture, are only tested.
+- **Published neighbors agree or dispute.** On every meter of their border, both drawings have a unit and it's the same one, and a fault that reaches the border or lies along it is on both, except where the class map marks a dispute. This goes from the outlines to the map's list of disputes. That the list has no other disputes is only tested, and so are joining those outlines into the map's areas, and writing the JSON and the picture.
 - **No point is beyond the limit.** Each adjusted line is the points that the students drew, in order, each within the camp's present limit of where they drew it. It gains nothing but bends, at most two to a side, which lie in order on the side that they drew. Each outline keeps its unit. That the map shows the adjusted lines is only tested.
 - **A published sheet passes the test for gaps and overlaps, and doesn't change:** not its drawing, its bounds or its pair. That this test finds every gap and overlap is only tested.
 - **Only the pair draws,** and each new drawing has the next revision. That a save is refused if it names an old revision is only tested.
@@ -109,6 +109,7 @@ These stop at the functions in src/access.stet, through which the handlers read.
 ### Only tested
 
 - Finding gaps and overlaps, naming differences, choosing adjustments, and joining and crediting areas, each with examples and generated inputs. Adjustments are tried on all four sides, with sides that bend, and on two edges of one sheet.
+- That an adjustment only slides points along its edge, removes its difference, and leaves that edge's other differences as they were.
 - That a dispute lapses when either sheet changes what it says there.
 - That four generated sheets can be adjusted, disputed and published, and that the map's areas then differ along an edge only in its disputes.
 - That no route shows a neighbor the inside of a sheet, the unshared part of its side, the adjustments and disputes on its other edges, or why it isn't ready to compare. Camps are kept apart too.

@@ -100,6 +100,7 @@ test "the class map joins adjusted areas, credits each pair and shows the disput
     expect map.json_at("areas.0.credits.1.pair") == `["bo"]`
     expect map.json_at("faults.0.trace") == "[[0,0],[100,23]]"
     expect map.json_at("faults.1.trace") == "[[100,23],[200,50]]"
+    expect map.int_at("disputes.size") == 1
     expect map.json_at("disputes.0.from") == "[100,70]"
       and map.json_at("disputes.0.to") == "[100,100]"
     expect map.text_at("disputes.0.note") == "Try acid."
