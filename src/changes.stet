@@ -7,11 +7,33 @@ pub fn State.adjust(edit self, user: Str, sheet_id: Str, steps: Moves) {
   claim if (old self).has_whole_sheets() { @has_whole_sheets() }
   claim if (old self).has_settled_edges() { @has_settled_edges() }
 
+  // It only moves the points of one unpublished sheet, for its instructor and within the limit.
+  claim @drafts.differs_only_at((old self).drafts, sheet_id)
+  claim if succeeds {
+    identical(@drafts.row(sheet_id), (old self).drafts.row(sheet_id))
+      or (@may_move(user, sheet_id) and @has_only_moved(old self, sheet_id))
+  }
+
   if steps.is_empty() { return }
   limit = @taught_camp_of(user, sheet_id).limit
   work = @work_for(user, sheet_id)
   work.sheet.check_unpublished()
+  work.check_complete()
   @save_draft(sheet_id, work.draft.moved(steps, work.sheet.bounds, limit))
+}
+
+spec fn State.may_move(self, user: Str, sheet_id: Str) -> Bool {
+  @camp_of(sheet_id)?.instructor == user and @find_sheet(sheet_id)?.is_published != true
+}
+
+spec fn State.has_only_moved(self, before: State, sheet_id: Str) -> Bool {
+  before.drafts.row(sheet_id) is some(was)
+    and @drafts.row(sheet_id) is some(now)
+    and @camp_of(sheet_id) is some(camp)
+    and now.revision == was.revision
+    and now.drawn == was.drawn
+    and now.is_within(camp.limit)
+    and now.matches_moves()
 }
 
 pub fn State.publish(edit self, user: Str, sheet_id: Str, reviewed: Int) {
