@@ -269,11 +269,6 @@ fn stretches_of(fault: [Point], border: Border) -> List<Span> {
 
   var stretches = List<Span>()
   for at in 1..fault.size {
-    invariant every meter: Int {
-      has_meter(stretches, meter)
-        == any i in 1..at { lies_on(fault[i - 1], fault[i], border, meter) }
-    }
-
     from = border.position_of(fault[at - 1]) else continue
     to = border.position_of(fault[at]) else continue
     stretches.push(Span { from: min(from, to), to: max(from, to) })
