@@ -1,7 +1,8 @@
 // Draws a class map as an SVG picture with north at the top, and its legend below.
 import markup
 import math { tau }
-import extra/ucd/breaks
+import unicode
+import unicode/wrapping
 import ./class_map { ClassMap, MapArea, MapDispute, MapFault, MapSheet }
 import ./geometry/plane { Point }
 
@@ -46,18 +47,19 @@ pub fn draw(map: ClassMap) -> Html {
 
 fn captions(map: ClassMap) -> List<Text> {
   var lines = map.sheets.map(sheet => "{sheet.name}: mapped by {sheet.pair.join(" and ")}")
-  for at, dispute in map.disputes {
-    lines.push("Dispute {at + 1}: {dispute.note.words().list().join(" ")}")
-  }
+  for at, dispute in map.disputes { lines.push("Dispute {at + 1}: {dispute.note}") }
 
   lines
 }
 
 // The reader's font isn't known, so each character is given room to be as wide as it's high.
 fn wrapped(text: Str, width: F64) -> List<Text> {
-  breaks
-    .wrap_with_measure(text, width, it => F64(it.char_count()) * font_size)
-    .map(row => row.to_text())
+  columns = (width / font_size).floor().to_int() else panic("the width isn't a number")
+  pieces = text.words().list().flat_map(word => {
+    unicode.graphemes(word).list().chunks(columns).map(piece => piece.join(""))
+  })
+
+  wrapping.at_spaces(pieces.join(" "), F64(columns), word => F64(unicode.grapheme_count(word)))
 }
 
 fn page(title: Str, height: F64, parts: List<Html>) -> Html {
