@@ -32,6 +32,10 @@ pub fn State.taught_camp_of(self, user: Str, sheet_id: Str) -> Camp {
   as_instructor(user, @camp_of(sheet_id))
 }
 
+pub fn State.legend_for(self, user: Str, camp_id: Str) -> Legend {
+  @legend_of(@camp_for(user, camp_id).id)
+}
+
 // One page of the camps that the user takes part in.
 pub fn State.camps_for(self, user: Str, cursor: Str) -> store.Page<Camp> {
   @camps.all_with_key(it => it.member, user).page<Camp>(cursor, 50, (_, camp) => camp)

@@ -92,3 +92,8 @@ pub fn State.save_disputes(edit self, seam: Seam) {
     fail error.conflict("both sheets are published, and still differ", code: "unsettled_edge")
   }
 }
+
+pub fn State.set_legend(edit self, user: Str, camp_id: Str, units: Units) {
+  camp = @taught_camp(user, camp_id)
+  @legends.put(camp.id, Legend(units))
+}

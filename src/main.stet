@@ -12,6 +12,7 @@ import ./routes/accounts
 import ./routes/camps
 import ./routes/drafts
 import ./routes/edges
+import ./routes/legends
 import ./routes/publishing
 import ./state { database }
 
@@ -24,6 +25,7 @@ fn add_routes(edit router: http.Router<Text>) {
   // more than the usual memory.
   router.with(http.Options { cpu: 5s, memory: 1 << 30 }, group => {
     edges.add_routes(edit group)
+    legends.add_routes(edit group)
     publishing.add_routes(edit group)
   })
 

@@ -4,6 +4,7 @@ import json
 import server/access_test { Customer }
 import server/request_search
 import server/scenarios
+import ./legend { Unit }
 import ./scenes { assign_sheet, draw, log_in, new_class, new_sheet, with_server }
 import ./sketches { square_at }
 
@@ -23,6 +24,8 @@ fn set_up_customer(name: Str) -> Customer {
     class.east,
     "{name} shale: 100,0 200,0 200,100 100,100; fault: 100,24 150,50 100,54 150,80 100,84",
   )
+  shale = Unit { symbol: "{name} Cc", name: "{name} shale", color: "#99aa77" }
+  expect class.set_legend([shale]).status() == 200
   for mover in ["first", "second"] {
     body = json.object().put("difference", class.difference_id(0)).put("move_only", mover).finish()
     _ = class.ida.post("{class.edge()}/adjustments", body)

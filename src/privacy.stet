@@ -10,6 +10,7 @@ pub type Question =
   | camps(cursor: Text)
   | draft(sheet_id: Text)
   | edge(sheet_id: Text, neighbor_id: Text)
+  | legend(camp_id: Text)
   | map(camp_id: Text)
 
 type Answer =
@@ -17,6 +18,7 @@ type Answer =
   | camps(store.Page<Camp>)
   | draft(Work)
   | edge(Seam)
+  | legend(Legend)
   | map(ClassMap)
   | refusal(error.Error)
 
@@ -30,6 +32,7 @@ fn State.unless_refused(self, user: Str, question: Question) -> Answer {
     :camps(cursor) => :camps(@camps_for(user, cursor))
     :draft(sheet_id) => :draft(@work_for(user, sheet_id))
     :edge(sheet_id, neighbor_id) => :edge(@seam_for(user, sheet_id, neighbor_id))
+    :legend(camp_id) => :legend(@legend_for(user, camp_id))
     :map(camp_id) => :map(@map_for(user, camp_id))
   }
 }
@@ -73,7 +76,7 @@ pub fn State.hides_draft(
   is_left_out = match question {
     :edge(_, neighbor_id) => neighbor_id == hidden_id  // The next proof covers this.
     :map(camp_id) => @has_open_map(user, camp_id)
-    :camp(_) | :camps(_) | :draft(_) => false
+    :camp(_) | :camps(_) | :draft(_) | :legend(_) => false
   }
 
   if is_left_out { return proof_only(true) }

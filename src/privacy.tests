@@ -2,8 +2,8 @@
 import server/scenarios
 import server/two_worlds
 import ./scenes {
-  adjustment_body, assign_sheet, dispute_body, draft_body, draw, edge_path, new_class, new_sheet,
-  sign_up, with_server,
+  adjustment_body, assign_sheet, dispute_body, draft_body, draw, edge_path, legend_body, new_class,
+  new_sheet, sign_up, with_server,
 }
 import ./sketches { beds, square_at }
 
@@ -21,6 +21,7 @@ test "a neighbor learns that a sheet isn't ready to compare, and not why" with s
         "{beds(0, "gold")} / 9,9 10,9 10,10 9,10; tin: 0,0 5,0 5,5",
       ),
     )
+    expect class.bo.put("{class.camp}/legend", legend_body([])).status() == 403
     worlds.also_get([edge_path(class.east, class.west), "{class.west}/draft"])
   })
 }
@@ -59,6 +60,7 @@ test "a neighbor can't tell what's drawn, adjusted or disputed on the rest of a 
     )
     expect ann.get(edge_path(west, north)).status() == 200
     expect ann.delete(north).status() == 403
+    expect ann.put("{camp}/legend", legend_body([])).status() == 403
     worlds.also_get([edge_path(north, west), other_edge])
   })
 }

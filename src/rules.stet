@@ -38,6 +38,12 @@ fn instructor_disputes(before: State, after: State, user: Str) -> Bool {
   })
 }
 
+fn instructor_sets_legend(before: State, after: State, user: Str) -> Bool {
+  after.legends.all_changes(before.legends, (camp_id, _, _) => {
+    before.camps.get(camp_id)?.instructor == user
+  })
+}
+
 // Every adjusted drawing is what its students drew, after moves that are within its camp's limit.
 spec fn State.is_within_limits(self) -> Bool {
   every camp_id: Text {

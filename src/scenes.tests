@@ -3,6 +3,7 @@ import json
 import server/scenarios { Reply, TestClient, anonymous, as_user }
 import ./drawing { Drawing }
 import ./geometry/plane { Rectangle }
+import ./legend { Unit }
 import ./main
 import ./sketches { beds, sketch, square_at }
 
@@ -107,4 +108,12 @@ pub fn Class.publish(self, sheet: Str) -> Reply {
 
 pub fn Class.release(self) {
   expect @ida.put("{@camp}/release", `{"is_released":true}`).status() == 204
+}
+
+data NewLegend is json.Json { units: List<Unit> }
+
+pub fn legend_body(units: [Unit]) -> Text { json.encode(NewLegend { units }) }
+
+pub fn Class.set_legend(self, units: [Unit]) -> Reply {
+  @ida.put("{@camp}/legend", legend_body(units))
 }

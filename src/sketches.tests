@@ -5,6 +5,7 @@ import ./edge { Edge, Run }
 import ./geometry/border { Border, Span }
 import ./geometry/plane { Coordinate, Point, Rectangle }
 import ./geometry/shapes { points }
+import ./legend { Aliases, Unit }
 
 pub fn square_at(west: Int, south: Int) -> Rectangle {
   Rectangle { west, south, east: west + 100, north: south + 100 }
@@ -12,6 +13,15 @@ pub fn square_at(west: Int, south: Int) -> Rectangle {
 
 pub fn sheet_for(student: Str, id: Str, bounds: Rectangle) -> Sheet {
   Sheet { id, name: id, bounds, pair: [Student { id: student, name: student }] }
+}
+
+// The legend in the tests, whose aliases they can change.
+pub fn poleta(qal: Aliases = [], cp: Aliases = ["limestone", "lst"]) -> List<Unit> {
+  [
+    Unit { symbol: "Qal", name: "Alluvium", color: "#ffffcc", aliases: qal },
+    Unit { symbol: "Cp", name: "Poleta Limestone", color: "#88bbee", aliases: cp },
+    Unit { symbol: "Cc", name: "Campito Shale", color: "#99aa77", aliases: ["shale", "Sh"] },
+  ]
 }
 
 // Reads "shale: 0,0 9,0 9,9 / 5,1 8,1 8,4; fault: 0,0 9,9", where a slash begins a hole.

@@ -11,6 +11,7 @@ import ./draft { Draft, Work, incomplete_sheet }
 import ./edge { edge_of }
 import ./geometry/border { Border, Span, shared_border }
 import ./geometry/plane { Segment }
+import ./legend { Legend, Units }
 import ./moves { Moves, as_segments, drawing_follows }
 import ./seam { Dispute, Seam, agree_or_dispute, are_known_to_meet, drawings_meet, spans_of }
 
@@ -18,6 +19,7 @@ pub type State {
   camps: store.Table<Text, Camp, store.InMemory, CampIndexes> = store.Table(),
   drafts: store.Table<Text, Draft> = store.Table(),                    // by sheet
   disputes: store.Table<(Text, Text), List<Dispute>> = store.Table(),  // by a seam's two sheets
+  legends: store.Table<Text, Legend> = store.Table(),                  // by camp
 }
 
 pub State is store.Tables
@@ -93,12 +95,14 @@ fn State.work_on(self, sheet: Sheet) -> Work {
   Work { sheet, draft: @drafts.get(sheet.id) else Draft.blank() }
 }
 
+fn State.legend_of(self, camp_id: Str) -> Legend { @legends.get(camp_id) else Legend.empty() }
+
 pub State is saved_state.Stored {
   keeps_members = true
 
   // This runs after every change, whichever route made it. If a rule is broken, nothing is saved.
   fn rules(before: State, after: State, edit tx: Tx) {
-    State { camps: _, drafts: _, disputes: _ } = after  // A new table needs rules too.
+    State { camps: _, drafts: _, disputes: _, legends: _ } = after  // A new table needs rules too.
     user = copy tx.user_id
 
     own_camp = instructor_changes_camps(before, after, user)
@@ -120,6 +124,10 @@ pub State is saved_state.Stored {
     own_disputes = instructor_disputes(before, after, user)
     kept_own_disputes = tx.keeps_rule("only the instructor marks disputes", own_disputes)
     proved require kept_own_disputes
+
+    own_legend = instructor_sets_legend(before, after, user)
+    kept_own_legend = tx.keeps_rule("only the instructor sets the legend", own_legend)
+    proved require kept_own_legend
 
     in_limit = points_stay_near(before, after)
     kept_in_limit = tx.keeps_rule("no point is moved beyond the limit", in_limit)

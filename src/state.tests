@@ -2,7 +2,7 @@
 // would notice if a rule were weakened or removed.
 import ./draft { Submission, forged }
 import ./geometry/plane { Point }
-import ./sketches { beds, sheet_for, sketch, square_at }
+import ./sketches { beds, sheet_for, sketch, poleta, square_at }
 
 // Returns the rule that refuses this edit, or "" if none does.
 fn broken_rule(before: State, user: Str, make_edit: fn(edit State) fails error.Error) -> Text {
@@ -76,6 +76,14 @@ test "only the instructor marks disputes" {
   expect broken_rule(with_beds("a", "b"), "ida", state => state.dispute()) == ""
   expect broken_rule(with_beds("a", "b"), "ann", state => state.dispute())
     == "only the instructor marks disputes"
+}
+
+fn State.force_legend(edit self, units: Units) { @legends.put("camp", Legend(units)) }
+
+test "only the instructor sets the legend" {
+  expect broken_rule(with_camp(), "ida", state => state.force_legend(poleta())) == ""
+  expect broken_rule(with_camp(), "ann", state => state.force_legend(poleta()))
+    == "only the instructor sets the legend"
 }
 
 // Slides the west sheet's contact at 40, as if there were no limit.

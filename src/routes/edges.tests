@@ -2,8 +2,8 @@ import tasks
 import server/scenarios { anonymous }
 import server/two_worlds
 import /src/scenes {
-  adjustment_body, assign_sheet, dispute_body, draw, edge_path, new_class, new_sheet, refusal,
-  sign_up, with_server,
+  adjustment_body, assign_sheet, dispute_body, draw, edge_path, legend_body, new_class, new_sheet,
+  refusal, sign_up, with_server,
 }
 import /src/sketches { beds, square_at }
 
@@ -42,20 +42,22 @@ test "a student sees only the edges of their own sheet" {
   })
 }
 
+// The test tries every two words from the scene in each path, and can record only so many replies.
+// To keep the words few, the units are named after the students.
 test "a neighbor can't tell two drawings apart if their shared edge is the same" {
   set_time_limit(10m)
   two_worlds.run(with_server, worlds => {
     class = new_class()
-    _ = draw(class.bo, class.east, beds(100, "shale 44 sand"))
-    other =
-      "shale: 50,0 100,0 100,10 100,40; gold: 0,0 50,0 100,40 0,90; sand: 0,90 100,40 100,100 0,100"
+    _ = draw(class.bo, class.east, beds(100, "al 44 bo"))
+    other = "al: 50,0 100,0 100,10 100,40; ann: 0,0 50,0 100,40 0,90; bo: 0,90 100,40 100,100 0,100"
     _ = worlds.secretly_either(
       owner: class.ann,
       outsiders: [class.bo, anonymous()],
-      () => draw(class.ann, class.west, beds(0, "shale 40 sand")),
+      () => draw(class.ann, class.west, beds(0, "al 40 bo")),
       () => draw(class.ann, class.west, "{other}; fault: 0,0 99,99"),
     )
     expect class.publish(class.west).status() == 204
+    expect class.bo.put("{class.camp}/legend", legend_body([])).status() == 403
     worlds.also_get([class.edge(), edge_path(class.east, class.west), "{class.west}/draft"])
   })
 }
