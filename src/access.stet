@@ -36,6 +36,10 @@ pub fn State.legend_for(self, user: Str, camp_id: Str) -> Legend {
   @legend_of(@camp_for(user, camp_id).id)
 }
 
+pub fn State.legend_for_sheet(self, user: Str, sheet_id: Str) -> Legend {
+  @legend_of(as_member(user, @camp_of(sheet_id)).id)
+}
+
 // One page of the camps that the user takes part in.
 pub fn State.camps_for(self, user: Str, cursor: Str) -> store.Page<Camp> {
   @camps.all_with_key(it => it.member, user).page<Camp>(cursor, 50, (_, camp) => camp)

@@ -33,6 +33,9 @@ pub fn Sheet.is_mapped_by(self, user: Str) -> Bool { @pair.any(student => studen
 
 pub fn Sheet.names(self) -> List<Text> { @pair.map(student => student.name) }
 
+// How a message names the sheet. Two sheets may have the same name.
+pub fn Sheet.title(self) -> Text { "{@name} ({@id})" }
+
 pub fn Sheet.adjoins(self, other: Sheet) -> Bool {
   shared_border(@bounds, other.bounds) is not none
 }

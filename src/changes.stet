@@ -45,9 +45,22 @@ pub fn State.publish(edit self, user: Str, sheet_id: Str, reviewed: Int) {
   work = @work_on(camp.sheet(sheet_id))
   work.check_revision(reviewed)
   if not work.draft.covers(work.sheet.bounds) { fail incomplete_sheet() }
+  check_listed(work, @legend_of(camp.id))
   @check_edges(camp, work.sheet)
   camp.set_published(sheet_id, true)
   @save_camp(camp)
+}
+
+fn check_listed(work: Work, legend: Legend) {
+  claim succeeds == legend.allows_all(work.draft.adjusted)
+
+  if legend.unlisted(work.draft.adjusted).first() is some(word) {
+    fail error.with_sentence(
+      error.conflict(code: "unlisted_unit"),
+      `{sheet} has a word that stands for no unit: {word}`,
+      [("sheet", work.sheet.title()), ("word", word)],
+    )
+  }
 }
 
 fn State.check_edges(self, camp: Camp, sheet: Sheet) {
@@ -95,5 +108,10 @@ pub fn State.save_disputes(edit self, seam: Seam) {
 
 pub fn State.set_legend(edit self, user: Str, camp_id: Str, units: Units) {
   camp = @taught_camp(user, camp_id)
-  @legends.put(camp.id, Legend(units))
+  legend = Legend(units)
+  for sheet in camp.sheets {
+    if sheet.is_published { check_listed(@work_on(sheet), legend) }
+  }
+
+  @legends.put(camp.id, legend)
 }

@@ -2,6 +2,7 @@
 import error
 import server/store
 import ./camp { Name }
+import ./drawing { Drawing }
 
 pub type Color = Text where is_color(it), "must be # and six hex digits"
 
@@ -50,4 +51,28 @@ pub fn Legend.new(take units: Units) -> Legend {
   }
 
   Legend { units, positions }
+}
+
+// Whether the word may be published. With no legend, any word may.
+pub spec fn Legend.allows(self, word: Str) -> Bool {
+  @units.is_empty() or any unit in @units { unit.is_called(word) }
+}
+
+pub spec fn Legend.allows_all(self, drawing: Drawing) -> Bool {
+  every outline in drawing.outlines { @allows(outline.unit) }
+}
+
+// The drawing's distinct words that stand for no unit, sorted. There are none if there's no legend.
+pub fn Legend.unlisted(self, drawing: Drawing) -> List<Text> {
+  claim result.is_empty() == @allows_all(drawing)
+
+  if @units.is_empty() { return [] }
+  var words = List<Text>()
+  for outline in drawing.outlines {
+    if not @positions.has(outline.unit) { words.push(outline.unit) }
+  }
+
+  words.sort()
+  words.dedup()
+  words
 }

@@ -14,6 +14,7 @@ import ./routes/drafts
 import ./routes/edges
 import ./routes/legends
 import ./routes/publishing
+import ./routes/refusals
 import ./state { database }
 
 fn add_routes(edit router: http.Router<Text>) {
@@ -25,8 +26,10 @@ fn add_routes(edit router: http.Router<Text>) {
   // more than the usual memory.
   router.with(http.Options { cpu: 5s, memory: 1 << 30 }, group => {
     edges.add_routes(edit group)
-    legends.add_routes(edit group)
-    publishing.add_routes(edit group)
+    group.with_errors(refusals.with_names, naming => {
+      legends.add_routes(edit naming)
+      publishing.add_routes(edit naming)
+    })
   })
 
   router.health("/healthz", () => true)

@@ -1,6 +1,7 @@
 // These try every route, including those that write, which the proofs don't cover.
 import server/scenarios
 import server/two_worlds
+import ./legend { Unit }
 import ./scenes {
   adjustment_body, assign_sheet, dispute_body, draft_body, draw, edge_path, legend_body, new_class,
   new_sheet, sign_up, with_server,
@@ -62,6 +63,32 @@ test "a neighbor can't tell what's drawn, adjusted or disputed on the rest of a 
     expect ann.delete(north).status() == 403
     expect ann.put("{camp}/legend", legend_body([])).status() == 403
     worlds.also_get([edge_path(north, west), other_edge])
+  })
+}
+
+test "a neighbor can't tell that a sheet has an unlisted word away from their edge" with scenarios {
+  set_time_limit(10m)
+  two_worlds.run(with_server, worlds => {
+    (ann, bo) = (sign_up("ann"), sign_up("bo"))
+    camp = "/camps/{bo.post("/camps", `{"name":"a","limit":10}`).text_at("id")}"
+    west = assign_sheet(bo, camp, new_sheet("a", square_at(0, 0), ["ann"]))
+    east = assign_sheet(bo, camp, new_sheet("a", square_at(100, 0), ["bo"]))
+    legend = legend_body([Unit { symbol: "a", name: "a", color: "#99aa77", aliases: ["bo"] }])
+    expect bo.put("{camp}/legend", legend).status() == 200
+    _ = draw(ann, west, beds(0, "a"))
+    dike = "150,10 160,10 160,20 150,20"
+    _ = worlds.secretly_either(
+      owner: bo,
+      outsiders: [ann],
+      () => draw(bo, east, "{beds(100, "bo")} / {dike}; Dike: {dike}"),
+      () => draw(bo, east, beds(100, "bo")),
+    )
+    expect ann.get(edge_path(west, east)).status() == 200
+    expect ann.put("{camp}/legend", legend).status() == 403
+    expect ann.post("{edge_path(west, east)}/adjustments", adjustment_body("a")).status() == 403
+    expect ann.delete(east).status() == 403
+    expect ann.post("{east}/publish", `{"revision":1}`).status() == 403
+    worlds.also_get([edge_path(east, west), "{east}/draft"])
   })
 }
 

@@ -112,6 +112,21 @@ spec fn State.has_whole_sheets(self) -> Bool {
 
 pub proof fn new_state_has_whole_sheets() { claim State {}.has_whole_sheets() }
 
+// In a camp with a legend, each word on a published sheet stands for one of its units.
+spec fn State.has_listed_words(self) -> Bool {
+  every camp_id: Text {
+    if @camps.row(camp_id) is some(camp) and @legends.row(camp_id) is some(legend) {
+      every sheet in camp.sheets {
+        if sheet.is_published and @drafts.row(sheet.id) is some(draft) {
+          legend.allows_all(draft.adjusted)
+        }
+      }
+    }
+  }
+}
+
+pub proof fn new_state_has_listed_words() { claim State {}.has_listed_words() }
+
 // This is about the two sheets only if `second` adjoins the east or the north side of `first`.
 spec fn State.meets_next(self, first: Sheet, second: Sheet) -> Bool {
   if shared_border(first.bounds, second.bounds) is some(border) and border.follows(first.bounds) {
@@ -141,7 +156,7 @@ spec fn State.has_settled_edges(self) -> Bool {
 
 pub proof fn new_state_has_settled_edges() { claim State {}.has_settled_edges() }
 
-// The map can be spoiled by publishing a sheet, or by removing a dispute.
+// The map can be spoiled by publishing a sheet, by removing a dispute, or by changing the legend.
 fn published_sheets_fit(before: State, after: State) -> Bool {
   sheets_fit = after.camps.all_changes(before.camps, (_, was, now) => {
     camp = now else return true
@@ -156,17 +171,21 @@ fn published_sheets_fit(before: State, after: State) -> Bool {
       and after.fits_map(camp, sheet)
   })
 
-  sheets_fit and disputes_suffice
+  legends_suit = after.legends.all_changes(before.legends, (camp_id, _, _) => {
+    after.camps.get(camp_id) is some(camp) and camp.sheets.all(sheet => after.fits_map(camp, sheet))
+  })
+
+  sheets_fit and disputes_suffice and legends_suit
 }
 
 fn State.fits_map(self, camp: Camp, sheet: Sheet) -> Bool {
   if not sheet.is_published { return true }
-  work = @work_on(sheet)
+  (work, legend) = (@work_on(sheet), @legend_of(camp.id))
   for neighbor in camp.neighbors(sheet).filter(it => it.is_published) {
     // Neighbors have a seam unless one of them is incomplete.
     seam = @seam_between(work, @work_on(neighbor), camp.limit) catch _ { return false }
     if not seam.is_settled() { return false }
   }
 
-  work.draft.covers(sheet.bounds)
+  work.draft.covers(sheet.bounds) and legend.unlisted(work.draft.adjusted).is_empty()
 }

@@ -142,7 +142,7 @@ pub State is saved_state.Stored {
     proved require kept_same_sheets
 
     tx.guard_rule(
-      "published sheets are complete, and agree or dispute",
+      "published sheets are complete and in the legend, and agree or dispute",
       published_sheets_fit(before, after),
     )
     tx.guard_rule(
@@ -155,6 +155,7 @@ pub State is saved_state.Stored {
     if not tx.skips_proof {
       proved require if before.is_within_limits() { after.is_within_limits() }
       proved require if before.has_whole_sheets() { after.has_whole_sheets() }
+      proved require if before.has_listed_words() { after.has_listed_words() }
       proved require if before.has_settled_edges() { after.has_settled_edges() }
     }
   }

@@ -135,7 +135,7 @@ test "what's published can't stray from the recorded moves" {
     == "no point is moved beyond the limit"
 }
 
-const map_rule = "published sheets are complete, and agree or dispute"
+const map_rule = "published sheets are complete and in the legend, and agree or dispute"
 
 fn State.force_publish(edit self, sheet_id: Str) {
   @edit_camp(camp => camp.set_published(sheet_id, true))
@@ -175,4 +175,14 @@ test "published sheets that differ need their dispute" {
   expect broken_rule(start, "ida", state => state.force_publish("east")) == ""
   start.force_publish("east")
   expect broken_rule(start, "ida", state => state.disputes.remove(("west", "east"))) == map_rule
+}
+
+test "a published sheet has no unlisted word" {
+  var listed = with_beds("shale", "gold"), published = with_beds("shale", "gold")
+  listed.force_legend(poleta())
+  expect broken_rule(listed, "ida", state => state.force_publish("west")) == ""
+  expect broken_rule(listed, "ida", state => state.force_publish("east")) == map_rule
+  published.force_publish("east")
+  expect broken_rule(published, "ida", state => state.force_legend(poleta(qal: ["gold"]))) == ""
+  expect broken_rule(published, "ida", state => state.force_legend(poleta())) == map_rule
 }

@@ -1,8 +1,11 @@
+import tasks
 import server/scenarios { kill, start }
 import /src/camp { Name }
 import /src/legend { Unit }
-import /src/scenes { legend_body, new_class, refusal, sign_up, with_server }
-import /src/sketches { poleta }
+import /src/scenes {
+  draft_body, draw, id_in, legend_body, new_class, refusal, sign_up, with_server,
+}
+import /src/sketches { beds, poleta }
 
 with scenarios
 
@@ -65,5 +68,66 @@ test "a legend's colors, words and size are checked" {
         .status()
       == 400
     expect class.ida.put(path, `{}`).status() == 400
+  })
+}
+
+test "a draft keeps its words and its revision, and lists those that stand for no unit" {
+  with_server(() => {
+    class = new_class()
+    path = "{class.west}/draft"
+    saved = draw(class.ann, class.west, beds(0, "tuff 20 shale 40 Shale 60 tuff 70 Cp 80 Alluvium"))
+    expect saved.json_at("unlisted") == "[]"
+    _ = class.set_legend(poleta())
+    expect class.ann.get(path).body
+      == saved.body.replace(`"unlisted":[]`, `"unlisted":["Shale","tuff"]`)
+    expect class.bo.get("{class.east}/draft").json_at("unlisted") == "[]"
+    _ = class.set_legend([])
+    expect class.ann.get(path).body == saved.body
+  })
+}
+
+test "an unlisted word stops publishing, after gaps and before edges" {
+  with_server(() => {
+    class = new_class()
+    _ = class.set_legend(poleta())
+    _ = draw(class.ann, class.west, beds(0, "lst"))
+    expect class.publish(class.west).status() == 204
+    dike = "150,10 160,10 160,20 150,20"
+    _ = draw(class.bo, class.east, "Dike: {dike}")
+    expect refusal(class.publish(class.east)) == "409 incomplete_sheet"
+
+    saved = draw(class.bo, class.east, "{beds(100, "Sh")} / {dike}; Dike: {dike}")
+    expect saved.json_at("unlisted") == `["Dike"]`
+    expect class.ann.get(class.edge()).int_at("differences.size") == 1
+    expect refusal(class.publish(class.east)) == "409 unlisted_unit"
+    _ = class.set_legend(poleta(qal: ["Dike"]))
+    expect refusal(class.publish(class.east)) == "409 unsettled_edge"
+  })
+}
+
+test "a legend has to list each published sheet's words, and the refusal names the sheet" {
+  with_server(() => {
+    class = new_class()
+    class.draw_beds("gold", "lst")
+    expect class.publish(class.east).status() == 204
+    refused = class.set_legend(poleta(cp: ["limestone"]))
+    expect refusal(refused) == "409 unlisted_unit"
+    expect refused.text_at("message")
+      == "East ({id_in(class.east)}) has a word that stands for no unit: lst"
+    expect class.ida.get("{class.camp}/legend").body == `{"units":[]}`
+    expect class.set_legend(poleta()).status() == 200
+  })
+}
+
+test "of a sheet and a legend that lacks its word, sent at once, only one gets through" {
+  with_server(() => {
+    class = new_class()
+    class.draw_beds("gold", "lst")
+    statuses = simulate(only: [], () => tasks.map_index(2, i => {
+      if i == 0 { return class.set_legend(poleta()).status() }
+      class.ida.post("{class.west}/publish", `{"revision":1}`).status()
+    }))
+
+    expect statuses == [200, 409] or statuses == [409, 204]
   })
 }
