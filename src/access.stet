@@ -79,7 +79,7 @@ pub fn State.own_work(self, user: Str, sheet_id: Str) -> Work {
 pub fn State.seam_for(self, user: Str, sheet_id: Str, neighbor_id: Str) -> Seam {
   own = @work_for(user, sheet_id)
   camp = as_member(user, @camp_of(sheet_id))
-  @seam_between(own, @work_on(camp.sheet(neighbor_id)), camp.limit)
+  @seam_between(own, @work_on(camp.sheet(neighbor_id)), camp.limit, @legend_of(camp.id))
 }
 
 pub fn State.taught_seam(self, user: Str, sheet_id: Str, neighbor_id: Str) -> Seam {
@@ -119,18 +119,23 @@ pub fn State.map_for(self, user: Str, camp_id: Str) -> ClassMap {
   claim if succeeds and @has_settled_edges() and @camps.row(camp_id) is some(camp) {
     every first in camp.sheets {
       every second in camp.sheets {
-        if first.is_published and second.is_published { @shows_differences(result, first, second) }
+        if first.is_published and second.is_published {
+          @shows_differences(result, first, second, @saved_legend(camp_id))
+        }
       }
     }
   }
 
   camp = @camp_for(user, camp_id)
   works = @published_work(user, camp)
-  seams = @seams_among(works, camp.limit)
+  legend = @legend_of(camp.id)
+  seams = @seams_among(works, camp.limit, legend)
   map = ClassMap(camp.name, works, seams)
   prove every one in works {
     every other in works {
-      if @meets_next(one.sheet, other.sheet) { @shows_differences(map, one.sheet, other.sheet) }
+      if @meets_next(one.sheet, other.sheet, legend) {
+        @shows_differences(map, one.sheet, other.sheet, legend)
+      }
     }
   }
 

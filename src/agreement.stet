@@ -44,9 +44,11 @@ pub fn agree_outside(first: Edge, second: Edge, whole: Span, disputed: [Span]) -
   // Two edges that say the same need no dispute.
   claim if first == second and first.fills(whole) { result }
 
+  // Once a legend has joined two runs, it may take two disputes that touch to cover them.
+  covered = merged(disputed)
   first.fills(whole)
     and second.fills(whole)
-    and first.runs.all(one => second.runs.all(other => runs_agree(one, other, disputed)))
+    and first.runs.all(one => second.runs.all(other => runs_agree(one, other, covered)))
     and faults_continue(first, second, disputed)
     and faults_continue(second, first, disputed)
 }

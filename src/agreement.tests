@@ -11,6 +11,12 @@ test "a dispute has to cover the whole disagreement" {
   expect not agree_outside(first, second, whole, [Span { from: 40, to: 50 }])
 }
 
+test "two disputes that touch cover a disagreement together" {
+  (first, second, south) = (edge_from("a"), edge_from("b"), Span { from: 0, to: 50 })
+  expect agree_outside(first, second, whole, [Span { from: 50, to: 100 }, south])
+  expect not agree_outside(first, second, whole, [Span { from: 51, to: 100 }, south])
+}
+
 test "disputing every difference is enough, and each one is needed" (
   a: AnyEdge,
   b: AnyEdge,

@@ -45,8 +45,9 @@ pub fn State.publish(edit self, user: Str, sheet_id: Str, reviewed: Int) {
   work = @work_on(camp.sheet(sheet_id))
   work.check_revision(reviewed)
   if not work.draft.covers(work.sheet.bounds) { fail incomplete_sheet() }
-  check_listed(work, @legend_of(camp.id))
-  @check_edges(camp, work.sheet)
+  legend = @legend_of(camp.id)
+  check_listed(work, legend)
+  @check_edges(camp, work.sheet, legend)
   camp.set_published(sheet_id, true)
   @save_camp(camp)
 }
@@ -63,15 +64,17 @@ fn check_listed(work: Work, legend: Legend) {
   }
 }
 
-fn State.check_edges(self, camp: Camp, sheet: Sheet) {
+fn State.check_edges(self, camp: Camp, sheet: Sheet, legend: Legend) {
   claim if succeeds {
     every other in camp.sheets {
-      if other.is_published { @meets_next(sheet, other) and @meets_next(other, sheet) }
+      if other.is_published {
+        @meets_next(sheet, other, legend) and @meets_next(other, sheet, legend)
+      }
     }
   }
 
   unsettled =
-    camp.neighbors(sheet).find_where(it => it.is_published and not @sheets_meet(sheet, it))
+    camp.neighbors(sheet).find_where(it => it.is_published and not @sheets_meet(sheet, it, legend))
   if unsettled is some(at) {
     fail error.conflict(
       "the edge with neighbors[{at}] has a difference that isn't disputed",
@@ -80,8 +83,10 @@ fn State.check_edges(self, camp: Camp, sheet: Sheet) {
   }
 }
 
-fn State.sheets_meet(self, one: Sheet, other: Sheet) -> Bool {
-  claim if result { @meets_next(one, other) and @meets_next(other, one) }
+fn State.sheets_meet(self, one: Sheet, other: Sheet, legend: Legend) -> Bool {
+  claim if result {
+    @meets_next(one, other, legend) and @meets_next(other, one, legend)
+  }
 
   border = shared_border(one.bounds, other.bounds) else return true
   key: (Text, Text) = if border.follows(one.bounds) {
@@ -92,7 +97,7 @@ fn State.sheets_meet(self, one: Sheet, other: Sheet) -> Bool {
 
   @drafts.get(key.0) is some(first)
     and @drafts.get(key.1) is some(second)
-    and drawings_meet(first.adjusted, second.adjusted, border, @disputes.get(key) else [])
+    and drawings_meet(first.adjusted, second.adjusted, border, legend, @disputes.get(key) else [])
 }
 
 pub fn State.save_disputes(edit self, seam: Seam) {
@@ -101,7 +106,9 @@ pub fn State.save_disputes(edit self, seam: Seam) {
   camp = error.found(@camp_of(seam.first.sheet.id))
   (first, second) = (camp.sheet(seam.first.sheet.id), camp.sheet(seam.second.sheet.id))
   @disputes.put(key_of(seam), seam.disputes)
-  if first.is_published and second.is_published and not @sheets_meet(first, second) {
+  if first.is_published
+      and second.is_published
+      and not @sheets_meet(first, second, @legend_of(camp.id)) {
     fail error.conflict("both sheets are published, and still differ", code: "unsettled_edge")
   }
 }
@@ -109,9 +116,26 @@ pub fn State.save_disputes(edit self, seam: Seam) {
 pub fn State.set_legend(edit self, user: Str, camp_id: Str, units: Units) {
   camp = @taught_camp(user, camp_id)
   legend = Legend(units)
-  for sheet in camp.sheets {
-    if sheet.is_published { check_listed(@work_on(sheet), legend) }
+  published = camp.sheets.filter(sheet => sheet.is_published)
+  for sheet in published { check_listed(@work_on(sheet), legend) }
+  @check_all_edges(published, legend)
+  @legends.put(camp.id, legend)
+}
+
+fn State.check_all_edges(self, sheets: [Sheet], legend: Legend) {
+  claim if succeeds {
+    every one in sheets {
+      every other in sheets { @meets_next(one, other, legend) }
+    }
   }
 
-  @legends.put(camp.id, legend)
+  for at, sheet in sheets {
+    if sheets[..at].first_where(it => not @sheets_meet(sheet, it, legend)) is some(other) {
+      fail error.with_sentence(
+        error.conflict(code: "unsettled_edge"),
+        `{one} and {other} would differ with no dispute`,
+        [("one", other.title()), ("other", sheet.title())],
+      )
+    }
+  }
 }

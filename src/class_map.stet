@@ -6,7 +6,7 @@ import ./edge { Edge }
 import ./geometry/border { Border, Span }
 import ./geometry/plane { Point, Rectangle }
 import ./joining { join_areas }
-import ./seam { Seam, spans_of }
+import ./seam { Seam, Side, spans_of }
 
 pub data Credit { sheet: Text, pair: List<Text> }
 pub data MapSheet { id: Text, name: Text, bounds: Rectangle, pair: List<Text> }
@@ -81,7 +81,11 @@ fn disputes_of(seam: Seam) -> List<MapDispute> {
     from: seam.border.point(dispute.excerpt.span.from),
     to: seam.border.point(dispute.excerpt.span.to),
     note: dispute.note,
-    first: Reading { credit: credit_for(seam.first.sheet), edge: dispute.excerpt.first },
-    second: Reading { credit: credit_for(seam.second.sheet), edge: dispute.excerpt.second },
+    first: reading_of(seam.first, dispute.excerpt.span),
+    second: reading_of(seam.second, dispute.excerpt.span),
   })
+}
+
+fn reading_of(side: Side, span: Span) -> Reading {
+  Reading { credit: credit_for(side.sheet), edge: side.edge.within(span) }
 }

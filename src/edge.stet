@@ -2,6 +2,7 @@
 import ./drawing { Drawing, Outline }
 import ./geometry/border { Border, Span, has_meter, merged }
 import ./geometry/plane { Coordinate, Point }
+import ./legend { Legend }
 
 pub data Run { from: Coordinate, to: Coordinate, unit: Text }
 
@@ -275,6 +276,11 @@ fn stretches_of(fault: [Point], border: Border) -> List<Span> {
   }
 
   stretches
+}
+
+// Gives each listed word as its unit's symbol, so there's no contact between words for one unit.
+pub fn Edge.in_symbols(self, legend: Legend) -> Edge {
+  Edge { ..self, runs: joined(@runs.map(run => Run { ..run, unit: legend.shown(run.unit) })) }
 }
 
 pub fn Edge.within(self, span: Span) -> Edge {

@@ -53,6 +53,23 @@ pub fn Legend.new(take units: Units) -> Legend {
   Legend { units, positions }
 }
 
+// How a word is shown: as its unit's symbol, or as it's written if it stands for none.
+pub fn Legend.shown(self, word: Str) -> Text {
+  claim every unit in @units {
+    if unit.is_called(word) { result == unit.symbol }
+  }
+
+  claim result == word or any unit in @units { unit.is_called(word) }
+
+  at = @positions.get(word) else return word
+  @units[at].symbol
+}
+
+// Whether the two words are the same, or stand for one unit.
+pub spec fn Legend.equates(self, one: Str, other: Str) -> Bool {
+  one == other or any unit in @units { unit.is_called(one) and unit.is_called(other) }
+}
+
 // Whether the word may be published. With no legend, any word may.
 pub spec fn Legend.allows(self, word: Str) -> Bool {
   @units.is_empty() or any unit in @units { unit.is_called(word) }

@@ -83,9 +83,11 @@ test "a neighbor can't tell that a sheet has an unlisted word away from their ed
       () => draw(bo, east, "{beds(100, "bo")} / {dike}; Dike: {dike}"),
       () => draw(bo, east, beds(100, "bo")),
     )
-    expect ann.get(edge_path(west, east)).status() == 200
+    edge = edge_path(west, east)
+    expect ann.get(edge).status() == 200
     expect ann.put("{camp}/legend", legend).status() == 403
-    expect ann.post("{edge_path(west, east)}/adjustments", adjustment_body("a")).status() == 403
+    expect ann.post("{edge}/adjustments", adjustment_body("a")).status() == 403
+    expect ann.post("{edge}/disputes", dispute_body("a", "a")).status() == 403
     expect ann.delete(east).status() == 403
     expect ann.post("{east}/publish", `{"revision":1}`).status() == 403
     worlds.also_get([edge_path(east, west), "{east}/draft"])

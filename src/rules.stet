@@ -128,7 +128,7 @@ spec fn State.has_listed_words(self) -> Bool {
 pub proof fn new_state_has_listed_words() { claim State {}.has_listed_words() }
 
 // This is about the two sheets only if `second` adjoins the east or the north side of `first`.
-spec fn State.meets_next(self, first: Sheet, second: Sheet) -> Bool {
+spec fn State.meets_next(self, first: Sheet, second: Sheet, legend: Legend) -> Bool {
   if shared_border(first.bounds, second.bounds) is some(border) and border.follows(first.bounds) {
     @drafts.row(first.id) is some(one)
       and @drafts.row(second.id) is some(other)
@@ -136,6 +136,7 @@ spec fn State.meets_next(self, first: Sheet, second: Sheet) -> Bool {
         one.adjusted,
         other.adjusted,
         border,
+        legend,
         @disputes.row((first.id, second.id)) else [],
       )
   }
@@ -147,7 +148,9 @@ spec fn State.has_settled_edges(self) -> Bool {
     if @camps.row(camp_id) is some(camp) {
       every first in camp.sheets {
         every second in camp.sheets {
-          if first.is_published and second.is_published { @meets_next(first, second) }
+          if first.is_published and second.is_published {
+            @meets_next(first, second, @saved_legend(camp_id))
+          }
         }
       }
     }
@@ -183,7 +186,7 @@ fn State.fits_map(self, camp: Camp, sheet: Sheet) -> Bool {
   (work, legend) = (@work_on(sheet), @legend_of(camp.id))
   for neighbor in camp.neighbors(sheet).filter(it => it.is_published) {
     // Neighbors have a seam unless one of them is incomplete.
-    seam = @seam_between(work, @work_on(neighbor), camp.limit) catch _ { return false }
+    seam = @seam_between(work, @work_on(neighbor), camp.limit, legend) catch _ { return false }
     if not seam.is_settled() { return false }
   }
 

@@ -12,12 +12,14 @@ import ./drawing { Drawing }
 import ./edge { Edge, edge_of, has_fault_along, has_fault_at, has_unit_at, is_faulted_at }
 import ./geometry/border { Border, Span, shared_border }
 import ./geometry/plane { Coordinate, Segment }
+import ./legend { Legend }
 import ./moves { as_segments }
 
 const max_disputes = 200
 
-// `moves` has the earlier adjustments along this border.
-pub data Side { sheet: Sheet, edge: Edge, moves: List<Segment> }
+// `written` has the pair's own words, and `edge` has the legend's symbols for them. `moves` has the
+// earlier adjustments along this border.
+pub data Side { sheet: Sheet, written: Edge, edge: Edge, moves: List<Segment> }
 
 // `first` is the sheet to the west or the south.
 pub data Seam {
@@ -28,12 +30,12 @@ pub data Seam {
   disputes: List<Dispute> = [],
 }
 
-pub fn Seam.new(one: Work, other: Work, limit: Limit) -> Seam {
+pub fn Seam.new(one: Work, other: Work, limit: Limit, legend: Legend = Legend.empty()) -> Seam {
   border = shared_border(one.sheet.bounds, other.sheet.bounds)
     else fail error.not_found("those sheets share no edge")
   one.check_complete()
   other.check_complete()
-  (a, b) = (side_of(one, border), side_of(other, border))
+  (a, b) = (side_of(one, border, legend), side_of(other, border, legend))
   if border.follows(one.sheet.bounds) {
     Seam { border, first: a, second: b, limit }
   } else {
@@ -41,10 +43,11 @@ pub fn Seam.new(one: Work, other: Work, limit: Limit) -> Seam {
   }
 }
 
-fn side_of(work: Work, border: Border) -> Side {
+fn side_of(work: Work, border: Border, legend: Legend) -> Side {
   moves = as_segments(work.draft.moves)
     .filter(move => border.position_of(move.from) is some(at) and border.span.has(at))
-  Side { sheet: work.sheet, edge: edge_of(work.draft.adjusted, border), moves }
+  written = edge_of(work.draft.adjusted, border)
+  Side { sheet: work.sheet, written, edge: written.in_symbols(legend), moves }
 }
 
 pub fn Seam.differences(self) -> List<Difference> {
@@ -74,7 +77,8 @@ pub fn Seam.difference(self, id: Str) -> Difference {
 pub type Note = Text
   where not it.is_blank() and it.char_count() <= 500, "must be 1 to 500 characters"
 
-// The excerpt is what the sheets said when the instructor marked the dispute.
+// The excerpt is what the sheets said when the instructor marked the dispute. It has the pairs' own
+// words, so that no change of legend ends it.
 pub data Dispute { excerpt: Excerpt, note: Note }
 
 // A dispute stands only while both sheets still say what it was marked for.
@@ -83,7 +87,7 @@ fn standing(saved: [Dispute], first: Edge, second: Edge) -> List<Dispute> {
 }
 
 pub fn Seam.restore_disputes(edit self, saved: [Dispute]) {
-  @disputes = standing(saved, @first.edge, @second.edge)
+  @disputes = standing(saved, @first.written, @second.written)
 }
 
 // The new dispute replaces any that lie within it.
@@ -94,7 +98,7 @@ pub fn Seam.mark_dispute(edit self, difference_id: Str, note: Note) {
     fail error.conflict("an edge has at most {max_disputes} disputes", code: "too_many_disputes")
   }
 
-  @disputes.push(Dispute { excerpt: @excerpt(span), note })
+  @disputes.push(Dispute { excerpt: excerpt_of(@first.written, @second.written, span), note })
   @disputes.sort_by(dispute => dispute.excerpt.span.from)
 }
 
@@ -113,11 +117,23 @@ pub fn Seam.is_settled(self) -> Bool {
   agree_outside(@first.edge, @second.edge, @border.span, spans_of(@disputes))
 }
 
-// Both drawings have rock on this meter of the border, and give it the same name.
-pub spec fn have_same_unit(first: Drawing, second: Drawing, border: Border, meter: Int) -> Bool {
-  (any unit: Text { has_unit_at(first, border, unit, meter) }) and every unit: Text {
-    has_unit_at(first, border, unit, meter) == has_unit_at(second, border, unit, meter)
-  }
+// Both drawings have rock on this meter of the border, and their words for it stand for one unit.
+pub spec fn have_same_unit(
+  first: Drawing,
+  second: Drawing,
+  border: Border,
+  legend: Legend,
+  meter: Int,
+) -> Bool {
+  (any word: Text { has_unit_at(first, border, word, meter) })
+    and (any word: Text { has_unit_at(second, border, word, meter) })
+    and every one: Text {
+      every other: Text {
+        if has_unit_at(first, border, one, meter) and has_unit_at(second, border, other, meter) {
+          legend.equates(one, other)
+        }
+      }
+    }
 }
 
 // The rule for published neighbors, in terms of their outlines and faults.
@@ -125,12 +141,13 @@ pub spec fn agree_or_dispute(
   first: Drawing,
   second: Drawing,
   border: Border,
+  legend: Legend,
   disputed: [Span],
 ) -> Bool {
   opaque
 
   units_agree = every meter in border.span.from..border.span.to {
-    have_same_unit(first, second, border, meter)
+    have_same_unit(first, second, border, legend, meter)
       or any span in disputed { span.from <= meter < span.to }
   }
 
@@ -151,22 +168,29 @@ pub spec fn agree_or_dispute(
 }
 
 // Whether the seam between these drawings is settled. It's given only what that depends on.
-pub fn drawings_meet(first: Drawing, second: Drawing, border: Border, saved: [Dispute]) -> Bool {
+pub fn drawings_meet(
+  first: Drawing,
+  second: Drawing,
+  border: Border,
+  legend: Legend,
+  saved: [Dispute],
+) -> Bool {
   claim if result {
     agree_or_dispute(
       first,
       second,
       border,
+      legend,
       spans_of(standing(saved, edge_of(first, border), edge_of(second, border))),
     )
   }
 
   (one, other) = (edge_of(first, border), edge_of(second, border))
   disputed = spans_of(standing(saved, one, other))
-  agrees = agree_outside(one, other, border.span, disputed)
+  agrees = agree_outside(one.in_symbols(legend), other.in_symbols(legend), border.span, disputed)
   prove every meter in border.span.from..border.span.to {
     if agrees and not any span in disputed { span.from <= meter < span.to } {
-      have_same_unit(first, second, border, meter)
+      have_same_unit(first, second, border, legend, meter)
     }
   } by {
     prove every run in one.runs {
@@ -182,10 +206,11 @@ pub spec fn are_known_to_meet(
   first: Drawing,
   second: Drawing,
   border: Border,
+  legend: Legend,
   saved: [Dispute],
 ) -> Bool {
   opaque
 
-  drawings_meet(first, second, border, saved) returns _
-    and if drawings_meet(first, second, border, saved) returns answer { answer }
+  drawings_meet(first, second, border, legend, saved) returns _
+    and if drawings_meet(first, second, border, legend, saved) returns answer { answer }
 }

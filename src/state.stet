@@ -95,6 +95,10 @@ fn State.work_on(self, sheet: Sheet) -> Work {
   Work { sheet, draft: @drafts.get(sheet.id) else Draft.blank() }
 }
 
+spec fn State.saved_legend(self, camp_id: Str) -> Legend {
+  @legends.row(camp_id) else Legend.empty()
+}
+
 fn State.legend_of(self, camp_id: Str) -> Legend { @legends.get(camp_id) else Legend.empty() }
 
 pub State is saved_state.Stored {

@@ -186,3 +186,13 @@ test "a published sheet has no unlisted word" {
   expect broken_rule(published, "ida", state => state.force_legend(poleta(qal: ["gold"]))) == ""
   expect broken_rule(published, "ida", state => state.force_legend(poleta())) == map_rule
 }
+
+test "a legend can't part published neighbors that have no dispute" {
+  var start = with_beds("limestone", "lst")
+  start.force_legend(poleta())
+  for id in ["west", "east"] { start.force_publish(id) }
+  parted: Units = each([], poleta(qal: ["lst"], cp: ["limestone"]))
+  expect broken_rule(start, "ida", state => state.force_legend(poleta(qal: ["gravel"]))) == ""
+  expect broken_rule(start, "ida", state => state.force_legend(parted)) == map_rule
+  expect broken_rule(start, "ida", state => state.legends.remove("camp")) == map_rule
+}

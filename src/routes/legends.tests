@@ -3,9 +3,9 @@ import server/scenarios { kill, start }
 import /src/camp { Name }
 import /src/legend { Unit }
 import /src/scenes {
-  draft_body, draw, id_in, legend_body, new_class, refusal, sign_up, with_server,
+  Class, adjustment_body, draw, id_in, legend_body, new_class, refusal, sign_up, with_server,
 }
-import /src/sketches { beds, poleta }
+import /src/sketches { beds, edge_from, poleta }
 
 with scenarios
 
@@ -126,6 +126,108 @@ test "of a sheet and a legend that lacks its word, sent at once, only one gets t
     statuses = simulate(only: [], () => tasks.map_index(2, i => {
       if i == 0 { return class.set_legend(poleta()).status() }
       class.ida.post("{class.west}/publish", `{"revision":1}`).status()
+    }))
+
+    expect statuses == [200, 409] or statuses == [409, 204]
+  })
+}
+
+// The pairs have their own words for the same two units, and their contact is 6 m out.
+fn class_with_two_vocabularies() -> Class {
+  class = new_class()
+  _ = draw(
+    class.ann,
+    class.west,
+    "shale: 0,0 100,0 100,40 0,30; limestone: 0,30 100,40 100,100 0,100",
+  )
+  _ = draw(
+    class.bo,
+    class.east,
+    "Sh: 100,0 200,0 200,60 100,46; lst: 100,46 200,60 200,100 100,100",
+  )
+  class
+}
+
+// `units` is as for `edge_from`.
+fn edge_json(units: Str) -> Text {
+  runs = edge_from(units).runs.map(
+    run => json.object().put("from", run.from).put("to", run.to).put("unit", run.unit).finish()
+  )
+  `{"runs":[` + runs.join(",") + `],"faults":[],"faults_along":[]}`
+}
+
+test "a legend turns a different identification into a slight displacement" {
+  with_server(() => {
+    class = class_with_two_vocabularies()
+    before = class.ann.get(class.edge())
+    expect before.int_at("differences.size") == 1
+    expect before.text_at("differences.0.kind") == "different_identification"
+    expect before.json_at("differences.0.span") == `{"from":0,"to":100}`
+
+    _ = class.set_legend(poleta())
+    after = class.ann.get(class.edge())
+    expect after.json_at("first") == edge_json("Cc 40 Cp")
+    expect after.json_at("second") == edge_json("Cc 46 Cp")
+    expect after.int_at("differences.size") == 1
+    expect after.text_at("differences.0.kind") == "slightly_displaced"
+    expect after.json_at("differences.0.span") == `{"from":40,"to":46}`
+    expect after.text_at("differences.0.first.runs.0.unit") == "Cp"
+    draft = class.ann.get("{class.west}/draft")
+    expect draft.text_at("drawing.outlines.0.unit") == "shale"
+    expect draft.int_at("revision") == 1 and draft.json_at("unlisted") == "[]"
+
+    stale = adjustment_body(before.text_at("differences.0.id"))
+    expect refusal(class.ida.post("{class.edge()}/adjustments", stale)) == "409 stale_difference"
+    expect class.adjust(0).json_at("first") == edge_json("Cc 43 Cp")
+    _ = class.set_legend([])
+    expect class.ann.get(class.edge()).json_at("second") == edge_json("Sh 43 lst")
+  })
+}
+
+test "an edge has no contact between words for one unit, and gives an unlisted word as written" {
+  with_server(() => {
+    class = new_class()
+    _ = class.set_legend(poleta())
+    class.draw_beds("limestone 50 Cp 70 tuff", "lst 74 tuff")
+    expect class.ann.get(class.edge()).json_at("first") == edge_json("Cp 70 tuff")
+    expect class.adjust(0).json_at("differences") == "[]"
+  })
+}
+
+fn Class.publish_both(self) {
+  for sheet in [@west, @east] { expect @publish(sheet).status() == 204 }
+}
+
+test "a legend that would spoil the map is refused, and changes nothing" {
+  with_server(() => {
+    class = class_with_two_vocabularies()
+    _ = class.set_legend(poleta())
+    _ = class.adjust(0)
+    class.publish_both()
+    class.release()
+    map = class.bo.get("{class.camp}/map").body
+
+    expect refusal(class.set_legend(poleta(cp: ["limestone"]))) == "409 unlisted_unit"
+    expect refusal(class.set_legend(poleta(qal: ["lst"], cp: ["limestone"])))
+      == "409 unsettled_edge"
+    refused = class.set_legend([])
+    expect refusal(refused) == "409 unsettled_edge"
+    expect refused.text_at("message")
+      == "West ({id_in(class.west)}) and East ({id_in(class.east)}) would differ with no dispute"
+    expect class.bo.get("{class.camp}/legend").body == legend_body(poleta())
+    expect class.bo.get("{class.camp}/map").body == map
+  })
+}
+
+test "of a sheet and a legend that parts it from its neighbor, sent at once, one gets through" {
+  with_server(() => {
+    class = new_class()
+    class.draw_beds("limestone", "lst")
+    _ = class.set_legend(poleta())
+    _ = class.publish(class.west)
+    statuses = simulate(only: [], () => tasks.map_index(2, i => {
+      if i == 0 { return class.set_legend([]).status() }
+      class.ida.post("{class.east}/publish", `{"revision":1}`).status()
     }))
 
     expect statuses == [200, 409] or statuses == [409, 204]
