@@ -105,7 +105,7 @@ pub fn State.save_disputes(edit self, seam: Seam) {
 
   camp = error.found(@camp_of(seam.first.sheet.id))
   (first, second) = (camp.sheet(seam.first.sheet.id), camp.sheet(seam.second.sheet.id))
-  @disputes.put(key_of(seam), seam.disputes)
+  @disputes.put(key_of(seam), seam.disputes_to_save())
   if first.is_published
       and second.is_published
       and not @sheets_meet(first, second, @legend_of(camp.id)) {

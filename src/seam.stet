@@ -21,13 +21,15 @@ const max_disputes = 200
 // earlier adjustments along this border.
 pub data Side { sheet: Sheet, written: Edge, edge: Edge, moves: List<Segment> }
 
-// `first` is the sheet to the west or the south.
+// `first` is the sheet to the west or the south. The disputes that stand are in `disputes`, or in
+// `hidden` while the legend makes the sheets agree on them.
 pub data Seam {
   border: Border,
   first: Side,
   second: Side,
   limit: Limit,
   disputes: List<Dispute> = [],
+  hidden: List<Dispute> = [],
 }
 
 pub fn Seam.new(one: Work, other: Work, limit: Limit, legend: Legend = Legend.empty()) -> Seam {
@@ -86,15 +88,34 @@ fn standing(saved: [Dispute], first: Edge, second: Edge) -> List<Dispute> {
   saved.filter(dispute => dispute.excerpt == excerpt_of(first, second, dispute.excerpt.span))
 }
 
-pub fn Seam.restore_disputes(edit self, saved: [Dispute]) {
-  @disputes = standing(saved, @first.written, @second.written)
+// Whether edges that are in the legend's symbols agree on all of the dispute's stretch.
+fn is_hidden(dispute: Dispute, first: Edge, second: Edge) -> Bool {
+  span = dispute.excerpt.span
+  agree_outside(first.within(span), second.within(span), span, [])
 }
 
-// The new dispute replaces any that lie within it.
+fn shown(disputes: [Dispute], first: Edge, second: Edge) -> List<Dispute> {
+  disputes.filter(dispute => not is_hidden(dispute, first, second))
+}
+
+pub fn Seam.restore_disputes(edit self, saved: [Dispute]) {
+  disputes = standing(saved, @first.written, @second.written)
+  @disputes = shown(disputes, @first.edge, @second.edge)
+  @hidden = disputes.filter(dispute => is_hidden(dispute, @first.edge, @second.edge))
+}
+
+// The hidden ones are kept too, since a later legend may bring them back.
+pub fn Seam.disputes_to_save(self) -> List<Dispute> {
+  claim every dispute in @disputes + @hidden { result.has(dispute) }
+
+  (@disputes + @hidden).sorted_by(dispute => dispute.excerpt.span.from)
+}
+
+// The new dispute replaces any that are shown within it.
 pub fn Seam.mark_dispute(edit self, difference_id: Str, note: Note) {
   span = @difference(difference_id).span
   @disputes.retain(it => not (span.has(it.excerpt.span.from) and span.has(it.excerpt.span.to)))
-  if @disputes.size >= max_disputes {
+  if @disputes.size + @hidden.size >= max_disputes {
     fail error.conflict("an edge has at most {max_disputes} disputes", code: "too_many_disputes")
   }
 
@@ -181,13 +202,20 @@ pub fn drawings_meet(
       second,
       border,
       legend,
-      spans_of(standing(saved, edge_of(first, border), edge_of(second, border))),
+      spans_of(
+        shown(
+          standing(saved, edge_of(first, border), edge_of(second, border)),
+          edge_of(first, border).in_symbols(legend),
+          edge_of(second, border).in_symbols(legend),
+        )
+      ),
     )
   }
 
   (one, other) = (edge_of(first, border), edge_of(second, border))
-  disputed = spans_of(standing(saved, one, other))
-  agrees = agree_outside(one.in_symbols(legend), other.in_symbols(legend), border.span, disputed)
+  (ours, theirs) = (one.in_symbols(legend), other.in_symbols(legend))
+  disputed = spans_of(shown(standing(saved, one, other), ours, theirs))
+  agrees = agree_outside(ours, theirs, border.span, disputed)
   prove every meter in border.span.from..border.span.to {
     if agrees and not any span in disputed { span.from <= meter < span.to } {
       have_same_unit(first, second, border, legend, meter)

@@ -1,7 +1,7 @@
 import ./draft { Draft, Submission }
 import ./drawing { Outline }
 import ./geometry/plane { Point, Rectangle }
-import ./sketches { sheet_for, sketch }
+import ./sketches { AnyEdge, AnyLegend, level_beds, sheet_for, sketch, square_at }
 
 // A seam 300 m long, where only the west sheet has faults.
 fn seam_with_faults(count: Int) -> Seam {
@@ -22,6 +22,72 @@ test "an edge has at most 200 disputes, which can still be reworded" {
   expect seam.mark_dispute(ids[200], "Go and look.") fails error.Error { status: 409, .. }
   seam.mark_dispute(ids[0], "Try acid.")
   expect seam.disputes.size == 200 and seam.disputes[0].note == "Try acid."
+}
+
+test "hidden disputes count toward the 200, since they may come back" {
+  var seam = seam_with_faults(201)
+  ids = seam.differences().map(difference => seam.excerpt(difference.span).id())
+  for id in ids[..200] { seam.mark_dispute(id, "Go and look.") }
+  seam.hidden = seam.disputes.split_off(1)
+  expect seam.mark_dispute(ids[200], "Go and look.") fails error.Error { status: 409, .. }
+}
+
+fn work_with_edge(west: Int, edge: Edge) -> Work {
+  faults = edge.faults.map(at => "; fault: {west + 50},0 100,{at}").join("")
+  sheet = sheet_for("ann", "{west}", square_at(west, 0))
+  Work {
+    sheet,
+    draft: Draft(1, Submission(sketch("{level_beds(west, edge)}{faults}"), sheet.bounds)),
+  }
+}
+
+// Each place where the edges differ, in half meters. An odd one is partway along a meter.
+fn places_apart(first: Edge, second: Edge, legend: AnyLegend) -> List<Int> {
+  List.filled_by(201, half => half).filter(half => {
+    at = half / 2
+    if half % 2 == 0 { return first.faults.has(at) != second.faults.has(at) }
+    shown = [first, second].map(edge => {
+      legend.shown((edge.runs.first_where(run => at < run.to) else panic("no run")).unit)
+    })
+
+    shown[0] != shown[1]
+  })
+}
+
+fn covers(span: Span, half: Int) -> Bool { 2 * span.from <= half <= 2 * span.to }
+
+// After each change of legend, the instructor may dispute one of the differences.
+test "under any legends, the disputes shown are those that the sheets differ in" (
+  a: AnyEdge,
+  b: AnyEdge,
+  steps: List<(AnyLegend, u8?)>,
+) {
+  (first, second) = (a.edge(), b.edge())
+  (west, east) = (work_with_edge(0, first), work_with_edge(100, second))
+  border = Seam(west, east, 3).border
+  var saved = List<Dispute>(), marked = List<Span>()
+  for (model, choice) in steps {
+    (legend, apart) = (Legend(model.units()), places_apart(first, second, model))
+    var seam = Seam(west, east, 3, legend)
+    seam.restore_disputes(saved)
+    visible = marked.filter(span => apart.any(half => covers(span, half)))
+    expect seam.disputes.size == visible.size and spans_of(seam.disputes).all(it => visible.has(it))
+
+    is_settled = apart.all(half => marked.any(span => covers(span, half)))
+    expect seam.is_settled() == is_settled
+    expect drawings_meet(west.draft.adjusted, east.draft.adjusted, border, legend, saved)
+      == is_settled
+
+    differences = seam.differences()
+    expect apart.all(half => differences.count(it => covers(it.span, half)) == 1)
+    if choice is some(number) and not differences.is_empty() {
+      span = differences[Int(number) % differences.size].span
+      seam.mark_dispute(seam.excerpt(span).id(), "Go and look.")
+      saved = seam.disputes_to_save()
+      marked.retain(it => not (visible.has(it) and span.has(it.from) and span.has(it.to)))
+      marked.push(span)
+    }
+  }
 }
 
 // A fault that comes to the line x = 100, and then may run up and down it.

@@ -1,5 +1,5 @@
 // Short ways to write drawings in tests.
-import ./camp { Sheet, Student }
+import ./camp { Name, Sheet, Student }
 import ./drawing { Drawing, Outline, Ring }
 import ./edge { Edge, Run }
 import ./geometry/border { Border, Span }
@@ -72,6 +72,24 @@ pub fn AnyEdge.edge(self) -> Edge {
   }
 
   edge_from(units, faults)
+}
+
+// A generated legend for the words of an `AnyEdge`, which says which unit each is an alias of.
+type UnitNumber = Int where 0 <= it <= 2
+pub data AnyLegend { unit_of: [UnitNumber?; 3] }
+
+pub fn AnyLegend.units(self) -> List<Unit> {
+  List.filled_by(3, unit => Unit {
+    symbol: "S{unit}",
+    name: "Unit {unit}",
+    color: "#88bbe{unit}",
+    aliases: [0, 1, 2].filter(word => @unit_of[word] == unit).map(word => Name("u{word}")),
+  })
+}
+
+pub fn AnyLegend.shown(self, word: Str) -> Text {
+  number = word.trim_prefix("u").to_int() else panic("not a generated word")
+  if @unit_of[number] is some(unit) { "S{unit}" } else { word }
 }
 
 // A sketch of level beds across the square at (west, 0). `units` is as for `edge_from`.

@@ -1,7 +1,7 @@
 import tasks
 import server/scenarios { kill, start }
 import /src/camp { Name }
-import /src/legend { Unit }
+import /src/legend { Aliases, Unit }
 import /src/scenes {
   Class, adjustment_body, draw, id_in, legend_body, new_class, refusal, sign_up, with_server,
 }
@@ -231,5 +231,84 @@ test "of a sheet and a legend that parts it from its neighbor, sent at once, one
     }))
 
     expect statuses == [200, 409] or statuses == [409, 204]
+  })
+}
+
+const marble_is_limestone: Aliases = ["limestone", "lst", "marble"]
+
+test "a dispute is hidden while the legend settles it, and then comes back with its note" {
+  with_server(() => {
+    class = new_class()
+    map = "{class.camp}/map"
+    class.draw_beds("limestone", "marble")
+    marked = class.dispute(0, "Try acid.")
+    class.publish_both()
+
+    expect class.set_legend(poleta(qal: ["marble"])).status() == 200
+    parted = class.ida.get(map)
+    expect parted.int_at("disputes.size") == 1 and parted.text_at("disputes.0.note") == "Try acid."
+    expect parted.json_at("disputes.0.first.edge") == edge_json("Cp")
+    expect parted.json_at("disputes.0.second.edge") == edge_json("Qal")
+
+    expect class.set_legend(poleta(cp: marble_is_limestone)).status() == 200
+    expect class.ida.get(map).json_at("disputes") == "[]"
+    edge = class.ann.get(class.edge())
+    expect edge.json_at("disputes") == "[]" and edge.json_at("is_settled") == "true"
+    expect class.ida.delete("{class.edge()}/disputes/{marked.text_at("disputes.0.id")}").status()
+      == 404
+
+    kill()
+    start([])
+    expect class.set_legend(poleta(qal: ["marble"])).status() == 200
+    expect class.ida.get(map).body == parted.body
+    expect class.set_legend([]).status() == 200
+    expect class.ann.get(class.edge()).body == marked.body
+  })
+}
+
+test "a hidden dispute outlasts marking and withdrawing others, even around it" {
+  with_server(() => {
+    class = new_class()
+    _ = draw(class.ann, class.west, "{beds(0, "a 42 limestone 44 b")}; fault: 0,40 100,40")
+    _ = draw(class.bo, class.east, "{beds(100, "a 42 marble 44 b")}; fault: 100,46 200,46")
+    _ = class.ida.put("{class.camp}/limit", `{"limit":1}`)
+    marked = class.dispute(1, "Try acid.")
+    expect marked.json_at("disputes.0.span") == `{"from":42,"to":44}`
+
+    _ = class.ida.put("{class.camp}/limit", `{"limit":10}`)
+    _ = class.set_legend(poleta(cp: marble_is_limestone))
+    around = class.dispute(0)
+    expect around.int_at("disputes.size") == 1
+    expect around.json_at("disputes.0.span") == `{"from":40,"to":46}`
+    expect class.ida.delete("{class.edge()}/disputes/{around.text_at("disputes.0.id")}").status()
+      == 200
+    expect class.set_legend([]).status() == 200
+    expect class.ida.get(class.edge()).json_at("disputes") == marked.json_at("disputes")
+  })
+}
+
+test "a dispute is shown whole while the sheets differ on any of it" {
+  with_server(() => {
+    class = new_class()
+    (units, fault) = each(("marble 70 gravel", ""), ("marble", "; fault: 100,50 200,50"))
+    _ = draw(class.ann, class.west, beds(0, "limestone"))
+    _ = draw(class.bo, class.east, "{beds(100, units)}{fault}")
+    marked = class.dispute(0).json_at("disputes")
+    class.publish_both()
+    expect class.set_legend(poleta(qal: ["gravel"], cp: marble_is_limestone)).status() == 200
+    expect class.ida.get(class.edge()).json_at("disputes") == marked
+  })
+}
+
+test "a dispute lapses if a pair changes its word, even to another for the same unit" {
+  with_server(() => {
+    class = new_class()
+    _ = class.set_legend(poleta(qal: ["marble"]))
+    class.draw_beds("limestone", "marble")
+    _ = class.dispute(0)
+    if each(false, true) { _ = class.set_legend(poleta(cp: marble_is_limestone)) }
+    class.draw_beds("lst", "marble")
+    _ = class.set_legend(poleta(qal: ["marble"]))
+    expect class.ida.get(class.edge()).json_at("disputes") == "[]"
   })
 }
