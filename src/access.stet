@@ -130,7 +130,7 @@ pub fn State.map_for(self, user: Str, camp_id: Str) -> ClassMap {
   works = @published_work(user, camp)
   legend = @legend_of(camp.id)
   seams = @seams_among(works, camp.limit, legend)
-  map = ClassMap(camp.name, works, seams)
+  map = ClassMap(camp.name, works, seams, legend)
   prove every one in works {
     every other in works {
       if @meets_next(one.sheet, other.sheet, legend) {

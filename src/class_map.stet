@@ -6,6 +6,7 @@ import ./edge { Edge }
 import ./geometry/border { Border, Span }
 import ./geometry/plane { Point, Rectangle }
 import ./joining { join_areas }
+import ./legend { Legend }
 import ./seam { Seam, Side, spans_of }
 
 pub data Credit { sheet: Text, pair: List<Text> }
@@ -19,18 +20,21 @@ pub data MapArea {
   credits: List<Credit>,
 }
 
+pub data MapUnit { symbol: Text, name: Text, color: Text }
 pub data MapFault { trace: List<Point>, credit: Credit }
 
 // What one pair says about the disputed stretch.
 pub data Reading { credit: Credit, edge: Edge }
 pub data MapDispute { from: Point, to: Point, note: Text, first: Reading, second: Reading }
 
+// `legend` has just the units that are on the map, youngest first.
 pub data ClassMap is Json {
   name: Text,
   sheets: List<MapSheet>,
   areas: List<MapArea>,
   faults: List<MapFault>,
   disputes: List<MapDispute>,
+  legend: List<MapUnit>,
 }
 
 // Whether the map marks a dispute over just this span of the border.
@@ -41,11 +45,13 @@ pub spec fn ClassMap.marks(self, border: Border, span: Span) -> Bool {
 }
 
 // `seams` has the seam between each two of the sheets that adjoin.
-pub fn ClassMap.new(name: Str, works: [Work], seams: [Seam]) -> ClassMap {
+pub fn ClassMap.new(name: Str, works: [Work], seams: [Seam], legend: Legend) -> ClassMap {
   claim every seam in seams {
     every span in spans_of(seam.disputes) { result.marks(seam.border, span) }
   }
 
+  areas = areas_of(works, legend)
+  units = units_of(areas, legend)
   ClassMap {
     name,
     sheets: works.map((Work { sheet, .. }) => MapSheet {
@@ -54,22 +60,29 @@ pub fn ClassMap.new(name: Str, works: [Work], seams: [Seam]) -> ClassMap {
       bounds: sheet.bounds,
       pair: sheet.names(),
     }),
-    areas: areas_of(works),
+    areas,
     faults: works.flat_map(work => faults_of(work)),
     disputes: seams.flat_map(seam => disputes_of(seam)),
+    legend: units,
   }
 }
 
 fn credit_for(sheet: Sheet) -> Credit { Credit { sheet: sheet.id, pair: sheet.names() } }
 
-fn areas_of(works: [Work]) -> List<MapArea> {
-  join_areas(works.map(work => work.draft.adjusted)).map(area => MapArea {
+fn areas_of(works: [Work], legend: Legend) -> List<MapArea> {
+  join_areas(works.map(work => work.draft.adjusted), legend).map(area => MapArea {
     unit: area.unit,
     boundary: area.region.boundary,
     holes: area.region.holes,
     area: area.region.area,
     credits: area.sources.map(source => credit_for(works[source].sheet)),
   })
+}
+
+fn units_of(areas: [MapArea], legend: Legend) -> List<MapUnit> {
+  legend.units
+    .filter(unit => areas.any(area => area.unit == unit.symbol))
+    .map(unit => MapUnit { symbol: unit.symbol, name: unit.name, color: unit.color })
 }
 
 fn faults_of(work: Work) -> List<MapFault> {

@@ -1,11 +1,15 @@
 // Takes generated sheets through the server, and judges the class map from its JSON alone.
+import arrays
 import server/scenarios { TestClient }
+import ./drawing { Drawing, Outline }
+import ./geometry/plane { Segment, counterclockwise_sides }
 import ./geometry/shapes { crossings }
+import ./moves { apply }
 import ./scenes {
-  adjustment_body, assign_sheet, dispute_body, drawing_body, edge_path, id_in, new_sheet, refusal,
-  sign_up, with_server,
+  adjustment_body, assign_sheet, dispute_body, drawing_body, edge_path, id_in, legend_body,
+  new_sheet, refusal, sign_up, with_server,
 }
-import ./sketches { AnyFan, Quarter, adjoining_quarters, quarter_bounds }
+import ./sketches { AnyFan, AnyLegend, Quarter, adjoining_quarters, quarter_bounds }
 
 // The one area that has this place.
 fn ClassMap.area_at(self, x: F64, y: F64) -> MapArea {
@@ -99,6 +103,16 @@ fn Survey.publish_all(self) {
   @expect_sound_map()
 }
 
+fn Survey.new(fans: [AnyFan; 4]) -> Survey {
+  ida = sign_up("ida")
+  camp = "/camps/{ida.post("/camps", `{"name":"Poleta","limit":10}`).text_at("id")}"
+  sheets =
+    List.filled_by(4, at => assign_sheet(ida, camp, new_sheet("{at}", quarter_bounds(at), ["ida"])))
+  survey = Survey { ida, camp, sheets }
+  for at, fan in fans { survey.draw(at, fan) }
+  survey
+}
+
 test "any four sheets can be published, and differ on the map only in its disputes" (
   fans: [AnyFan; 4],
   redrawn: Quarter,
@@ -106,17 +120,74 @@ test "any four sheets can be published, and differ on the map only in its disput
 ) with scenarios {
   set_time_limit(5m)
   with_server(() => {
-    ida = sign_up("ida")
-    camp = "/camps/{ida.post("/camps", `{"name":"Poleta","limit":10}`).text_at("id")}"
-    sheets = List.filled_by(4, at => assign_sheet(ida, camp, new_sheet("{at}", quarter_bounds(at), [
-      "ida",
-    ])))
-    survey = Survey { ida, camp, sheets }
-    for at, fan in fans { survey.draw(at, fan) }
+    survey = Survey(fans)
     survey.publish_all()
 
-    expect ida.post("{sheets[redrawn]}/unpublish", "").status() == 204
+    expect survey.ida.post("{survey.sheets[redrawn]}/unpublish", "").status() == 204
     survey.draw(redrawn, new_fan)
     survey.publish_all()
+  })
+}
+
+// Each outline's ground is shown as the unit that its word stands for.
+fn Survey.expect_units(self, fans: [AnyFan; 4], legend: AnyLegend) {
+  map = json.decode<ClassMap>(@ida.get("{@camp}/map").body)
+  var symbols = Set<Text>()
+  for at, fan in fans {
+    saved = json.decode<Saved>(@ida.get("{@sheets[at]}/draft").body)
+    expect saved.drawing == fan.drawing(quarter_bounds(at)) and saved.revision == 1
+    adjusted = apply(saved.drawing, Map.of(saved.moves, it => (it.from, it.to)))
+    for Outline { unit, boundary, .. } in adjusted.outlines {
+      (x, y) = inner_place(boundary)
+      expect map.area_at(x, y).unit == legend.shown(unit)
+      symbols.add(legend.shown(unit))
+    }
+  }
+
+  expect map.legend.map(unit => unit.symbol) == symbols.keys().sorted()
+}
+
+data Saved is Json { revision: Int, drawing: Drawing, moves: List<Segment> }
+
+// A place inside the ring, found by stepping a little way off the middle of one of its sides.
+fn inner_place(ring: [Point]) -> (F64, F64) {
+  Segment { from, to } = counterclockwise_sides(ring)[0]
+  (east, north) = (F64(to.x - from.x), F64(to.y - from.y))
+  (F64(from.x) + 0.4567 * east - 1e-6 * north, F64(from.y) + 0.4567 * north + 1e-6 * east)
+}
+
+test "whatever legends are tried, the map has the pairs' units, and differs only in its disputes" (
+  fans: [AnyFan; 4],
+  first: AnyLegend,
+  later: [AnyLegend; 3],
+) with scenarios {
+  set_time_limit(5m)
+  with_server(() => {
+    survey = Survey(fans)
+    (path, map) = ("{survey.camp}/legend", "{survey.camp}/map")
+    start = AnyLegend { unit_of: arrays.map(first.unit_of, unit => some(unit else 0)) }
+    expect survey.ida.put(path, legend_body(start.units())).status() == 200
+    survey.publish_all()
+    survey.expect_units(fans, start)
+    published = survey.ida.get(map).body
+
+    for legend in later {
+      before = survey.ida.get(map).body
+      reply = survey.ida.put(path, legend_body(legend.units()))
+      is_listed = [0, 1, 2, 3].all(
+        at => fans[at].drawing(quarter_bounds(at)).outlines
+          .all(it => legend.shown(it.unit) != it.unit)
+      )
+      if reply.status() == 200 {
+        survey.expect_sound_map()
+        survey.expect_units(fans, legend)
+      } else {
+        expect refusal(reply) == if is_listed { "409 unsettled_edge" } else { "409 unlisted_unit" }
+        expect survey.ida.get(map).body == before
+      }
+    }
+
+    expect survey.ida.put(path, legend_body(start.units())).status() == 200
+    expect survey.ida.get(map).body == published
   })
 }

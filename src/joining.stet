@@ -4,6 +4,7 @@ import ./drawing { Drawing }
 import ./geometry/boundary { adjoining_pairs, net_sides }
 import ./geometry/plane { Segment }
 import ./geometry/regions { Region, inside }
+import ./legend { Legend }
 
 // `sources` has the position of each drawing that the area came from, in order.
 pub data Area { unit: Text, region: Region, sources: List<Int> }
@@ -11,11 +12,11 @@ pub data Area { unit: Text, region: Region, sources: List<Int> }
 data Label { unit: Text, source: Int }
 
 // The drawings have to be complete, on sheets that don't overlap.
-pub fn join_areas(drawings: [Drawing]) -> List<Area> {
+pub fn join_areas(drawings: [Drawing], legend: Legend = Legend.empty()) -> List<Area> {
   var labels = List<Label>(), shapes = List<List<Segment>>()
   for source, drawing in drawings {
     for outline in drawing.outlines {
-      labels.push(Label { unit: outline.unit, source })
+      labels.push(Label { unit: legend.shown(outline.unit), source })
       shapes.push(net_sides(outline.sides()).map(side => side.segment))
     }
   }

@@ -11,6 +11,7 @@ fn map_with(name: Str, note: Str) -> ClassMap {
     areas: [MapArea { unit: name, boundary: bounds.corners(), holes: [], area: 1.0, credits: [] }],
     faults: [],
     disputes: [MapDispute { from, to, note, first: reading, second: reading }],
+    legend: [],
   }
 }
 

@@ -1,6 +1,7 @@
 import tasks
-import server/scenarios { kill, start }
+import server/scenarios { Reply, kill, start }
 import /src/camp { Name }
+import /src/class_map { ClassMap }
 import /src/legend { Aliases, Unit }
 import /src/scenes {
   Class, adjustment_body, draw, id_in, legend_body, new_class, refusal, sign_up, with_server,
@@ -234,6 +235,58 @@ test "of a sheet and a legend that parts it from its neighbor, sent at once, one
   })
 }
 
+fn areas_of(map: Reply) -> Text {
+  json.decode<ClassMap>(map.body).areas.map(area => "{area.unit} {area.area}").join(", ")
+}
+
+test "the map joins areas by unit, lists its units in order, and follows the legend at once" {
+  with_server(() => {
+    class = class_with_two_vocabularies()
+    path = "{class.camp}/map"
+    _ = class.set_legend(poleta())
+    expect class.ida.get(path).json_at("legend") == "[]"
+    _ = class.adjust(0)
+    class.publish_both()
+    class.release()
+    map = class.bo.get(path)
+    expect areas_of(map) == "Cc 8800, Cp 11200"
+    for at in 0..2 {
+      expect map.json_at("areas.{at}.credits.0.pair") == `["ann","al"]`
+      expect map.json_at("areas.{at}.credits.1.pair") == `["bo"]`
+    }
+
+    expect map.int_at("legend.size") == 2
+    expect map.json_at("legend.0") == `{"symbol":"Cp","name":"Poleta Limestone","color":"#88bbee"}`
+    expect map.json_at("legend.1") == `{"symbol":"Cc","name":"Campito Shale","color":"#99aa77"}`
+
+    var renamed = poleta()
+    renamed[1].symbol = "Cpl"
+    expect class.set_legend(renamed).status() == 200
+    expect class.bo.get(path).body == map.body.replace(`"Cp"`, `"Cpl"`)
+    kill()
+    start([])
+    expect class.bo.get(path).body == map.body.replace(`"Cp"`, `"Cpl"`)
+  })
+}
+
+test "a unit's symbol, name and alias make one run and one area" {
+  with_server(() => {
+    class = new_class()
+    _ = class.set_legend(poleta())
+    _ = draw(
+      class.ann,
+      class.west,
+      "limestone: 0,0 100,0 100,50 0,50; Poleta Limestone: 0,50 100,50 100,100 0,100",
+    )
+    _ = draw(class.bo, class.east, beds(100, "Cp"))
+    edge = class.ann.get(class.edge())
+    expect edge.json_at("first") == edge_json("Cp") and edge.json_at("second") == edge_json("Cp")
+    expect edge.json_at("differences") == "[]"
+    class.publish_both()
+    expect areas_of(class.ida.get("{class.camp}/map")) == "Cp 20000"
+  })
+}
+
 const marble_is_limestone: Aliases = ["limestone", "lst", "marble"]
 
 test "a dispute is hidden while the legend settles it, and then comes back with its note" {
@@ -251,7 +304,8 @@ test "a dispute is hidden while the legend settles it, and then comes back with 
     expect parted.json_at("disputes.0.second.edge") == edge_json("Qal")
 
     expect class.set_legend(poleta(cp: marble_is_limestone)).status() == 200
-    expect class.ida.get(map).json_at("disputes") == "[]"
+    joined = class.ida.get(map)
+    expect joined.json_at("disputes") == "[]" and areas_of(joined) == "Cp 20000"
     edge = class.ann.get(class.edge())
     expect edge.json_at("disputes") == "[]" and edge.json_at("is_settled") == "true"
     expect class.ida.delete("{class.edge()}/disputes/{marked.text_at("disputes.0.id")}").status()

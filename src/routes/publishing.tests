@@ -94,7 +94,7 @@ test "the class map joins adjusted areas, credits each pair and shows the disput
     start([])
 
     map = class.bo.get("{class.camp}/map")
-    expect map.int_at("areas.size") == 3
+    expect map.int_at("areas.size") == 3 and map.json_at("legend") == "[]"
     expect map.json_at("areas.0.boundary") == "[[0,0],[200,0],[200,70],[0,70]]"
     expect map.json_at("areas.0.credits.0.pair") == `["ann","al"]`
     expect map.json_at("areas.0.credits.1.pair") == `["bo"]`
