@@ -1,4 +1,4 @@
-// Draws a class map as an SVG picture with north at the top, and its legend below.
+// Draws a class map as an SVG picture with north at the top, and its key below.
 import markup
 import math { tau }
 import unicode
@@ -16,22 +16,18 @@ pub fn draw(map: ClassMap) -> Html {
     label(margin, margin + row_height, "No sheet is published yet."),
   ])
 
-  var colors = Map<Text, Text>()
-  for at, unit in Set.of(map.areas.map(area => area.unit)).keys().sorted() {
-    colors[unit] = color(at)
-  }
-
-  var parts = map.areas.map(area => frame.area(area, colors[area.unit]))
+  key = key_of(map)
+  var parts = map.areas.map(area => frame.area(area, key[area.unit].fill))
   for fault in map.faults { parts.push(frame.fault(fault)) }
   for sheet in map.sheets { parts.push(frame.sheet(sheet)) }
   for at, dispute in map.disputes { parts.push(frame.dispute(dispute, at + 1)) }
 
   var y = margin + frame.height + 1.5 * row_height
-  for unit, fill in colors {
+  for _, KeyEntry { fill, text } in key {
     parts.push(
       "<rect x='{margin}' y='{y - 12.0}' width='24' height='15' fill='{fill}' stroke='#555'/>"
     )
-    for line in wrapped(unit, map_size - 32.0) {
+    for line in wrapped(text, map_size - 32.0) {
       parts.push(label(margin + 32.0, y, line))
       y += row_height
     }
@@ -43,6 +39,25 @@ pub fn draw(map: ClassMap) -> Html {
   }
 
   page(map.name, y + row_height, parts)
+}
+
+data KeyEntry { fill: Text, text: Text }
+
+// From each area's unit to its entry, in the legend's order. With no legend, it's alphabetical.
+fn key_of(map: ClassMap) -> Map<Text, KeyEntry> {
+  if not map.legend.is_empty() {
+    return Map.of(
+      map.legend,
+      it => (it.symbol, KeyEntry { fill: it.color, text: "{it.symbol} – {it.name}" }),
+    )
+  }
+
+  var key = Map<Text, KeyEntry>()
+  for at, unit in Set.of(map.areas.map(area => area.unit)).keys().sorted() {
+    key[unit] = KeyEntry { fill: color(at), text: unit }
+  }
+
+  key
 }
 
 fn captions(map: ClassMap) -> List<Text> {

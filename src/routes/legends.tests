@@ -259,6 +259,13 @@ test "the map joins areas by unit, lists its units in order, and follows the leg
     expect map.json_at("legend.0") == `{"symbol":"Cp","name":"Poleta Limestone","color":"#88bbee"}`
     expect map.json_at("legend.1") == `{"symbol":"Cc","name":"Campito Shale","color":"#99aa77"}`
 
+    svg = class.bo.get("{path}.svg").body.replace("\"", "'")
+    expect svg.contains("fill='#99aa77' stroke='#555' stroke-width='0.7'><title>Cc</title>")
+    expect svg.contains("fill='#88bbee' stroke='#555' stroke-width='0.7'><title>Cp</title>")
+    [_, younger, older] = svg.split_text("height='15'") else panic("the key hasn't two entries")
+    expect younger.contains("#88bbee") and younger.contains(">Cp – Poleta Limestone<")
+    expect older.contains("#99aa77") and older.contains(">Cc – Campito Shale<")
+
     var renamed = poleta()
     renamed[1].symbol = "Cpl"
     expect class.set_legend(renamed).status() == 200
