@@ -5,11 +5,14 @@ import unicode
 import unicode/wrapping
 import ./class_map { ClassMap, MapArea, MapDispute, MapFault, MapSheet }
 import ./geometry/plane { Point }
+import ./labels { Label, Place, Shape, place_labels }
 
 const map_size = 900.0  // The longer side of the map, in pixels.
 const margin = 50.0
+const page_width = map_size + 2.0 * margin
 const row_height = 22.0
 const font_size = 13.0
+const small_font_size = 8.0  // For a symbol in an area that's too small for the usual size.
 
 pub fn draw(map: ClassMap) -> Html {
   frame = Frame.around(map.sheets) else return page(map.name, 2.0 * margin, [
@@ -21,6 +24,7 @@ pub fn draw(map: ClassMap) -> Html {
   for fault in map.faults { parts.push(frame.fault(fault)) }
   for sheet in map.sheets { parts.push(frame.sheet(sheet)) }
   for at, dispute in map.disputes { parts.push(frame.dispute(dispute, at + 1)) }
+  if not map.legend.is_empty() { parts.append(frame.symbols(map, key)) }
 
   var y = margin + frame.height + 1.5 * row_height
   for _, KeyEntry { fill, text } in key {
@@ -78,11 +82,10 @@ fn wrapped(text: Str, width: F64) -> List<Text> {
 }
 
 fn page(title: Str, height: F64, parts: List<Html>) -> Html {
-  width = map_size + 2.0 * margin
   title_size = min(20.0, (map_size / F64(title.char_count())).floor())
   """
-    <svg xmlns="http://www.w3.org/2000/svg" viewBox="0 0 {width} {height}" font-family="sans-serif" font-size="{font_size}">
-    <rect width="{width}" height="{height}" fill="white"/>
+    <svg xmlns="http://www.w3.org/2000/svg" viewBox="0 0 {page_width} {height}" font-family="sans-serif" font-size="{font_size}">
+    <rect width="{page_width}" height="{height}" fill="white"/>
     <text x="{margin}" y="32" font-size="{title_size}">{title}</text>
     {parts}
     </svg>
@@ -116,13 +119,14 @@ fn Frame.pixels(self, meters: Int) -> F64 {
   ((margin + F64(meters) * @scale) * 100.0).round() / 100.0
 }
 
-fn Frame.place(self, point: Point) -> (F64, F64) {
+fn Frame.place(self, point: Point) -> Place {
   (@pixels(point.x - @west), @pixels(@north - point.y))
 }
 
+fn Frame.places(self, line: [Point]) -> List<Place> { line.map(point => @place(point)) }
+
 fn Frame.path(self, line: [Point]) -> Text {
-  places = line.map(point => @place(point))
-  "M{places.map(((x, y)) => "{x},{y}").join("L")}"
+  "M{@places(line).map(((x, y)) => "{x},{y}").join("L")}"
 }
 
 fn Frame.area(self, area: MapArea, fill: Str) -> Html {
@@ -135,21 +139,79 @@ fn Frame.fault(self, fault: MapFault) -> Html {
   "<path d='{@path(fault.trace)}' fill='none' stroke='black' stroke-width='2.5'/>"
 }
 
-fn Frame.sheet(self, sheet: MapSheet) -> Html {
+fn Frame.name_start(self, sheet: MapSheet) -> Place {
   (x, y) = @place(Point { x: sheet.bounds.west, y: sheet.bounds.north })
+  (x + 6.0, y + 17.0)
+}
+
+fn Frame.sheet(self, sheet: MapSheet) -> Html {
+  (x, y) = @name_start(sheet)
   """
     <path d="{@path(sheet.bounds.corners())}Z" fill="none" stroke="#777" stroke-width="0.4"/>
-    {label(x + 6.0, y + 17.0, sheet.name)}
+    {label(x, y, sheet.name)}
     """
+}
+
+fn Frame.disc_center(self, dispute: MapDispute) -> Place {
+  (from, to) = (@place(dispute.from), @place(dispute.to))
+  ((from.0 + to.0) / 2.0, (from.1 + to.1) / 2.0)
 }
 
 // The numbered disc keeps a dispute visible even if it's only a point.
 fn Frame.dispute(self, dispute: MapDispute, number: Int) -> Html {
-  (from, to) = (@place(dispute.from), @place(dispute.to))
-  (x, y) = ((from.0 + to.0) / 2.0, (from.1 + to.1) / 2.0)
+  (x, y) = @disc_center(dispute)
   """
     <path d="{@path([dispute.from, dispute.to])}" stroke="#d00" stroke-width="5"/>
     <circle cx="{x}" cy="{y}" r="10" fill="#d00"/>
     <text x="{x}" y="{y + 4.5}" fill="white" text-anchor="middle">{number}</text>
     """
+}
+
+// Each area's symbol, where there's room for it.
+fn Frame.symbols(self, map: ClassMap, key: Map<Text, KeyEntry>) -> List<Html> {
+  shapes = map.areas.map(area => Shape {
+    rings: [@places(area.boundary)] + area.holes.map(hole => @places(hole)),
+    characters: area.unit.char_count(),
+  })
+
+  var parts = List<Html>()
+  for at, found in place_labels(shapes, @obstacles(map), page_width, [font_size, small_font_size]) {
+    Label { center: (x, y), font_size: size } = found else continue
+    symbol = map.areas[at].unit
+    (baseline, ink) = (y + (0.3 * size).round(), ink_on(key[symbol].fill))
+    parts.push(
+      "<text x='{x}' y='{baseline}' font-size='{size}' fill='{ink}' text-anchor='middle'>{symbol}</text>"
+    )
+  }
+
+  parts
+}
+
+// What a symbol shouldn't be printed over: faults, sheets' names and disputes' discs.
+fn Frame.obstacles(self, map: ClassMap) -> List<List<Place>> {
+  var lines = map.faults.map(fault => @places(fault.trace))
+  for sheet in map.sheets {
+    (x, y) = @name_start(sheet)
+    end = min(x + F64(sheet.name.char_count()) * font_size, page_width)
+    lines.push(crossed_box(x, y - font_size, end, y + 3.0))
+  }
+
+  for dispute in map.disputes {
+    (x, y) = @disc_center(dispute)
+    lines.push(crossed_box(x - 10.0, y - 10.0, x + 10.0, y + 10.0))
+  }
+
+  lines
+}
+
+// The diagonal keeps a label from fitting inside.
+fn crossed_box(left: F64, top: F64, right: F64, bottom: F64) -> List<Place> {
+  [(left, top), (right, top), (right, bottom), (left, bottom), (left, top), (right, bottom)]
+}
+
+// The color for text on this fill.
+fn ink_on(fill: Str) -> Str {
+  [red, green, blue] = fill.bytes[1..].chunks(2).filter_map(digits => digits.parse_digits(16))
+    else panic("a color isn't six hex digits")
+  if 3 * red + 6 * green + blue < 1_200 { "white" } else { "black" }
 }

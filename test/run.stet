@@ -4,9 +4,11 @@ import json { Json }
 import settings
 import unix
 import web
+import /src/camp { Name }
 import /src/class_map { ClassMap }
 import /src/drawing { Drawing, Outline }
 import /src/geometry/plane { Point, Rectangle }
+import /src/legend { Unit }
 
 const sheet_count = 100
 const sheet_size = 100_000
@@ -15,6 +17,7 @@ data Joined is Json { token: Text }
 data Found is Json { id: Text }
 data NewSheet is Json { name: Text, bounds: Rectangle, pair: List<Text> }
 data NewDraft is Json { revision: Int, drawing: Drawing }
+data UnitList is Json { units: List<Unit> }
 data Compared is Json { differences: List<Found> }
 
 // Starts the server, and waits until it says that it's ready.
@@ -59,6 +62,23 @@ fn many_outlines(bounds: Rectangle) -> Drawing {
   }
 
   drawing
+}
+
+// Six digits and 74 characters of four bytes each.
+fn longest_name(number: Int) -> Name { "{number.zero_pad(6)}{"🪨".repeat(74)}" }
+
+// As many units and aliases as a legend may have. The drawings' words come last.
+fn largest_legend() -> UnitList {
+  var units = List.filled_by(100, i => Unit {
+    symbol: longest_name(100 * i),
+    name: longest_name(100 * i + 1),
+    color: "#88bbee",
+    aliases: List.filled_by(20, j => longest_name(100 * i + j + 2)),
+  })
+
+  units[98].symbol = "sand"
+  units[99].name = "shale"
+  UnitList { units }
 }
 
 fn with_json(method: Str, body: Str) -> web.Request {
@@ -106,11 +126,19 @@ fn main() {
   api.auth = web.bearer_from_secret(copy token, url)
   camp = publish_largest_camp(api)
 
+  // Some clients escape all that isn't ASCII, which makes the largest body.
+  legend = json.encode(largest_legend()).replace("🪨", `\ud83e\udea8`)
+  _ = api.request("/camps/{camp}/legend", with_json("PUT", legend))
+
   _ = exec.stop(server, :kill, 0s)
   server = start()
   map = api.get_json<ClassMap>("/camps/{camp}/map")
   if map.areas.map(area => area.credits.size) != [sheet_count, sheet_count] {
     panic("the map isn't two areas that cross every sheet")
+  }
+
+  if map.legend.map(unit => unit.symbol) != ["sand", longest_name(9_900)] {
+    panic("the map's legend isn't its two units")
   }
 
   _ = api.request("/camps/{camp}/map.svg", web.Request {})

@@ -262,6 +262,7 @@ test "the map joins areas by unit, lists its units in order, and follows the leg
     svg = class.bo.get("{path}.svg").body.replace("\"", "'")
     expect svg.contains("fill='#99aa77' stroke='#555' stroke-width='0.7'><title>Cc</title>")
     expect svg.contains("fill='#88bbee' stroke='#555' stroke-width='0.7'><title>Cp</title>")
+    expect svg.count("'middle'>Cc<") == 1 and svg.count("'middle'>Cp<") == 1
     [_, younger, older] = svg.split_text("height='15'") else panic("the key hasn't two entries")
     expect younger.contains("#88bbee") and younger.contains(">Cp – Poleta Limestone<")
     expect older.contains("#99aa77") and older.contains(">Cc – Campito Shale<")
