@@ -126,6 +126,14 @@ pub fn State.map_for(self, user: Str, camp_id: Str) -> ClassMap {
     }
   }
 
+  // In a camp with a legend, each area is one of its units.
+  claim if succeeds
+      and @has_listed_words()
+      and @has_whole_sheets()
+      and not @saved_legend(camp_id).units.is_empty() {
+    result.has_only_listed_areas()
+  }
+
   camp = @camp_for(user, camp_id)
   works = @published_work(user, camp)
   legend = @legend_of(camp.id)

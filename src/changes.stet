@@ -3,6 +3,7 @@
 part of state
 
 pub fn State.adjust(edit self, user: Str, sheet_id: Str, steps: Moves) {
+  claim if (old self).has_listed_words() { @has_listed_words() }
   claim if (old self).is_within_limits() { @is_within_limits() }
   claim if (old self).has_whole_sheets() { @has_whole_sheets() }
   claim if (old self).has_settled_edges() { @has_settled_edges() }
@@ -37,6 +38,7 @@ spec fn State.has_only_moved(self, before: State, sheet_id: Str) -> Bool {
 }
 
 pub fn State.publish(edit self, user: Str, sheet_id: Str, reviewed: Int) {
+  claim if (old self).has_listed_words() { @has_listed_words() }
   claim if (old self).is_within_limits() { @is_within_limits() }
   claim if (old self).has_whole_sheets() { @has_whole_sheets() }
   claim if (old self).has_settled_edges() { @has_settled_edges() }
@@ -114,6 +116,20 @@ pub fn State.save_disputes(edit self, seam: Seam) {
 }
 
 pub fn State.set_legend(edit self, user: Str, camp_id: Str, units: Units) {
+  claim if (old self).has_listed_words() { @has_listed_words() }
+  claim if (old self).has_settled_edges() { @has_settled_edges() }
+
+  // It changes no draft, moves no point and ends no dispute. If it's refused, it changes nothing.
+  claim identical(self, State { ..old self, legends: @legends })
+  claim @legends.differs_only_at((old self).legends, camp_id)
+  claim if succeeds {
+    @legends.row(camp_id) is some(saved)
+      and saved.units == units
+      and @camps.row(camp_id)?.instructor == user
+  }
+
+  claim if fails { identical(self, old self) }
+
   camp = @taught_camp(user, camp_id)
   legend = Legend(units)
   published = camp.sheets.filter(sheet => sheet.is_published)

@@ -44,10 +44,22 @@ pub spec fn ClassMap.marks(self, border: Border, span: Span) -> Bool {
   }
 }
 
+pub spec fn ClassMap.has_only_listed_areas(self) -> Bool {
+  every area in @areas {
+    any unit in @legend { unit.symbol == area.unit }
+  }
+}
+
 // `seams` has the seam between each two of the sheets that adjoin.
 pub fn ClassMap.new(name: Str, works: [Work], seams: [Seam], legend: Legend) -> ClassMap {
   claim every seam in seams {
     every span in spans_of(seam.disputes) { result.marks(seam.border, span) }
+  }
+
+  // If there's a legend and it lists the sheets' words, each area is a unit in the map's legend.
+  claim if not legend.units.is_empty()
+      and (every work in works { legend.allows_all(work.draft.adjusted) }) {
+    result.has_only_listed_areas()
   }
 
   areas = areas_of(works, legend)

@@ -280,6 +280,16 @@ fn stretches_of(fault: [Point], border: Border) -> List<Span> {
 
 // Gives each listed word as its unit's symbol, so there's no contact between words for one unit.
 pub fn Edge.in_symbols(self, legend: Legend) -> Edge {
+  claim result.faults == @faults and result.faults_along == @faults_along
+
+  // Each meter has the symbol for the word that's written there, and no other.
+  claim every meter: Coordinate {
+    every symbol: Text {
+      result.says(symbol, meter)
+        == any run in @runs { run.has(meter) and legend.shows(run.unit, symbol) }
+    }
+  }
+
   Edge { ..self, runs: joined(@runs.map(run => Run { ..run, unit: legend.shown(run.unit) })) }
 }
 

@@ -11,11 +11,24 @@ pub data Area { unit: Text, region: Region, sources: List<Int> }
 
 data Label { unit: Text, source: Int }
 
+pub spec fn is_drawn(unit: Str, drawings: [Drawing], legend: Legend) -> Bool {
+  any drawing in drawings {
+    any outline in drawing.outlines { legend.shows(outline.unit, unit) }
+  }
+}
+
 // The drawings have to be complete, on sheets that don't overlap.
 pub fn join_areas(drawings: [Drawing], legend: Legend = Legend.empty()) -> List<Area> {
+  // Each area is shown as one of the outlines' words is.
+  claim every area in result { is_drawn(area.unit, drawings, legend) }
+
   var labels = List<Label>(), shapes = List<List<Segment>>()
   for source, drawing in drawings {
+    invariant every label in labels { is_drawn(label.unit, drawings, legend) }
+
     for outline in drawing.outlines {
+      invariant every label in labels { is_drawn(label.unit, drawings, legend) }
+
       labels.push(Label { unit: legend.shown(outline.unit), source })
       shapes.push(net_sides(outline.sides()).map(side => side.segment))
     }

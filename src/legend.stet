@@ -18,6 +18,14 @@ pub fn Unit.is_called(self, word: Str) -> Bool {
   @symbol == word or @name == word or @aliases.any(alias => alias == word)
 }
 
+fn Unit.words(self) -> List<Name> {
+  claim every word: Text {
+    (any it in result { it == word }) == @is_called(word)
+  }
+
+  [@symbol, @name] + @aliases
+}
+
 // A legend with no units is no legend. `positions` leads from each word to its unit, since a map
 // may have to look up 125,000 outlines among 2,200 words.
 pub type Legend { pub readonly units: Units = [], positions: Map<Text, Size> = Map() }
@@ -35,9 +43,33 @@ pub fn Legend.empty() -> Legend { Legend {} }
 pub fn Legend.new(take units: Units) -> Legend {
   claim if succeeds { result.units == units }
 
+  // It's refused if one word stands for two units, and only then.
+  claim fails == any j in 0..units.size {
+    any i in 0..j {
+      any word: Text { units[i].is_called(word) and units[j].is_called(word) }
+    }
+  }
+
   var positions = Map<Text, Size>()
   for at, unit in units {
-    for word in [unit.symbol, unit.name] + unit.aliases {
+    invariant every word, other in positions { other < at and units[other].is_called(word) }
+    invariant every i in 0..at {
+      every word: Text {
+        if units[i].is_called(word) { positions.get(word) == i }
+      }
+    }
+
+    words = unit.words()
+    for done, word in words {
+      invariant every known, other in positions { other <= at and units[other].is_called(known) }
+      invariant every i in 0..at {
+        every known: Text {
+          if units[i].is_called(known) { positions.get(known) == i }
+        }
+      }
+
+      invariant every i in 0..done { positions.get(words[i]) == at }
+
       if positions.get(word) is some(other) and other != at {
         fail error.new(
           422,
@@ -53,13 +85,15 @@ pub fn Legend.new(take units: Units) -> Legend {
   Legend { units, positions }
 }
 
-// How a word is shown: as its unit's symbol, or as it's written if it stands for none.
-pub fn Legend.shown(self, word: Str) -> Text {
-  claim every unit in @units {
-    if unit.is_called(word) { result == unit.symbol }
-  }
+// Whether the word is shown so: as its unit's symbol, or as it's written if it stands for none.
+pub spec fn Legend.shows(self, word: Str, shown: Str) -> Bool {
+  (every unit in @units {
+    if unit.is_called(word) { shown == unit.symbol }
+  }) and (shown == word or any unit in @units { unit.is_called(word) })
+}
 
-  claim result == word or any unit in @units { unit.is_called(word) }
+pub fn Legend.shown(self, word: Str) -> Text {
+  claim @shows(word, result)
 
   at = @positions.get(word) else return word
   @units[at].symbol
@@ -68,6 +102,11 @@ pub fn Legend.shown(self, word: Str) -> Text {
 // Whether the two words are the same, or stand for one unit.
 pub spec fn Legend.equates(self, one: Str, other: Str) -> Bool {
   one == other or any unit in @units { unit.is_called(one) and unit.is_called(other) }
+}
+
+// Words that are shown alike are never two different units.
+pub proof fn shown_alike(legend: Legend, one: Str, other: Str, shown: Str) {
+  claim if legend.shows(one, shown) and legend.shows(other, shown) { legend.equates(one, other) }
 }
 
 // Whether the word may be published. With no legend, any word may.

@@ -10,9 +10,9 @@ import ./differences { Difference, compare }
 import ./draft { Work }
 import ./drawing { Drawing }
 import ./edge { Edge, edge_of, has_fault_along, has_fault_at, has_unit_at, is_faulted_at }
-import ./geometry/border { Border, Span, shared_border }
+import ./geometry/border { Border, Span, has_meter, shared_border }
 import ./geometry/plane { Coordinate, Segment }
-import ./legend { Legend }
+import ./legend { Legend, shown_alike }
 import ./moves { as_segments }
 
 const max_disputes = 200
@@ -221,8 +221,32 @@ pub fn drawings_meet(
       have_same_unit(first, second, border, legend, meter)
     }
   } by {
+    prove every run in ours.runs {
+      if run.has(meter) { ours.says(run.unit, meter) }
+    }
+
+    prove every run in theirs.runs {
+      if run.has(meter) { theirs.says(run.unit, meter) }
+    }
+
     prove every run in one.runs {
       if run.has(meter) { one.says(run.unit, meter) }
+    }
+
+    prove every run in other.runs {
+      if run.has(meter) { other.says(run.unit, meter) }
+    }
+
+    prove every a in one.runs {
+      every b in other.runs {
+        if agrees and not has_meter(disputed, meter) and a.has(meter) and b.has(meter) {
+          legend.equates(a.unit, b.unit)
+        }
+      }
+    } by {
+      prove if a.has(meter) { ours.says(legend.shown(a.unit), meter) }
+      prove if b.has(meter) { theirs.says(legend.shown(b.unit), meter) }
+      shown_alike(legend, a.unit, b.unit, legend.shown(a.unit))
     }
   }
 
