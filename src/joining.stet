@@ -27,8 +27,6 @@ pub fn join_areas(drawings: [Drawing], legend: Legend = Legend.empty()) -> List<
     invariant every label in labels { is_drawn(label.unit, drawings, legend) }
 
     for outline in drawing.outlines {
-      invariant every label in labels { is_drawn(label.unit, drawings, legend) }
-
       labels.push(Label { unit: legend.shown(outline.unit), source })
       shapes.push(net_sides(outline.sides()).map(side => side.segment))
     }

@@ -52,13 +52,6 @@ pub fn Legend.new(take units: Units) -> Legend {
 
   var positions = Map<Text, Size>()
   for at, unit in units {
-    invariant every word, other in positions { other < at and units[other].is_called(word) }
-    invariant every i in 0..at {
-      every word: Text {
-        if units[i].is_called(word) { positions.get(word) == i }
-      }
-    }
-
     words = unit.words()
     for done, word in words {
       invariant every known, other in positions { other <= at and units[other].is_called(known) }
