@@ -39,4 +39,4 @@
 - Unlisted words stop a sheet from being published, and a legend from being set while that sheet is published. They never stop saving or comparing.
 - A dispute isn't shown while the legend makes the sheets agree on all of its stretch, faults included. If they differ on any of it, all of it is shown.
 - A difference's id changes with the symbols that it shows. A dispute keeps its id whatever the legend does.
-- The picture prints symbols on its areas only if there's a legend.
+- The picture prints symbols on its areas only if there's a legend. A symbol is printed smaller if it wouldn't fit, is white on a dark color, and keeps off faults, sheets' names and disputes' discs where it can.
