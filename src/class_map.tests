@@ -1,5 +1,4 @@
 // Takes generated sheets through the server, and judges the class map from its JSON alone.
-import arrays
 import server/scenarios { TestClient }
 import ./drawing { Drawing, Outline }
 import ./geometry/plane { Segment, counterclockwise_sides }
@@ -165,7 +164,8 @@ test "whatever legends are tried, the map has the pairs' units, and differs only
   with_server(() => {
     survey = Survey(fans)
     (path, map) = ("{survey.camp}/legend", "{survey.camp}/map")
-    start = AnyLegend { unit_of: arrays.map(first.unit_of, unit => some(unit else 0)) }
+    var start = first
+    for edit unit in start.unit_of { unit = unit else 0 }  // It has to list every word.
     expect survey.ida.put(path, legend_body(start.units())).status() == 200
     survey.publish_all()
     survey.expect_units(fans, start)
