@@ -114,7 +114,7 @@ A server that refused everything would keep these too. It's proved that two equa
 
 - A whole draft goes only to its pair and their instructor. Students are refused the map before its release, and only published sheets are gathered for it.
 - Replacing another pair's draft changes nothing that a student gets when they ask for a camp, the list of camps, the legend, a draft, an edge or an unreleased map, and no refusal either. The exception is an edge that they share with that sheet. That depends on whether the draft is ready to compare, and if it is, on its edge along the shared stretch, in the pair's own words, and on the adjustments of the points that were drawn there.
-- An edge has the units and faults that are drawn on the shared stretch, and no others. Each listed word is given as its unit's symbol.
+- An edge has the units and faults that are drawn on the shared stretch, and no others. That it's then shown in the symbols of the camp's legend is only tested.
 - Disputes between two other pairs' sheets change none of those answers.
 
 These stop at the functions in src/access.stet, through which the handlers read. That each handler passes them the real caller, and that the routes which write give nothing away, are only tested. Nothing covers how long a reply takes.
