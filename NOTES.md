@@ -1,18 +1,21 @@
 # Notes
 
 ## Open questions
-- **Should an adjustment end a dispute that was marked before the legend?** Taken as yes, as any change on its stretch does. A dispute of a whole edge may cover just one displaced contact once there's a legend. Adjusting that contact ends it, so it doesn't come back if the legend is emptied.
-- **What can be done with a dispute that the legend hides?** Taken as nothing. It can't be withdrawn, a new dispute doesn't replace it, and it counts toward the edge's 200, since it may come back.
-- **Should words that look alike be one word?** Taken as no, since `Tr` and `TR` can be different units. An accent that's encoded another way makes another word, which the instructor can list as an alias.
+- **Can a published sheet's adjustments be taken back?** Taken as no, by rule 4. If a published sheet has a move on the edge, the reply is 409 `published` and neither sheet changes, so the instructor unpublishes it first. A published sheet with no move there doesn't stop its neighbor's from going back.
+- **What if a line that goes back would run into one that another edge's adjustment has moved?** Taken as 409 `would_tangle`, since rules 8 and 9 leave no other place for either line, and the sheet would have an overlap (rules 4 and 6). The instructor takes back the other edge first, or else the pair saves again.
+- **Should a dispute that an adjustment ended come back when that's taken back?** Taken as yes, since it does if the pairs redraw those points. In both cases it's gone for good once a dispute has been marked or withdrawn on that edge in between.
 
 ## Rules that must always hold
 1. Two published sheets that adjoin agree all along their shared edge, on rock units and on faults, except where the map shows a marked dispute. Words for one unit of the legend agree, and no change of legend breaks this rule.
 2. No adjustment leaves a point further than the instructor's limit from where its students drew it, however many are accepted. Every point stays on whole meters.
 3. Until the class map is released, I see nothing of another pair's drawing but the edge that we share, and whether it's ready to compare. If it's blank, or has a gap or an overlap anywhere, I get the same `incomplete_sheet` in place of the edge. The edge includes how far its points can still be adjusted, and its disputes. I don't learn that their sheet has unlisted words away from that edge.
 4. A published sheet has no gap and no overlap, and its drawing and its pair don't change while it's published.
-5. Only my partner and I draw on our sheet, and neither of us overwrites the other unawares. Only our instructor sets the legend, adjusts, disputes, publishes and releases.
+5. Only my partner and I draw on our sheet, and neither of us overwrites the other unawares. Only our instructor sets the legend, adjusts, takes adjustments back, disputes, publishes and releases.
 6. The class map shows each piece of published ground once, as the unit that its pair named, and credits that pair. In a camp with a legend, that's exactly one of its units: the one that the pair's word stands for.
 7. A change of legend changes no draft, moves no point and ends no dispute.
+8. Taking back one edge's adjustments leaves those on every other edge as they were, even on the same side of the sheet.
+9. A point that goes back is exactly where its pair drew it.
+10. A request that's refused changes nothing.
 
 ## Other rules
 - Release is a second step after publishing, and the released map is for the camp's instructor and students.
@@ -31,12 +34,16 @@
 - A fault can be slid to the edge's end to meet one that's there. It then meets the next edge too.
 - A line whose end is slid bends at the nearest point where another line meets it.
 - An offered adjustment is still refused if a moved contact would run into another.
-- Saving a draft undoes that sheet's adjustments. The neighbor keeps its own, and the instructor can't undo them.
+- Saving a draft undoes that sheet's adjustments. The neighbor keeps its own, until the instructor takes back that edge's.
+- A move belongs to the edge where its point was drawn. So a fault that was slid to an edge's end goes back with that edge, and then no longer meets the next.
 - The limit can't be lowered below a move that stands.
 - A dispute stands only while both sheets say what they said on its stretch when it was marked, in the pairs' own words. So it lapses if a pair changes to another word for the same unit. It can't be withdrawn while two published sheets need it.
+- An adjustment ends a dispute on its stretch, even one that was marked before the legend.
 - Only published neighbors hold a sheet back. Sheets can be published and unpublished after the release, the release can be taken back, and an unpublished draft stays private throughout.
 - A word stands for a unit if it's exactly that unit's symbol, name or alias. No word stands for two units, but a unit may repeat its own words, and units may share a color.
+- Words that only look alike are different words, such as `Tr` and `TR`, or an accent that's encoded in two ways.
 - Unlisted words stop a sheet from being published, and a legend from being set while that sheet is published. They never stop saving or comparing.
 - A dispute isn't shown while the legend makes the sheets agree on all of its stretch, faults included. If they differ on any of it, all of it is shown.
+- A hidden dispute can't be withdrawn or replaced, and counts toward the edge's 200.
 - A difference's id changes with the symbols that it shows. A dispute keeps its id whatever the legend does.
 - The picture prints symbols on its areas only if there's a legend. A symbol is printed smaller if it wouldn't fit, is white on a dark color, and keeps off faults, sheets' names and disputes' discs where it can.
