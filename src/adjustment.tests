@@ -1,5 +1,6 @@
 import ./coverage { Flaws, find_flaws }
 import ./draft { Draft, Submission, Work }
+import ./drawing { Drawing }
 import ./edge { Edge, edge_of }
 import ./geometry/plane { Point, Rectangle }
 import ./sketches {
@@ -225,6 +226,44 @@ test "sheets that are adjusted on two edges, again and again, stay whole and wit
   for (at, fan, only) in redrawn {
     works[at] = quarter_with(at, fan)
     adjust_every_edge(edit works, limit, only)
+  }
+}
+
+// The points of a drawing that are on the border's line, in the order that they were drawn.
+fn points_on(drawing: Drawing, side: Border) -> List<Point> {
+  drawing.points().filter(point => side.position_of(point) is not none)
+}
+
+// Reads only the lines, and not the record of moves.
+fn take_back_along(border: Border, edit work: Work, limit: Int) {
+  (before, bounds) = (work.draft, work.sheet.bounds)
+  work.draft = before.taken_back(border, bounds, limit)
+  for side in rim_of(bounds) {
+    expected = if side == border { before.drawn } else { before.adjusted }
+    expect points_on(work.draft.adjusted, side) == points_on(expected, side)
+  }
+
+  expect_sound(work, limit)
+}
+
+test "each edge goes back without the others, until the sheets are as they were drawn" (
+  fans: [AnyFan; 4],
+  redrawn: (Quarter, AnyFan, Mover?),
+  first_edge: Quarter,
+  limit: SmallLimit,
+) {
+  var works = List.filled_by(4, at => quarter_with(at, fans[at]))
+  adjust_every_edge(edit works, limit, none)
+  works[redrawn.0] = quarter_with(redrawn.0, redrawn.1)
+  adjust_every_edge(edit works, limit, redrawn.2)
+  for i in 0..4 {
+    (a, b) = adjoining_quarters[(first_edge + i) % 4]
+    border = Seam(works[a], works[b], limit).border
+    for at in [a, b] { take_back_along(border, edit works[at], limit) }
+  }
+
+  for work in works {
+    expect work.draft.moves.is_empty() and work.draft.adjusted == work.draft.drawn
   }
 }
 

@@ -4,6 +4,7 @@ import server/store
 import ./camp { Limit, Sheet }
 import ./coverage
 import ./drawing { Drawing, is_one_point }
+import ./geometry/border { Border }
 import ./geometry/plane { Point, Rectangle }
 import ./moves { Moves, apply, destination, drawing_follows, unmoved_drawing_follows }
 
@@ -11,7 +12,7 @@ pub type Draft {
   pub readonly revision: Int,      // How many times the pair has saved.
   pub readonly drawn: Drawing,     // As the pair saved it.
   pub readonly is_complete: Bool,  // It has no gap and no overlap.
-  pub readonly moves: Moves,       // All the adjustments since that save.
+  pub readonly moves: Moves,       // The adjustments since that save, unless taken back.
   pub readonly adjusted: Drawing,  // What's compared and published.
 }
 
@@ -78,6 +79,20 @@ pub fn Draft.moved(self, steps: Moves, bounds: Rectangle, limit: Limit) -> Draft
     if to != point { moves[point] = to }
   }
 
+  @with_moves(moves, bounds, limit)
+}
+
+pub fn Draft.has_moves_along(self, border: Border) -> Bool {
+  @moves.any((from, _) => border.passes_through(from))
+}
+
+// Puts back the points that were drawn along the border. A move is told by where it began, since it
+// may have ended on another point, or where the next border begins.
+pub fn Draft.taken_back(self, border: Border, bounds: Rectangle, limit: Limit) -> Draft {
+  @with_moves(@moves.filter((from, _) => not border.passes_through(from)), bounds, limit)
+}
+
+fn Draft.with_moves(self, take moves: Moves, bounds: Rectangle, limit: Limit) -> Draft {
   draft = Draft { ..self, moves, adjusted: apply(@drawn, moves) }
   if not draft.is_within(limit) {
     fail error.conflict("a point would move more than {limit} m", code: "beyond_limit")

@@ -1,3 +1,4 @@
+import ./geometry/border { Span }
 import ./geometry/shapes { points }
 import ./sketches { beds, sketch, square_at }
 
@@ -54,4 +55,40 @@ test "a contact can't swing into or over something else" {
   draft = draft_of("{beds(0, "a 40 b")} / {island}; c: {island}")
   expect draft.refusal(40, 41) == "none"
   expect draft.refusal(40, each(44, 50)) == "would_tangle"
+}
+
+// Takes back the moves on one stretch of the east side.
+fn Draft.back_between(self, from: Int, to: Int) -> Draft {
+  border = Border { direction: :north_south, at: 100, span: Span { from, to } }
+  @taken_back(border, square_at(0, 0), 10)
+}
+
+test "a point that moved twice goes back to where it was drawn, and its line loses its bend" {
+  draft =
+    draft_of("a: 0,0 100,0 100,40 0,40; b: 0,40 70,40 70,100 0,100; c: 70,40 100,40 100,100 70,100")
+  expect draft.slid(40, 44).slid(44, 49).back_between(0, 100) == draft
+}
+
+test "a point that was slid onto another goes back without it" {
+  draft = draft_of("{beds(0, "a 40 b")}; fault: 0,90 100,44")
+  expect draft.slid(40, 44).back_between(0, 100) == draft
+  expect draft.slid(40, 44).slid(44, 46).back_between(0, 100) == draft
+}
+
+test "of two faults that were slid to where two borders meet, each goes back with its own" {
+  draft = draft_of("{beds(0, "a")}; fault: 0,0 100,46; fault: 0,90 100,53")
+  both = draft.slid(46, 50).slid(53, 50)
+  expect both.back_between(0, 50) == draft.slid(53, 50)
+  expect both.back_between(50, 100) == draft.slid(46, 50)
+}
+
+// The contact cuts off the northeast corner, and passes just north of an island.
+test "a line can't go back over something while its other end stays moved" {
+  (island, bounds) = ("78,78 80,78 78,80", square_at(0, 0))
+  draft =
+    draft_of("a: 0,0 100,0 100,60 60,100 0,100 / {island}; b: 100,60 100,100 60,100; c: {island}")
+  north = Border { direction: :east_west, at: 100, span: Span { from: 0, to: 100 } }
+  both = draft.slid(60, 68).moved(Map.of_pairs([(north.point(60), north.point(54))]), bounds, 10)
+  expect both.back_between(0, 100) fails error.Error { status: 409, .. }
+  expect both.taken_back(north, bounds, 10).back_between(0, 100) == draft
 }

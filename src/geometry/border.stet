@@ -58,6 +58,11 @@ pub fn Border.position_of(self, point: Point) -> Coordinate? {
   }
 }
 
+// Whether the point is on the border, and at neither end. An end may be on another border too.
+pub fn Border.passes_through(self, point: Point) -> Bool {
+  @position_of(point) is some(at) and @span.from < at < @span.to
+}
+
 // Whether the border is on the rectangle's east or north side.
 pub fn Border.follows(self, bounds: Rectangle) -> Bool {
   match @direction {
