@@ -65,6 +65,7 @@ A point is `[x, y]`, in whole meters east and north. A refusal is `{"error": cod
 | `GET /sheets/:id/draft` | its pair, instructor | The drawing, its `gaps` and `overlaps`, the adjustments' `moves`, and its `unlisted` words |
 | `GET /sheets/:id/edges/:neighbor` | its pair, instructor | Both sides of the edge and their differences, once neither sheet has a gap or an overlap |
 | `POST …/edges/:neighbor/adjustments` | instructor | `difference`, and optionally `move_only`: `first` or `second` |
+| `DELETE …/edges/:neighbor/adjustments` | instructor | Takes back that edge's adjustments, and returns the edge |
 | `POST …/edges/:neighbor/disputes` | instructor | `difference`, `note` |
 | `DELETE …/edges/:neighbor/disputes/:id` | instructor | |
 | `POST /sheets/:id/publish` | instructor | The `revision` that was reviewed |

@@ -23,6 +23,14 @@ pub fn State.adjust(edit self, user: Str, sheet_id: Str, steps: Moves) {
   @save_draft(sheet_id, work.draft.moved(steps, work.sheet.bounds, limit))
 }
 
+pub fn State.take_back(edit self, user: Str, sheet_id: Str, border: Border) {
+  limit = @taught_camp_of(user, sheet_id).limit
+  work = @work_for(user, sheet_id)
+  if not work.draft.has_moves_along(border) { return }
+  work.sheet.check_unpublished()
+  @save_draft(sheet_id, work.draft.taken_back(border, work.sheet.bounds, limit))
+}
+
 spec fn State.may_move(self, user: Str, sheet_id: Str) -> Bool {
   @camp_of(sheet_id)?.instructor == user and @find_sheet(sheet_id)?.is_published != true
 }

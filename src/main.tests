@@ -26,6 +26,8 @@ fn set_up_customer(name: Str) -> Customer {
   )
   shale = Unit { symbol: "{name} Cc", name: "{name} shale", color: "#99aa77" }
   expect class.set_legend([shale]).status() == 200
+  _ = class.adjust(0)
+  expect class.ida.delete("{class.edge()}/adjustments").status() == 200
   for mover in ["first", "second"] {
     body = json.object().put("difference", class.difference_id(0)).put("move_only", mover).finish()
     _ = class.ida.post("{class.edge()}/adjustments", body)

@@ -15,6 +15,7 @@ import /src/state { database }
 pub fn add_routes(edit router: http.Router<Text>) {
   router.read("GET /sheets/:sheet_id/edges/:neighbor_id", show)
   router.write("POST /sheets/:sheet_id/edges/:neighbor_id/adjustments", accept_adjustment)
+  router.write("DELETE /sheets/:sheet_id/edges/:neighbor_id/adjustments", take_back_adjustments)
   router.write("POST /sheets/:sheet_id/edges/:neighbor_id/disputes", mark_dispute)
   router.write("DELETE /sheets/:sheet_id/edges/:neighbor_id/disputes/:dispute_id", withdraw_dispute)
 }
@@ -96,6 +97,20 @@ fn accept_adjustment(
       else fail error.conflict("no allowed move removes that difference", code: "not_adjustable")
     state.adjust(tx.user_id, seam.first.sheet.id, adjustment.first)
     state.adjust(tx.user_id, seam.second.sheet.id, adjustment.second)
+    respond_with(state.seam_for(tx.user_id, sheet_id, neighbor_id))
+  })
+}
+
+fn take_back_adjustments(
+  caller: SignedIn<Text>,
+  request: Request,
+  sheet_id: Str,
+  neighbor_id: Str,
+) -> Response {
+  database.write(request, caller, (state, tx) => {
+    seam = state.taught_seam(tx.user_id, sheet_id, neighbor_id)
+    state.take_back(tx.user_id, seam.first.sheet.id, seam.border)
+    state.take_back(tx.user_id, seam.second.sheet.id, seam.border)
     respond_with(state.seam_for(tx.user_id, sheet_id, neighbor_id))
   })
 }

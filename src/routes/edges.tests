@@ -1,9 +1,12 @@
+import json
 import tasks
-import server/scenarios { anonymous }
+import server/scenarios { Reply, anonymous, kill, start }
 import server/two_worlds
+import /src/class_map { ClassMap }
+import /src/geometry/plane { Rectangle }
 import /src/scenes {
-  adjustment_body, assign_sheet, dispute_body, draw, edge_path, legend_body, new_class, new_sheet,
-  refusal, sign_up, with_server,
+  Class, adjustment_body, assign_sheet, dispute_body, draw, edge_path, legend_body, new_class,
+  new_sheet, refusal, sign_up, with_server,
 }
 import /src/sketches { beds, square_at }
 
@@ -181,5 +184,177 @@ test "adjustments that are accepted at once are each made once" {
     )
     expect statuses.sorted() == [200, 200, 409]
     expect class.ida.get(class.edge()).json_at("differences") == "[]"
+  })
+}
+
+// The contact reaches the edge at 40 from the west, and at 46 from the east.
+const west_beds = "shale: 0,0 100,0 100,40 0,30; limestone: 0,30 100,40 100,100 0,100"
+const east_shale = "shale: 100,0 200,0 200,60 100,46"
+const east_beds = "{east_shale}; limestone: 100,46 200,60 200,100 100,100"
+
+fn class_with_contact(west_faults: Str = "") -> Class {
+  class = new_class()
+  expect draw(class.ann, class.west, "{west_beds}{west_faults}").status() == 200
+  expect draw(class.bo, class.east, east_beds).status() == 200
+  class
+}
+
+fn Class.take_back(self) -> Reply { @ida.delete("{@edge()}/adjustments") }
+
+fn Class.adjust_only(self, mover: Str) -> Reply {
+  body = json.object().put("difference", @difference_id(0)).put("move_only", mover).finish()
+  @ida.post("{@edge()}/adjustments", body)
+}
+
+// Gives Bo another sheet, which he draws. Returns its path.
+fn Class.add_drawn(self, name: Str, bounds: Rectangle, text: Str) -> Text {
+  sheet = assign_sheet(@ida, @camp, new_sheet(name, bounds, ["bo"]))
+  expect draw(@bo, sheet, text).status() == 200
+  sheet
+}
+
+// Adjusts the first difference between the west sheet and this one.
+fn Class.adjust_with(self, neighbor: Str) {
+  edge = edge_path(@west, neighbor)
+  body = adjustment_body(@ida.get(edge).text_at("differences.0.id"))
+  expect @ida.post("{edge}/adjustments", body).status() == 200
+}
+
+fn Class.moves(self, sheet: Str) -> Text { @ida.get("{sheet}/draft").json_at("moves") }
+
+fn Class.revision(self, sheet: Str) -> Int { @ida.get("{sheet}/draft").int_at("revision") }
+
+test "an adjustment is taken back for good, and taking it back again changes nothing" {
+  with_server(() => {
+    class = class_with_contact()
+    at_first = class.ida.get(class.edge())
+    drafts = [class.west, class.east].map(sheet => class.ida.get("{sheet}/draft").body)
+    expect class.adjust(0).int_at("first.runs.0.to") == 43
+
+    edge = class.take_back()
+    expect edge.status() == 200 and edge.body == at_first.body
+    expect edge.int_at("first.runs.0.to") == 40 and edge.int_at("second.runs.0.to") == 46
+    expect edge.int_at("differences.size") == 1
+    expect edge.text_at("differences.0.kind") == "slightly_displaced"
+    expect edge.json_at("differences.0.span") == `{"from":40,"to":46}`
+
+    if each(false, true) {
+      kill()
+      start([])
+    }
+
+    for at, sheet in [class.west, class.east] {
+      expect class.moves(sheet) == "[]" and class.revision(sheet) == 1
+      expect class.ida.get("{sheet}/draft").body == drafts[at]
+    }
+
+    again = class.take_back()
+    expect again.status() == 200 and again.body == edge.body
+  })
+}
+
+test "a move that was taken back doesn't stop the limit from being lowered" {
+  with_server(() => {
+    class = class_with_contact()
+    expect class.adjust_only("first").int_at("first.runs.0.to") == 46
+    expect refusal(class.ida.put("{class.camp}/limit", `{"limit":5}`)) == "409 beyond_limit"
+    expect class.take_back().status() == 200
+    expect class.ida.put("{class.camp}/limit", `{"limit":5}`).status() == 200
+    expect class.ida.get(class.edge()).text_at("differences.0.kind") == "far_displaced"
+  })
+}
+
+test "taking back an edge, from either sheet, leaves the moves on another side" {
+  with_server(() => {
+    class = class_with_contact("; fault: 20,60 30,100")
+    north = class.add_drawn(
+      "North",
+      square_at(0, 100),
+      "limestone: 0,100 100,100 100,200 0,200; fault: 34,100 50,180",
+    )
+    for neighbor in [class.east, north] { class.adjust_with(neighbor) }
+    expect class.ida.delete("{edge_path(class.east, class.west)}/adjustments").status() == 200
+    expect class.moves(class.west) == `[{"from":[30,100],"to":[32,100]}]`
+    expect class.moves(north) == `[{"from":[34,100],"to":[32,100]}]`
+    expect class.moves(class.east) == "[]"
+  })
+}
+
+// Two sheets take the east one's place, and part at y = 50. Returns their paths, south first.
+fn Class.split_east(self, south_faults: Str, north_faults: Str) -> (Text, Text) {
+  expect @ida.delete(@east).status() == 204
+  southeast = @add_drawn(
+    "Southeast",
+    Rectangle { west: 100, south: 0, east: 200, north: 50 },
+    "shale: 100,0 200,0 200,46 100,46; limestone: 100,46 200,46 200,50 100,50{south_faults}",
+  )
+  northeast = @add_drawn(
+    "Northeast",
+    Rectangle { west: 100, south: 50, east: 200, north: 100 },
+    "limestone: 100,50 200,50 200,100 100,100{north_faults}",
+  )
+  (southeast, northeast)
+}
+
+test "taking back an edge leaves the moves on the rest of its side" {
+  with_server(() => {
+    class = new_class()
+    _ = draw(class.ann, class.west, "{west_beds}; fault: 20,90 100,80")
+    (southeast, northeast) = class.split_east("", "; fault: 100,84 180,90")
+    for neighbor in [southeast, northeast] { class.adjust_with(neighbor) }
+    expect class.ida.delete("{edge_path(class.west, southeast)}/adjustments").status() == 200
+    expect class.moves(class.west) == `[{"from":[100,80],"to":[100,82]}]`
+    expect class.ida.get(edge_path(class.west, northeast)).json_at("differences") == "[]"
+  })
+}
+
+test "if one pair has saved since, the other's moves still go back" {
+  with_server(() => {
+    class = class_with_contact()
+    _ = class.adjust(0)
+    _ = draw(class.bo, class.east, east_beds)
+    expect class.ida.get(class.edge()).json_at("differences.0.span") == `{"from":43,"to":46}`
+    expect class.take_back().json_at("differences.0.span") == `{"from":40,"to":46}`
+    expect class.revision(class.west) == 1 and class.revision(class.east) == 2
+  })
+}
+
+test "a dispute elsewhere outlasts taking back, and the edge can be adjusted another way" {
+  with_server(() => {
+    class = class_with_contact("; fault: 20,90 100,80")
+    disputes = class.dispute(1, "Does the fault go on?").json_at("disputes")
+    expect class.adjust(0).status() == 200
+    edge = class.take_back()
+    expect edge.json_at("disputes") == disputes
+    expect edge.text_at("disputes.0.note") == "Does the fault go on?"
+
+    expect class.adjust_only("second").status() == 200
+    for sheet in [class.west, class.east] { expect class.publish(sheet).status() == 204 }
+    map = json.decode<ClassMap>(class.ida.get("{class.camp}/map").body)
+    expect map.areas.map(area => "{area.unit} {area.area}").sorted()
+      == ["limestone 11500", "shale 8500"]
+    expect map.disputes.map(dispute => dispute.note) == ["Does the fault go on?"]
+  })
+}
+
+test "only the instructor takes back, and only between neighbors that are ready to compare" {
+  with_server(() => {
+    (class, eve) = (class_with_contact(), sign_up("eve"))
+    far = class.add_drawn("Far", square_at(100, 100), "shale: 100,100 200,100 200,200 100,200")
+    (path, move) = ("{class.edge()}/adjustments", `[{"from":[100,40],"to":[100,43]}]`)
+    _ = class.adjust(0)
+    for student in [class.ann, class.bo] {
+      expect refusal(student.delete(path)) == "403 not_instructor"
+    }
+
+    expect eve.delete(path).status() == 404
+    for other in [far, class.west, "/sheets/missing"] {
+      expect class.ida.delete("{edge_path(class.west, other)}/adjustments").status() == 404
+    }
+
+    expect class.moves(class.west) == move
+    _ = draw(class.bo, class.east, east_shale)
+    expect refusal(class.take_back()) == "409 incomplete_sheet"
+    expect class.moves(class.west) == move
   })
 }
