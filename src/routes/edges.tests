@@ -358,3 +358,150 @@ test "only the instructor takes back, and only between neighbors that are ready 
     expect class.moves(class.west) == move
   })
 }
+
+test "a published sheet's moves don't go back, and nor do its neighbor's, until it's unpublished" {
+  with_server(() => {
+    class = class_with_contact()
+    adjusted = class.adjust(0).body
+    published = each([0], [1], [0, 1][..]).map(at => [class.west, class.east][at])
+    for sheet in published { expect class.publish(sheet).status() == 204 }
+    for sheet in published {
+      expect refusal(class.take_back()) == "409 published"
+      expect class.ida.get(class.edge()).body == adjusted
+      expect class.ida.post("{sheet}/unpublish", "").status() == 204
+    }
+
+    expect class.take_back().json_at("differences.0.span") == `{"from":40,"to":46}`
+  })
+}
+
+test "a published sheet that has no move on the edge doesn't stop it from being taken back" {
+  with_server(() => {
+    class = class_with_contact("; fault: 20,60 30,100")
+    ground = "limestone: 0,100 100,100 100,200 0,200; fault: 34,100 50,180"
+    class.adjust_with(class.add_drawn("North", square_at(0, 100), ground))
+    expect class.publish(class.west).status() == 204
+    expect class.adjust(0).int_at("second.runs.0.to") == 40
+    expect class.take_back().json_at("differences.0.span") == `{"from":40,"to":46}`
+    expect class.moves(class.west) == `[{"from":[30,100],"to":[32,100]}]`
+    expect refusal(class.publish(class.east)) == "409 unsettled_edge"
+
+    // With nothing to take back, both may be published.
+    _ = class.dispute(0)
+    expect class.publish(class.east).status() == 204
+    published = class.ida.get(class.edge()).body
+    expect class.take_back().body == published
+  })
+}
+
+// The east sheet's contact cuts off its northwest corner, and passes just north of an island.
+test "an edge isn't taken back if that would tangle a sheet, until the other edge has been" {
+  with_server(() => {
+    class = new_class()
+    island = "122,78 120,78 122,80"
+    ground = "a: 100,0 200,0 200,100 140,100 100,60 / {island}; b: 100,60 140,100 100,100"
+    _ = draw(class.ann, class.west, beds(0, "a 70 b"))
+    _ = draw(class.bo, class.east, "{ground}; c: {island}")
+    north = class.add_drawn(
+      "North",
+      square_at(100, 100),
+      "b: 100,100 150,100 100,200; a: 150,100 200,100 200,200 100,200",
+    )
+    other_edge = edge_path(class.east, north)
+    adjusted = class.adjust(0).body
+    body = adjustment_body(class.ida.get(other_edge).text_at("differences.0.id"))
+    expect class.ida.post("{other_edge}/adjustments", body).status() == 200
+
+    expect refusal(class.take_back()) == "409 would_tangle"
+    expect class.ida.get(class.edge()).body == adjusted
+    expect class.ida.delete("{other_edge}/adjustments").status() == 200
+    expect class.take_back().json_at("differences.0.span") == `{"from":60,"to":70}`
+  })
+}
+
+test "a fault that was slid to an edge's end goes back with that edge, and not with the next" {
+  with_server(() => {
+    class = new_class()
+    _ = draw(class.ann, class.west, "{west_beds}; fault: 20,90 100,54")
+    (southeast, northeast) = class.split_east("", "; fault: 100,50 180,90")
+    class.adjust_with(northeast)
+    next_edge = edge_path(class.west, southeast)
+    expect class.ida.delete("{next_edge}/adjustments").json_at("first.faults") == "[50]"
+    expect class.moves(class.west) == `[{"from":[100,54],"to":[100,50]}]`
+    expect class.ida.delete("{edge_path(class.west, northeast)}/adjustments").status() == 200
+    expect class.moves(class.west) == "[]"
+    expect class.ida.get(next_edge).json_at("first.faults") == "[]"
+  })
+}
+
+// Puts the contacts back, either by taking back or by having the pairs save their drawings again.
+fn Class.put_back(self, is_redrawn: Bool, east_drawing: Str = east_beds) -> Reply {
+  if not is_redrawn { return @take_back() }
+  _ = draw(@ann, @west, west_beds)
+  _ = draw(@bo, @east, east_drawing)
+  @ida.get(@edge())
+}
+
+test "a dispute lapses if a point goes back into its stretch, as if it were redrawn" {
+  with_server(() => {
+    (class, lower) = (class_with_contact(), beds(100, "shale 38 limestone"))
+    _ = class.adjust(0)
+    _ = draw(class.bo, class.east, lower)
+    expect class.dispute(0).json_at("disputes.0.span") == `{"from":38,"to":43}`
+    edge = class.put_back(is_redrawn: each(false, true), east_drawing: lower)
+    expect edge.json_at("disputes") == "[]" and edge.json_at("is_settled") == "false"
+  })
+}
+
+test "a dispute stands if a point goes back away from it, but doesn't cover the wider difference" {
+  with_server(() => {
+    class = class_with_contact()
+    _ = class.adjust(0)
+    _ = draw(class.bo, class.east, east_beds)
+    _ = class.dispute(0)
+    edge = class.put_back(is_redrawn: each(false, true))
+    expect edge.json_at("disputes.0.span") == `{"from":43,"to":46}`
+    expect edge.json_at("differences.0.span") == `{"from":40,"to":46}`
+    expect edge.json_at("is_settled") == "false"
+  })
+}
+
+test "a dispute that an adjustment ended comes back with its points, as if they were redrawn" {
+  with_server(() => {
+    class = class_with_contact()
+    disputed = class.dispute(0).body
+    expect class.adjust(0).json_at("disputes") == "[]"
+    expect class.put_back(is_redrawn: each(false, true)).body == disputed
+  })
+}
+
+test "a dispute that an adjustment ended stays gone if another has been marked since" {
+  with_server(() => {
+    (class, east_drawing) = (class_with_contact(), "{east_beds}; fault: 100,80 180,90")
+    _ = draw(class.bo, class.east, east_drawing)
+    _ = class.dispute(0)
+    _ = class.adjust(0)
+    of_fault = class.dispute(0).json_at("disputes")
+    edge = class.put_back(is_redrawn: each(false, true), east_drawing)
+    expect edge.int_at("disputes.size") == 1 and edge.json_at("disputes") == of_fault
+  })
+}
+
+test "taking back that races with publishing moves both sheets or neither" {
+  with_server(() => {
+    class = class_with_contact()
+    _ = class.adjust(0)
+    statuses = simulate(only: [], () => tasks.map_index(3, i => {
+      if i == 0 { return class.take_back().status() }
+      class.ida.post("{[class.west, class.east][i - 1]}/publish", `{"revision":1}`).status()
+    }))
+
+    edge = class.ida.get(class.edge())
+    contacts = (edge.int_at("first.runs.0.to"), edge.int_at("second.runs.0.to"))
+    if statuses[0] == 200 {
+      expect contacts == (40, 46) and statuses[1..].sorted() == [204, 409]
+    } else {
+      expect contacts == (43, 43) and statuses == [409, 204, 204]
+    }
+  })
+}
