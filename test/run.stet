@@ -109,7 +109,14 @@ fn publish_largest_camp(api: web.Client) -> Text {
       [difference] = api.get_json<Compared>("/sheets/{sheet}/edges/{neighbor}").differences
         else panic("there isn't one difference")
       accepted = json.object().put("difference", difference.id).finish()
-      _ = api.post_json<Compared>("/sheets/{sheet}/edges/{neighbor}/adjustments", accepted)
+      adjustments: Url = "/sheets/{sheet}/edges/{neighbor}/adjustments"
+      _ = api.post_json<Compared>(adjustments, accepted)
+
+      // The first few sheets have both kinds of drawing. The difference has to keep its id.
+      if i < 5 {
+        _ = api.request(adjustments, web.Request { method: "DELETE" })
+        _ = api.post_json<Compared>(adjustments, accepted)
+      }
     }
 
     _ = api.request("/sheets/{sheet}/publish", with_json("POST", `{"revision":1}`))
