@@ -24,6 +24,26 @@ pub fn State.adjust(edit self, user: Str, sheet_id: Str, steps: Moves) {
 }
 
 pub fn State.take_back(edit self, user: Str, sheet_id: Str, border: Border) {
+  claim if (old self).has_listed_words() { @has_listed_words() }
+  claim if (old self).is_within_limits() { @is_within_limits() }
+  claim if (old self).has_whole_sheets() { @has_whole_sheets() }
+  claim if (old self).has_settled_edges() { @has_settled_edges() }
+
+  // It only moves the points of one unpublished sheet, for its instructor and within the limit.
+  claim identical(self, State { ..old self, drafts: @drafts })
+  claim @drafts.differs_only_at((old self).drafts, sheet_id)
+  claim if succeeds {
+    identical(@drafts.row(sheet_id), (old self).drafts.row(sheet_id))
+      or (@may_move(user, sheet_id) and @has_only_moved(old self, sheet_id))
+  }
+
+  // Those along the border go back, and no others. If it's refused, it changes nothing.
+  claim if succeeds and (old self).drafts.row(sheet_id) is some(was) {
+    @drafts.row(sheet_id) is some(now) and now.is_put_back(was, border)
+  }
+
+  claim if fails { identical(self, old self) }
+
   limit = @taught_camp_of(user, sheet_id).limit
   work = @work_for(user, sheet_id)
   if not work.draft.has_moves_along(border) { return }

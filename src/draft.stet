@@ -4,7 +4,7 @@ import server/store
 import ./camp { Limit, Sheet }
 import ./coverage
 import ./drawing { Drawing, is_one_point }
-import ./geometry/border { Border }
+import ./geometry/border { Border, shared_border }
 import ./geometry/plane { Point, Rectangle }
 import ./moves { Moves, apply, destination, drawing_follows, unmoved_drawing_follows }
 
@@ -89,7 +89,42 @@ pub fn Draft.has_moves_along(self, border: Border) -> Bool {
 // Puts back the points that were drawn along the border. A move is told by where it began, since it
 // may have ended on another point, or where the next border begins.
 pub fn Draft.taken_back(self, border: Border, bounds: Rectangle, limit: Limit) -> Draft {
+  claim if succeeds {
+    result.drawn == @drawn and result.matches_moves() and result.is_within(limit)
+  }
+
+  claim if succeeds { drawing_follows(result.adjusted, @drawn, result.moves) }
+  claim if succeeds { result.is_put_back(self, border) }
+
   @with_moves(@moves.filter((from, _) => not border.passes_through(from)), bounds, limit)
+}
+
+// Each point that was drawn along the border is where it was drawn, and no other has gone back.
+pub spec fn Draft.is_put_back(self, before: Draft, border: Border) -> Bool {
+  every point: Point {
+    if border.position_of(point) is some(at) and border.span.from < at < border.span.to {
+      not @moves.has(point)
+    } else {
+      @moves.get(point) == before.moves.get(point)
+    }
+  }
+}
+
+// Taking back the edge with one neighbor can't undo what was agreed with another, even at a point
+// where the two edges meet.
+pub proof fn other_edges_keep_their_moves(
+  before: Work,
+  after: Draft,
+  neighbor: Sheet,
+  third: Sheet,
+) {
+  require not third.bounds.overlaps(before.sheet.bounds), not third.bounds.overlaps(neighbor.bounds)
+  claim if shared_border(before.sheet.bounds, neighbor.bounds) is some(border)
+      and after.is_put_back(before.draft, border) {
+    every point: Point {
+      if third.bounds.has(point) { after.moves.get(point) == before.draft.moves.get(point) }
+    }
+  }
 }
 
 fn Draft.with_moves(self, take moves: Moves, bounds: Rectangle, limit: Limit) -> Draft {
