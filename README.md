@@ -84,6 +84,8 @@ On an edge, `first` is the sheet to the west or the south, and a position is the
 | `different_identification` | The sheets name different units |
 | `unmatched_fault` | One sheet has a fault that the other doesn't |
 
+Taking back an edge's adjustments puts the points that were slid along it back where their pairs drew them, on both sheets. Their other edges keep their adjustments, and drawings and revisions don't change. It's refused, and neither sheet changes, if a published sheet would move (`published`), or if a line would run into another while the other edges stay adjusted (`would_tangle`).
+
 A word that a pair wrote stands for a unit if it's exactly that unit's symbol, name or alias. Drafts keep the pair's words, while edges and the map give the symbol. A word that stands for no unit is `unlisted`, and stops its sheet from being published. An empty legend is no legend, and then words are compared as they're written.
 
 The legend can be replaced at any time, unless one word would stand for two units (`ambiguous_legend`), a published sheet would have an unlisted word (`unlisted_unit`), or published neighbors would differ with no dispute (`unsettled_edge`). A dispute is hidden while the legend makes its sheets agree, and comes back if a later one parts them.
@@ -101,7 +103,7 @@ These hold of all data that this version saves, starting from an empty folder. T
 - **No point is beyond the limit.** Each adjusted line is the points that the students drew, in order, each within the camp's present limit of where they drew it. It gains nothing but bends, at most two to a side, which lie in order on the side that they drew. Each outline keeps its unit. That the map shows the adjusted lines is only tested.
 - **A published sheet passes the test for gaps and overlaps, and doesn't change:** not its drawing, its bounds or its pair. That this test finds every gap and overlap is only tested.
 - **Only the pair draws,** and each new drawing has the next revision. That a save is refused if it names an old revision is only tested.
-- **Only the instructor** sets the legend, adjusts, disputes, publishes, releases or otherwise changes a camp. The pair's next save undoes their sheet's adjustments.
+- **Only the instructor** sets the legend, adjusts, takes adjustments back, disputes, publishes, releases or otherwise changes a camp. The pair's next save undoes their sheet's adjustments.
 - **No ground is on two sheets** of a camp. Any two sheets that share more than a point are found to adjoin, along exactly the line that they share.
 
 A server that refused everything would keep these too. It's proved that two equal edges pass the comparison if they fill their border, but that valid requests are accepted is only tested.
@@ -110,6 +112,14 @@ A server that refused everything would keep these too. It's proved that two equa
 
 - It changes nothing but that camp's legend: no draft, no point and no saved dispute. If it's refused, it changes nothing at all.
 - Its units are refused as ambiguous if one word stands for two of them, and only then.
+
+### Proved of taking back one sheet's adjustments on an edge
+
+- Each point that was drawn between the edge's two ends is then exactly where it was drawn.
+- Every other point keeps its move. That includes each one that was drawn on an edge with another neighbor, even on the same side or where the two edges meet.
+- It changes no drawing, revision or saved dispute, and no other sheet. If it's refused, it changes nothing.
+
+That the route does this to both sheets or to neither, along the edge that it was asked for, is only tested. So are when it's refused, and that no adjustment moves a point that's at an edge's end.
 
 ### Proved of what a student is shown
 
@@ -129,7 +139,7 @@ These stop at the functions in src/access.stet, through which the handlers read.
 
 - Finding gaps and overlaps, naming differences, choosing adjustments, and joining and crediting areas, each with examples and generated inputs. Adjustments are tried on all four sides, with sides that bend, and on two edges of one sheet.
 - That an adjustment only slides points along its edge, removes its difference, and leaves that edge's other differences as they were.
-- That a dispute lapses when either sheet changes what it says there.
+- That a dispute lapses when either sheet changes what it says there, and that taking back treats it as redrawing does.
 - That a dispute is hidden just while the legend makes its sheets agree, and outlasts other disputes meanwhile, with generated edges and legends.
 - Which words a draft's reply gives as unlisted, and the order and colors of the map's legend.
 - That each symbol in the picture is inside its area.
