@@ -94,46 +94,54 @@ Coordinates are within ±10,000,000. An instructor has up to 50 camps, a camp 10
 
 ## What's proved, and what isn't
 
+The proofs rely on the store to keep what it's given, and on sign-in to say who's calling. That a request is read as it was sent, and that the JSON and the picture are written correctly, are only tested. So is that valid requests are accepted: a server that refused everything would keep the rules for every route too.
+
 ### Proved for every route
 
-These hold of all data that this version saves, starting from an empty folder. They take the store's word for what it keeps, and sign-in's for who the caller is.
+These hold if the data folder was empty when this version first ran. Data from an earlier version may break them, as REVIEWS.md shows.
 
-- **Published neighbors agree or dispute.** On every meter of their border, both drawings have a word, and it's the same word or both stand for one unit of the present legend, and a fault that reaches the border or lies along it is on both, except where the class map marks a dispute. This goes from the outlines to the map's list of disputes. That the list has no other disputes is only tested, and so are joining those outlines into the map's areas, and writing the JSON and the picture.
-- **In a camp with a legend, each word on a published sheet stands for exactly one unit,** and each area of the map has the symbol of a unit in the map's legend. That each piece of ground is in an area of its own word's unit is only tested.
-- **No point is beyond the limit.** Each adjusted line is the points that the students drew, in order, each within the camp's present limit of where they drew it. It gains nothing but bends, at most two to a side, which lie in order on the side that they drew. Each outline keeps its unit. That the map shows the adjusted lines is only tested.
-- **A published sheet passes the test for gaps and overlaps, and doesn't change:** not its drawing, its bounds or its pair. That this test finds every gap and overlap is only tested.
+- **Published neighbors agree or dispute.** Wherever the class map marks no dispute on their edge, both sheets name the same unit, and a fault that reaches the edge or lies along it is on both. Two words name the same unit if they're equal, or stand for one unit of the present legend. That the map has no other disputes, and has each one's note and both pairs' readings, is only tested.
+- **In a camp with a legend, each word on a published sheet stands for exactly one unit,** and each area of the map has the symbol of a unit in the map's legend.
+- **No point is moved beyond the limit.** An adjusted line has the points that the students drew, in order, each within the camp's present limit of where they drew it. Between two of them it may gain up to two bends, which lie on the line as it was drawn. Each outline keeps its unit.
+- **A published sheet passes the check for gaps and overlaps, and doesn't change:** not its drawing, its bounds or its pair. That this check finds every gap and overlap is only tested.
 - **Only the pair draws,** and each new drawing has the next revision. That a save is refused if it names an old revision is only tested.
-- **Only the instructor** sets the legend, adjusts, takes adjustments back, disputes, publishes, releases or otherwise changes a camp. The pair's next save undoes their sheet's adjustments.
-- **No ground is on two sheets** of a camp. Any two sheets that share more than a point are found to adjoin, along exactly the line that they share.
+- **Only the instructor** sets the legend, adjusts, takes adjustments back, disputes, publishes, releases or otherwise changes a camp. The exception is that a pair undoes their own sheet's adjustments by saving again.
+- **No ground is on two sheets** of a camp. Any two sheets that share more than a point are neighbors, along exactly the line that they share.
 
-A server that refused everything would keep these too. It's proved that two equal edges pass the comparison if they fill their border, but that valid requests are accepted is only tested.
+These rules are about each sheet's adjusted drawing. That the map's areas and faults match those drawings, with the right unit and credit, is only tested.
 
 ### Proved of setting a legend
 
 - It changes nothing but that camp's legend: no draft, no point and no saved dispute. If it's refused, it changes nothing at all.
-- Its units are refused as ambiguous if one word stands for two of them, and only then.
+- A legend is refused as ambiguous if one word stands for two of its units, and only then.
 
-### Proved of taking back one sheet's adjustments on an edge
+### Proved of taking back an edge's adjustments
+
+Taking back deals with the edge's two sheets in turn. These are proved of each turn:
 
 - Each point that was drawn between the edge's two ends is then exactly where it was drawn.
-- Every other point keeps its move. That includes each one that was drawn on an edge with another neighbor, even on the same side or where the two edges meet.
-- It changes no drawing, revision or saved dispute, and no other sheet. If it's refused, it changes nothing.
+- Every other point keeps its move. That includes each one on an edge with another neighbor, even on the same side or where the two edges meet.
+- The pair's drawing, its revision, the saved disputes and all other sheets stay as they were.
+- A turn that's refused changes nothing.
 
-That the route does this to both sheets or to neither, along the edge that it was asked for, is only tested. So are when it's refused, and that no adjustment moves a point that's at an edge's end.
+That both sheets go back or neither does, along the edge that was asked for, is only tested. So are the reasons for refusing, and that no adjustment moves a point at an edge's end.
 
 ### Proved of what a student is shown
 
-- A whole draft goes only to its pair and their instructor. Students are refused the map before its release, and only published sheets are gathered for it.
-- Replacing another pair's draft changes nothing that a student gets when they ask for a camp, the list of camps, the legend, a draft, an edge or an unreleased map, and no refusal either. The exception is an edge that they share with that sheet. That depends on whether the draft is ready to compare, and if it is, on its edge along the shared stretch, in the pair's own words, and on the adjustments of the points that were drawn there.
-- An edge has the units and faults that are drawn on the shared stretch, and no others. That it's then shown in the symbols of the camp's legend is only tested.
-- Disputes between two other pairs' sheets change none of those answers.
+- A whole draft goes only to its pair and their instructor.
+- Students are refused the map before its release.
+- A map is built from the published sheets. That nothing of an unpublished sheet gets into a released map is only tested.
+- Another pair's draft makes no difference to the camps, legends and drafts that a student is shown, to edges with other sheets, or to a refusal of those or of an unreleased map.
+- The edge that a student shares with that pair depends on three things in their draft: whether it's ready to compare, what it has at that edge in the pair's own words, and how its points there were adjusted.
+- Along the shared stretch, an edge has just the units that are drawn there, and it has no fault from anywhere else. That it leaves out the units on the rest of the neighbor's side is only tested, and so is showing it in the legend's symbols.
+- Disputes between two other pairs' sheets make no difference to any of those answers, except a released map.
 
-These stop at the functions in src/access.stet, through which the handlers read. That each handler passes them the real caller, and that the routes which write give nothing away, are only tested. Nothing covers how long a reply takes.
+These are proved of the functions in src/access.stet, through which the routes read. It's only tested that each route passes them the real caller, that the routes which write give nothing away, and that an account outside the class is refused the camp, its legend and its released map. Nothing covers how long a reply takes.
 
 ### Checked on every change, which isn't saved if it fails
 
 - An instructor has at most 50 camps.
-- The first six rules above are checked again, on the rows that changed. Rows that an earlier version saved aren't checked until they change.
+- The first six rules for every route are checked again, on the data that changed. What an earlier version saved isn't checked until it changes.
 
 ### Only tested
 
