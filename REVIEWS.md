@@ -34,3 +34,39 @@ Each of these was seen, and could be what's wanted.
 5. **Should a dispute's note be lost on the way to taking back?** Dispute a contact, adjust it, dispute a fault elsewhere on that edge, and take back. The contact differs as before, but its dispute and note are gone. NOTES.md's third open question covers this.
 6. **Should one pair be able to hold up taking back?** After an adjustment, East saves an unfinished drawing. West's move can't be taken back (`incomplete_sheet`), and it still stops the limit from being lowered, until East finishes or West saves again. The ticket asks for that refusal.
 7. **Should nearby disputes be told apart in the picture?** On a map 10 km wide, two disputes 20 m apart get discs of radius 10 whose centers are 1.8 apart, so the second covers the first one's number. Both captions are there.
+
+## 2027-01-08, at eb95191
+
+A second review of the same code, which looked where the first didn't. It found two more bugs, both from an empty folder.
+
+### What was tried
+
+All of it was on the built server.
+
+- Odd account names, malformed bodies, misspelled fields, three pages of camps, and a save repeated with its `Idempotency-Key` after its student had lost the sheet.
+- Some 4,700 generated camps of triangle meshes, in uneven layouts with missing sheets, and up to 20,000 km wide. Each map's areas and credits matched a flood fill. None of their 57,000 unfinished drafts was refused or crashed it.
+- 3,000 edges built from a known answer, with each contact and fault displaced within the limit. Every difference was `slightly_displaced`, and taking back always restored the first reply. Adjusting failed only where a fault and a contact shared a point.
+- Thirty simultaneous saves, reads, adjustments and pictures of 5,000-point drawings, which all succeeded within 10 s. A map of 90 sheets with 32,200 disputes took 2 s to draw.
+- A second server on the same data, and each data file cut short, damaged or removed. The server either refused to start or still had the last save.
+
+There was no browser here, so the picture has still not been looked at. The sheets and the limit below are as in the first review.
+
+### Bug: a student who joins with an email address can't be given a sheet
+
+- **Input.** `POST /join` with the name `ann@uni.edu`, which gets 200 and a token. The instructor then adds a sheet with `"pair": ["ann@uni.edu"]`, or sets that pair on a sheet.
+- **Right answer.** She gets the sheet, since NOTES.md says that an instructor "may give a sheet to any account by name". If such names aren't wanted, joining should refuse them and say why.
+- **What it did.** Both routes gave 422 `unknown_student`, "pair[0] hasn't joined". Yet she can log in and start a camp, and joining again gets 409 `taken`. Nothing tells her or the instructor that she has to join under another name. `ann@camp` fails too, while `@ann` and `ann.lee` work.
+
+### Bug: a fault that an adjustment has joined is paired with its neighbor
+
+- **Input.** Both sheets have "shale" south of y = 40 and "limestone" north of it. West has faults along y = 42 and 44, and East has one along y = 45. The instructor adjusts 44 to 45 with `move_only` `first`, which joins those two at 45. East then saves with its contact at 50, and faults along 45 and 48.
+- **Right answer.** The faults at 45 stay together, and those at 42 and 48 are unmatched, as they are if East leaves its contact at 40. NOTES.md says that a joined fault "stays matched with itself, and isn't paired with its neighbors instead".
+- **What it did.** It gave one `slightly_displaced` from 40 to 50, which pairs West's 42 with East's 45, and West's 45 with East's 48. Accepting it gave 200 and left no difference, with faults at 43 and 46. So the join was undone, and two unmatched faults went with no dispute.
+
+### For the owner to decide
+
+Each of these was seen, and could be what's wanted.
+
+1. **Should every slight displacement be adjustable?** Both sheets have shale, limestone and marble from south to north. West's contacts are at 40 and 45 and its faults at 40 and 46. East's contacts are at 43 and 48 and its faults at 45 and 48. That's one `slightly_displaced`, but accepting gets `not_adjustable`, "no allowed move removes that difference", with or without `move_only`. Sliding East's 43 and 45 to 40, and West's 45 and 46 to 48, would remove it within the limit. A pair has to redraw, or it's disputed.
+2. **Should faults and sheets' names show on a dark unit?** Both are always black, so on a unit colored `#000000` they can't be seen. Only symbols turn white.
+3. **Should a sheet's name stay inside its sheet in the picture?** In a row of eight sheets, each is 112 pixels wide. "Little Poleta Folds Southeast" is printed on one line at the usual size, which would run into the next sheet's name, or off the page from the last sheet. The captions have the whole names.
