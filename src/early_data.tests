@@ -1,0 +1,114 @@
+// Runs today's server on the data folder in test/early_data, which a scene wrote at commit d3592d7.
+// That version compared the points where faults meet an edge, and not the stretches where they lie
+// along it.
+//
+// The accounts are `new_class`'s, and "ann@uni.edu", who started a camp. Ida's camps have
+// `new_class`'s limit and sheets, which are all limestone unless this says otherwise.
+// - Disputed: West has a fault from 100,20 to 100,60, and East is marble. Their one difference is
+//   disputed, both are published, and the map is released.
+// - Undisputed: West has that fault, and East has faults from 100,20 to 150,20 and from 100,60 to
+//   150,60. Both are published, and the map is released.
+// - Thrice: the same, with a second such difference from 70 to 90, and a third between West and
+//   North, from 20 to 60.
+// - Adjusted: West has that fault, and East has one from 100,26 to 100,60. Their difference was
+//   disputed, and then adjusted.
+// - Crossed: West has faults along y = 40, from 90,41 to 90,70, and along y = 80. East has them
+//   along y = 46 and 84. The first difference was adjusted, so two of West's faults cross.
+import json
+import server/scenarios
+import ./main
+import ./scenes { Class, dispute_body, edge_path, id_in, log_in, refusal }
+
+with scenarios
+
+const first_log: [u8] = embed "../test/early_data/state.0"
+const second_log: [u8] = embed "../test/early_data/state.1"
+
+fn with_early_data(scene: fn()) {
+  scenarios.run(
+    main.main,
+    files: [("data/state.0", first_log), ("data/state.1", second_log)],
+    scene,
+  )
+}
+
+data Entry { id: Text, name: Text }
+data CampList is json.Json { camps: List<Entry> }
+
+fn early_class(name: Str) -> Class {
+  ida = log_in("ida")
+  camps = json.decode<CampList>(ida.get("/camps").body).camps
+  camp = "/camps/{(camps.first_where(it => it.name == name) else panic("no such camp")).id}"
+  sheets = [0, 1].map(at => "/sheets/{ida.get(camp).text_at("sheets.{at}.id")}")
+  Class {
+    ida,
+    ann: log_in("ann"),
+    al: log_in("al"),
+    bo: log_in("bo"),
+    camp,
+    west: sheets[0],
+    east: sheets[1],
+  }
+}
+
+fn Class.expect_no_map(self, neighbor_name: Str, neighbor: Str) {
+  for (client, path) in [(@ida, "map"), (@ida, "map.svg"), (@bo, "map"), (@bo, "map.svg")] {
+    reply = client.get("{@camp}/{path}")
+    expect refusal(reply) == "409 unsettled_edge"
+    expect reply.text_at("message")
+      == "West ({id_in(@west)}) and {neighbor_name} ({id_in(neighbor)}) differ with no dispute"
+  }
+}
+
+test "a map whose sheets were published with a difference is refused until that's disputed" {
+  with_early_data(() => {
+    class = early_class("Undisputed")
+    edge = class.ida.get(class.edge())
+    expect edge.int_at("differences.size") == 1
+    expect edge.text_at("differences.0.kind") == "unmatched_fault"
+    expect edge.json_at("differences.0.span") == `{"from":20,"to":60}`
+    class.expect_no_map("East", class.east)
+
+    expect class.dispute(0, "Is it faulted?").status() == 200
+    expect class.bo.get("{class.camp}/map").text_at("disputes.0.note") == "Is it faulted?"
+    expect class.bo.get("{class.camp}/map.svg").contains("Dispute 1: Is it faulted?")
+  })
+}
+
+test "such a map comes back if either sheet is unpublished, which can't then be published" {
+  with_early_data(() => {
+    class = early_class("Undisputed")
+    sheet = each(class.west, class.east)
+    expect class.ida.post("{sheet}/unpublish", "").status() == 204
+    expect class.bo.get("{class.camp}/map").int_at("sheets.size") == 1
+    expect refusal(class.publish(sheet)) == "409 unsettled_edge"
+  })
+}
+
+test "before such a map's release, students learn only that it isn't released" {
+  with_early_data(() => {
+    class = early_class("Undisputed")
+    map = "{class.camp}/{each("map", "map.svg")}"
+    expect class.ida.put("{class.camp}/release", `{"is_released":false}`).status() == 204
+    expect refusal(class.bo.get(map)) == "403 not_released"
+    expect class.ida.get(map).status() == 409
+  })
+}
+
+test "a sheet's several differences are disputed one at a time, and none can be withdrawn" {
+  with_early_data(() => {
+    class = early_class("Thrice")
+    north = "/sheets/{class.ida.get(class.camp).text_at("sheets.2.id")}"
+    for at in 0..2 {
+      class.expect_no_map("East", class.east)
+      id = class.dispute(at).text_at("disputes.{at}.id")
+      expect refusal(class.ida.delete("{class.edge()}/disputes/{id}")) == "409 unsettled_edge"
+    }
+
+    class.expect_no_map("North", north)
+    edge = edge_path(class.west, north)
+    body = dispute_body(class.ida.get(edge).text_at("differences.0.id"), "Go and look.")
+    expect class.ida.post("{edge}/disputes", body).status() == 200
+    expect class.bo.get("{class.camp}/map").int_at("disputes.size") == 3
+  })
+}
