@@ -115,8 +115,8 @@ fn State.published_work(self, user: Str, camp: Camp) -> List<Work> {
 }
 
 pub fn State.map_for(self, user: Str, camp_id: Str) -> ClassMap {
-  // Published neighbors differ only where the map marks a dispute.
-  claim if succeeds and @has_settled_edges() and @camps.row(camp_id) is some(camp) {
+  // Published neighbors differ only where the map marks a dispute, whichever version saved them.
+  claim if succeeds and @camps.row(camp_id) is some(camp) {
     every first in camp.sheets {
       every second in camp.sheets {
         if first.is_published and second.is_published {
