@@ -6,7 +6,7 @@
 - **Should a dispute that an adjustment ended come back when that's taken back?** Taken as yes, since it does if the pairs redraw those points. In both cases it's gone for good once a dispute has been marked or withdrawn on that edge in between.
 
 ## Rules that must always hold
-1. Two published sheets that adjoin agree all along their shared edge, on rock units and on faults, except where the map shows a marked dispute. Words for one unit of the legend agree, and no change of legend breaks this rule.
+1. Two published sheets that adjoin agree all along their shared edge, on rock units and on faults, except where the map shows a marked dispute. Words for one unit of the legend agree, and no change of legend breaks this rule. No map shows published neighbors that differ without a marked dispute, whichever version saved them.
 2. No adjustment leaves a point further than the instructor's limit from where its students drew it, however many are accepted. Every point stays on whole meters.
 3. Until the class map is released, I see nothing of another pair's drawing but the edge that we share, and whether it's ready to compare. If it's blank, or has a gap or an overlap anywhere, I get the same `incomplete_sheet` in place of the edge. The edge includes how far its points can still be adjusted, and its disputes. I don't learn that their sheet has unlisted words away from that edge.
 4. A published sheet has no gap and no overlap, and its drawing and its pair don't change while it's published.
@@ -39,6 +39,7 @@
 - The limit can't be lowered below a move that stands.
 - A dispute stands only while both sheets say what they said on its stretch when it was marked, in the pairs' own words. So it lapses if a pair changes to another word for the same unit. It can't be withdrawn while two published sheets need it.
 - An adjustment ends a dispute on its stretch, even one that was marked before the legend.
+- If an early version published neighbors that differ with no dispute, their camp's map and picture get 409 `unsettled_edge`, which names both sheets, until each difference is disputed or one of the two is unpublished. Until then no dispute on that edge can be withdrawn, and no legend that leaves the difference can be set. Before release, students still get `not_released`.
 - Only published neighbors hold a sheet back. Sheets can be published and unpublished after the release, the release can be taken back, and an unpublished draft stays private throughout.
 - A word stands for a unit if it's exactly that unit's symbol, name or alias. No word stands for two units, but a unit may repeat its own words, and units may share a color.
 - Words that only look alike are different words, such as `Tr` and `TR`, or an accent that's encoded in two ways.

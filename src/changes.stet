@@ -114,9 +114,7 @@ fn State.check_edges(self, camp: Camp, sheet: Sheet, legend: Legend) {
 }
 
 fn State.sheets_meet(self, one: Sheet, other: Sheet, legend: Legend) -> Bool {
-  claim if result {
-    @meets_next(one, other, legend) and @meets_next(other, one, legend)
-  }
+  claim result == (@meets_next(one, other, legend) and @meets_next(other, one, legend))
 
   border = shared_border(one.bounds, other.bounds) else return true
   key: (Text, Text) = if border.follows(one.bounds) {
@@ -135,12 +133,12 @@ pub fn State.save_disputes(edit self, seam: Seam) {
 
   camp = error.found(@camp_of(seam.first.sheet.id))
   (first, second) = (camp.sheet(seam.first.sheet.id), camp.sheet(seam.second.sheet.id))
+  legend = @legend_of(camp.id)
+
+  // Sheets that an early version published may have several differences left to dispute.
+  has_to_meet = first.is_published and second.is_published and @sheets_meet(first, second, legend)
   @disputes.put(key_of(seam), seam.disputes_to_save())
-  if first.is_published
-      and second.is_published
-      and not @sheets_meet(first, second, @legend_of(camp.id)) {
-    fail error.conflict("both sheets are published, and still differ", code: "unsettled_edge")
-  }
+  if has_to_meet and not @sheets_meet(first, second, legend) { fail still_differ() }
 }
 
 pub fn State.set_legend(edit self, user: Str, camp_id: Str, units: Units) {
@@ -162,11 +160,12 @@ pub fn State.set_legend(edit self, user: Str, camp_id: Str, units: Units) {
   legend = Legend(units)
   published = camp.sheets.filter(sheet => sheet.is_published)
   for sheet in published { check_listed(@work_on(sheet), legend) }
-  @check_all_edges(published, legend)
+  @check_all_edges(published, legend, `{one} and {other} would differ with no dispute`)
   @legends.put(camp.id, legend)
 }
 
-fn State.check_all_edges(self, sheets: [Sheet], legend: Legend) {
+// The refusal's `sentence` names two sheets that don't meet, as `{one}` and `{other}`.
+fn State.check_all_edges(self, sheets: [Sheet], legend: Legend, sentence: Literal) {
   claim if succeeds {
     every one in sheets {
       every other in sheets { @meets_next(one, other, legend) }
@@ -175,11 +174,10 @@ fn State.check_all_edges(self, sheets: [Sheet], legend: Legend) {
 
   for at, sheet in sheets {
     if sheets[..at].first_where(it => not @sheets_meet(sheet, it, legend)) is some(other) {
-      fail error.with_sentence(
-        error.conflict(code: "unsettled_edge"),
-        `{one} and {other} would differ with no dispute`,
-        [("one", other.title()), ("other", sheet.title())],
-      )
+      fail error.with_sentence(error.conflict(code: "unsettled_edge"), sentence, [
+        ("one", other.title()),
+        ("other", sheet.title()),
+      ])
     }
   }
 }

@@ -168,10 +168,12 @@ fn published_sheets_fit(before: State, after: State) -> Bool {
     )
   })
 
-  disputes_suffice = after.disputes.all_changes(before.disputes, ((sheet_id, _), _, _) => {
-    after.camp_of(sheet_id) is some(camp)
-      and after.find_sheet(sheet_id) is some(sheet)
-      and after.fits_map(camp, sheet)
+  // An edge that an early version left unsettled is mended one dispute at a time.
+  disputes_suffice = after.disputes.all_changes(before.disputes, ((first_id, second_id), _, _) => {
+    after.camp_of(first_id) is some(camp)
+      and after.find_sheet(first_id) is some(first)
+      and after.find_sheet(second_id) is some(second)
+      and (after.fit_together(camp, first, second) or not before.fit_together(camp, first, second))
   })
 
   legends_suit = after.legends.all_changes(before.legends, (camp_id, _, _) => {
@@ -183,12 +185,19 @@ fn published_sheets_fit(before: State, after: State) -> Bool {
 
 fn State.fits_map(self, camp: Camp, sheet: Sheet) -> Bool {
   if not sheet.is_published { return true }
-  (work, legend) = (@work_on(sheet), @legend_of(camp.id))
-  for neighbor in camp.neighbors(sheet).filter(it => it.is_published) {
-    // Neighbors have a seam unless one of them is incomplete.
-    seam = @seam_between(work, @work_on(neighbor), camp.limit, legend) catch _ { return false }
-    if not seam.is_settled() { return false }
+  draft = @work_on(sheet).draft
+  camp.neighbors(sheet).all(neighbor => @fit_together(camp, sheet, neighbor))
+    and draft.covers(sheet.bounds)
+    and @legend_of(camp.id).unlisted(draft.adjusted).is_empty()
+}
+
+fn State.fit_together(self, camp: Camp, one: Sheet, other: Sheet) -> Bool {
+  if not one.is_published or not other.is_published { return true }
+
+  // Neighbors have a seam unless one of them is incomplete.
+  seam = @seam_between(@work_on(one), @work_on(other), camp.limit, @legend_of(camp.id)) catch _ {
+    return false
   }
 
-  work.draft.covers(sheet.bounds) and legend.unlisted(work.draft.adjusted).is_empty()
+  seam.is_settled()
 }

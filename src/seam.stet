@@ -123,8 +123,15 @@ pub fn Seam.mark_dispute(edit self, difference_id: Str, note: Note) {
   @disputes.sort_by(dispute => dispute.excerpt.span.from)
 }
 
+pub fn still_differ() -> error.Error {
+  error.conflict("both sheets are published, and still differ", code: "unsettled_edge")
+}
+
 pub fn Seam.withdraw_dispute(edit self, id: Str) {
   _ = @disputes.remove(error.found(@disputes.find_where(dispute => dispute.excerpt.id() == id)))
+  if @first.sheet.is_published and @second.sheet.is_published and not @is_settled() {
+    fail still_differ()
+  }
 }
 
 pub fn spans_of(disputes: [Dispute]) -> List<Span> { disputes.map(dispute => dispute.excerpt.span) }
