@@ -15,9 +15,10 @@
 // - Crossed: West has faults along y = 40, from 90,41 to 90,70, and along y = 80. East has them
 //   along y = 46 and 84. The first difference was adjusted, so two of West's faults cross.
 import json
-import server/scenarios
+import server/scenarios { kill, start }
 import ./main
-import ./scenes { Class, dispute_body, edge_path, id_in, log_in, refusal }
+import ./scenes { Class, dispute_body, draw, edge_path, id_in, log_in, refusal }
+import ./sketches { beds }
 
 with scenarios
 
@@ -110,5 +111,43 @@ test "a sheet's several differences are disputed one at a time, and none can be 
     body = dispute_body(class.ida.get(edge).text_at("differences.0.id"), "Go and look.")
     expect class.ida.post("{edge}/disputes", body).status() == 200
     expect class.bo.get("{class.camp}/map").int_at("disputes.size") == 3
+  })
+}
+
+test "an early dispute is still on its released map, with its note" {
+  with_early_data(() => {
+    class = early_class("Disputed")
+    map = class.bo.get("{class.camp}/map")
+    expect map.int_at("disputes.size") == 1 and map.text_at("disputes.0.note") == "Try acid."
+    expect map.json_at("disputes.0.from") == "[100,0]"
+    expect map.json_at("disputes.0.to") == "[100,100]"
+    expect class.ida.get(class.edge()).json_at("is_settled") == "true"
+  })
+}
+
+test "an early dispute lapses if its fault leaves the edge between the same two points" {
+  with_early_data(() => {
+    class = early_class("Disputed")
+    expect class.ida.post("{class.west}/unpublish", "").status() == 204
+    restarts = each(false, true)
+    for (fault, count) in [("100,20 100,60", 1), ("100,20 50,40 100,60", 0), ("100,60 100,20", 1)] {
+      expect draw(class.ann, class.west, "{beds(0, "limestone")}; fault: {fault}").status() == 200
+      if restarts {
+        kill()
+        start([])
+      }
+
+      expect class.ida.get(class.edge()).int_at("disputes.size") == count
+    }
+  })
+}
+
+test "an early dispute that an adjustment ended comes back when that's taken back" {
+  with_early_data(() => {
+    class = early_class("Adjusted")
+    expect class.ida.get(class.edge()).json_at("disputes") == "[]"
+    edge = class.ida.delete("{class.edge()}/adjustments")
+    expect edge.text_at("disputes.0.note") == "Where does it end?"
+    expect edge.json_at("is_settled") == "true"
   })
 }
