@@ -1,7 +1,9 @@
 // These tests break each rule in `State.rules` on purpose. The routes never do, so nothing else
 // would notice if a rule were weakened or removed.
 import ./draft { Submission, forged }
+import ./edge { Edge }
 import ./geometry/plane { Point }
+import ./seam { Excerpt }
 import ./sketches { beds, sheet_for, sketch, poleta, square_at }
 
 // Returns the rule that refuses this edit, or "" if none does.
@@ -195,4 +197,59 @@ test "a legend can't part published neighbors that have no dispute" {
   expect broken_rule(start, "ida", state => state.force_legend(poleta(qal: ["gravel"]))) == ""
   expect broken_rule(start, "ida", state => state.force_legend(parted)) == map_rule
   expect broken_rule(start, "ida", state => state.legends.remove("camp")) == map_rule
+}
+
+// A sheet whose faults each come to the edge, and then may run along it.
+type Height = Int where 40 <= it <= 46
+data Faulted { is_marble: Bool, faults: List<(Height, Height?)> }
+
+fn State.draw_faulted(edit self, sheet_id: Str, sheet: Faulted) {
+  west = if sheet_id == "west" { 0 } else { 100 }
+  faults = sheet.faults.first_items(3)
+    .map(((from, to)) => "; fault: {west + 50},50 100,{from} 100,{to else from}")
+  @draw(sheet_id, beds(west, if sheet.is_marble { "marble" } else { "lime" }) + faults.join(""))
+}
+
+// Leaves out all that the first version didn't save.
+fn as_first_saved(dispute: Dispute) -> Dispute {
+  Excerpt { span, first, second } = dispute.excerpt
+  [one, other] =
+    [first, second].map(it => Edge { runs: it.runs, faults: it.faults }) else panic("not two edges")
+  Dispute { excerpt: Excerpt { span, first: one, second: other }, note: dispute.note }
+}
+
+// Does to the stored rows what the server does as it starts.
+fn State.restart(edit self) {}
+
+fn State.shown_disputes(self) -> List<(Span, Text)> {
+  @seam_for("ida", "west", "east").disputes.map(it => (it.excerpt.span, Text(it.note)))
+}
+
+test "a dispute stands and lapses alike, whichever version saved it" (
+  west: Faulted,
+  east: Faulted,
+  redrawn: List<(Bool, Faulted?)>,
+) {
+  var today = with_camp()
+  today.draw_faulted("west", west)
+  today.draw_faulted("east", east)
+  var seam = today.seam_for("ida", "west", "east")
+  for at, difference in seam.differences() {
+    seam.mark_dispute(seam.excerpt(difference.span).id(), "Note {at}")
+  }
+
+  today.save_disputes(seam)
+  var early = copy today
+  early.disputes.put(("west", "east"), seam.disputes.map(it => as_first_saved(it)))
+  early.restart()
+  expect early.shown_disputes() == today.shown_disputes()
+
+  // With no new drawing, the pair goes back to their first.
+  for (is_west, drawing) in redrawn.first_items(6) {
+    (id, first) = if is_west { ("west", west) } else { ("east", east) }
+    today.draw_faulted(id, drawing else first)
+    early.draw_faulted(id, drawing else first)
+    early.restart()
+    expect early.shown_disputes() == today.shown_disputes()
+  }
 }
