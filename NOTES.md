@@ -1,6 +1,7 @@
 # Notes
 
 ## Open questions
+- **Which faults lay along an earlier version's dispute?** The first versions didn't record them, and their disputes read just like later ones that had none. Taken as those that each sheet has there when this version first starts, if its faults have the same points there, adjusted or as drawn, and otherwise as none. So a dispute that had lapsed only because a pair added a fault along it, with no new point on its stretch, stands again. One that had a fault along it, whose points were redrawn before the upgrade, doesn't come back.
 - **Can a published sheet's adjustments be taken back?** Taken as no, by rule 4. If a published sheet has a move on the edge, the reply is 409 `published` and neither sheet changes, so the instructor unpublishes it first. A published sheet with no move there doesn't stop its neighbor's from going back.
 - **What if a line that goes back would run into one that another edge's adjustment has moved?** Taken as 409 `would_tangle`, since rules 8 and 9 leave no other place for either line, and the sheet would have an overlap (rules 4 and 6). The instructor takes back the other edge first, or else the pair saves again.
 - **Should a dispute that an adjustment ended come back when that's taken back?** Taken as yes, since it does if the pairs redraw those points. In both cases it's gone for good once a dispute has been marked or withdrawn on that edge in between.
@@ -38,6 +39,7 @@
 - A move belongs to the edge where its point was drawn. So a fault that was slid to an edge's end goes back with that edge, and then no longer meets the next.
 - The limit can't be lowered below a move that stands.
 - A dispute stands only while both sheets say what they said on its stretch when it was marked, in the pairs' own words. So it lapses if a pair changes to another word for the same unit. It can't be withdrawn while two published sheets need it.
+- A dispute that an earlier version saved stands in the same way, even over a fault's points that no longer make the sheets differ.
 - An adjustment ends a dispute on its stretch, even one that was marked before the legend.
 - If an early version published neighbors that differ with no dispute, their camp's map and picture get 409 `unsettled_edge`, which names both sheets, until each difference is disputed or one of the two is unpublished. Until then no dispute on that edge can be withdrawn, and no legend that leaves the difference can be set. Before release, students still get `not_released`.
 - Only published neighbors hold a sheet back. Sheets can be published and unpublished after the release, the release can be taken back, and an unpublished draft stays private throughout.

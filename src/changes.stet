@@ -131,13 +131,19 @@ fn State.sheets_meet(self, one: Sheet, other: Sheet, legend: Legend) -> Bool {
 pub fn State.save_disputes(edit self, seam: Seam) {
   claim if succeeds and (old self).has_settled_edges() { @has_settled_edges() }
 
-  camp = error.found(@camp_of(seam.first.sheet.id))
-  (first, second) = (camp.sheet(seam.first.sheet.id), camp.sheet(seam.second.sheet.id))
+  @put_disputes(key_of(seam), seam.disputes_to_save())
+}
+
+fn State.put_disputes(edit self, key: (Text, Text), take disputes: List<Dispute>) {
+  claim if succeeds and (old self).has_settled_edges() { @has_settled_edges() }
+
+  camp = error.found(@camp_of(key.0))
+  (first, second) = (camp.sheet(key.0), camp.sheet(key.1))
   legend = @legend_of(camp.id)
 
   // Sheets that an early version published may have several differences left to dispute.
   has_to_meet = first.is_published and second.is_published and @sheets_meet(first, second, legend)
-  @disputes.put(key_of(seam), seam.disputes_to_save())
+  @disputes.put(key, disputes)
   if has_to_meet and not @sheets_meet(first, second, legend) { fail still_differ() }
 }
 

@@ -7,6 +7,7 @@ import server/auth
 import server/config
 import server/http
 import server/members
+import server/rules
 import server/saved_state
 import ./routes/accounts
 import ./routes/camps
@@ -50,6 +51,10 @@ fn main() {
   // Check the settings first, since opening the data may upgrade it, and that can't be undone.
   http_config.validate(host)
   with saved_state.Store = database.open() {
+    for key in database.state().edges_to_upgrade() {
+      database.change(rules.no_caller(), (state, _) => state.upgrade_disputes(key))
+    }
+
     cores.each(config.core_count(port), _ => {
       http.serve(
         host,

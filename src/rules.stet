@@ -33,9 +33,23 @@ fn instructor_adjusts(before: State, after: State, user: Str) -> Bool {
 }
 
 fn instructor_disputes(before: State, after: State, user: Str) -> Bool {
-  after.disputes.all_changes(before.disputes, ((sheet_id, _), _, _) => {
-    before.camp_of(sheet_id)?.instructor == user
+  after.disputes.all_changes(before.disputes, ((sheet_id, _), was, now) => {
+    before.camp_of(sheet_id)?.instructor == user or is_upgrade(was, now)
   })
+}
+
+// Whether these are the same early disputes, but for the faults that lie along them.
+fn is_upgrade(was: List<Dispute>?, now: List<Dispute>?) -> Bool {
+  was is some(early)
+    and now is some(later)
+    and are_early(early)
+    and early.map(dispute => as_early(dispute)) == later.map(dispute => as_early(dispute))
+}
+
+fn as_early(take dispute: Dispute) -> Dispute {
+  dispute.excerpt.first.faults_along = []
+  dispute.excerpt.second.faults_along = []
+  Dispute { ..dispute, knows_faults_along: false }
 }
 
 fn instructor_sets_legend(before: State, after: State, user: Str) -> Bool {

@@ -80,18 +80,22 @@ pub type Note = Text
   where not it.is_blank() and it.char_count() <= 500, "must be 1 to 500 characters"
 
 // The excerpt is what the sheets said when the instructor marked the dispute. It has the pairs' own
-// words, so that no change of legend ends it.
-pub data Dispute { excerpt: Excerpt, note: Note }
+// words, so that no change of legend ends it. `knows_faults_along` is false only in one that an
+// earlier version saved, until upgrade.stet has seen to it.
+pub data Dispute { excerpt: Excerpt, note: Note, knows_faults_along: Bool = false }
 
 // A dispute stands only while both sheets still say what it was marked for.
 fn standing(saved: [Dispute], first: Edge, second: Edge) -> List<Dispute> {
   saved.filter(dispute => dispute.excerpt == excerpt_of(first, second, dispute.excerpt.span))
 }
 
-// Whether edges that are in the legend's symbols agree on all of the dispute's stretch.
+// Whether it's the legend that makes these edges, which are in its symbols, agree on all of the
+// dispute's stretch. An early dispute may be over a fault's points, which no longer make sheets
+// differ, and that's still shown.
 fn is_hidden(dispute: Dispute, first: Edge, second: Edge) -> Bool {
   span = dispute.excerpt.span
   agree_outside(first.within(span), second.within(span), span, [])
+    and not agree_outside(dispute.excerpt.first, dispute.excerpt.second, span, [])
 }
 
 fn shown(disputes: [Dispute], first: Edge, second: Edge) -> List<Dispute> {
@@ -119,7 +123,8 @@ pub fn Seam.mark_dispute(edit self, difference_id: Str, note: Note) {
     fail error.conflict("an edge has at most {max_disputes} disputes", code: "too_many_disputes")
   }
 
-  @disputes.push(Dispute { excerpt: excerpt_of(@first.written, @second.written, span), note })
+  excerpt = excerpt_of(@first.written, @second.written, span)
+  @disputes.push(Dispute { excerpt, note, knows_faults_along: true })
   @disputes.sort_by(dispute => dispute.excerpt.span.from)
 }
 

@@ -1,6 +1,6 @@
 // The stored data. The tables are private, so other modules can only read them through access.stet,
 // and whatever they save has to pass rules.stet.
-part access, changes, privacy, rules, stored_seams
+part access, changes, privacy, rules, stored_seams, upgrade
 
 import error
 import server/saved_state { Tx }
@@ -8,13 +8,14 @@ import server/store
 import ./camp { Camp, Limit, Sheet }
 import ./class_map { ClassMap }
 import ./draft { Draft, Work, incomplete_sheet }
-import ./edge { edge_of }
+import ./edge { Edge, edge_of }
 import ./geometry/border { Border, Span, shared_border }
 import ./geometry/plane { Segment }
 import ./legend { Legend, Units }
 import ./moves { Moves, as_segments, drawing_follows }
 import ./seam {
-  Dispute, Seam, agree_or_dispute, are_known_to_meet, drawings_meet, spans_of, still_differ,
+  Dispute, Excerpt, Seam, agree_or_dispute, are_known_to_meet, drawings_meet, spans_of,
+  still_differ,
 }
 
 pub type State {

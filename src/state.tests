@@ -1,9 +1,7 @@
 // These tests break each rule in `State.rules` on purpose. The routes never do, so nothing else
 // would notice if a rule were weakened or removed.
 import ./draft { Submission, forged }
-import ./edge { Edge }
 import ./geometry/plane { Point }
-import ./seam { Excerpt }
 import ./sketches { beds, sheet_for, sketch, poleta, square_at }
 
 // Returns the rule that refuses this edit, or "" if none does.
@@ -219,7 +217,9 @@ fn as_first_saved(dispute: Dispute) -> Dispute {
 }
 
 // Does to the stored rows what the server does as it starts.
-fn State.restart(edit self) {}
+fn State.restart(edit self) {
+  for key in @edges_to_upgrade() { @upgrade_disputes(key) }
+}
 
 fn State.shown_disputes(self) -> List<(Span, Text)> {
   @seam_for("ida", "west", "east").disputes.map(it => (it.excerpt.span, Text(it.note)))
@@ -252,4 +252,31 @@ test "a dispute stands and lapses alike, whichever version saved it" (
     early.restart()
     expect early.shown_disputes() == today.shown_disputes()
   }
+}
+
+test "an early dispute is shown even if it's only over the points of a fault along the edge" {
+  var state = with_camp()
+  state.draw("west", "{beds(0, "a")}; fault: 100,20 100,40 100,60")
+  state.draw("east", "{beds(100, "a")}; fault: 100,20 100,44 100,60")
+  span = Span { from: 40, to: 44 }
+  excerpt = state.seam_for("ida", "west", "east").excerpt(span)
+  state.disputes.put(("west", "east"), [
+    as_first_saved(Dispute { excerpt, note: "Where's the bend?" }),
+  ])
+  state.restart()
+  expect state.shown_disputes() == [(span, "Where's the bend?")]
+}
+
+test "without the instructor, early disputes can gain their faults once, and nothing else" {
+  (key, rule): ((Text, Text), Str) = (("west", "east"), "only the instructor marks disputes")
+  var today = with_beds("a", "a")
+  today.draw("west", "{beds(0, "a")}; fault: 100,20 100,60")
+  today.dispute()
+  early_dispute = as_first_saved(today.seam_for("ida", "west", "east").disputes[0])
+  var early = copy today
+  early.disputes.put(key, [early_dispute])
+  expect broken_rule(early, "", state => state.restart()) == ""
+  expect broken_rule(today, "", state => state.disputes.put(key, [early_dispute])) == rule
+  changed: List<Dispute> = each([], [Dispute { ..early_dispute, note: "Ours is right." }])
+  expect broken_rule(early, "", state => state.disputes.put(key, changed)) == rule
 }
