@@ -151,3 +151,13 @@ test "an early dispute that an adjustment ended comes back when that's taken bac
     expect edge.json_at("is_settled") == "true"
   })
 }
+
+test "a move that made two faults cross stays, and holds up no other" {
+  with_early_data(() => {
+    class = early_class("Crossed")
+    expect class.adjust(0).json_at("first.faults") == "[43,82]"
+    expect class.publish(class.west).status() == 204
+    expect class.ida.post("{class.west}/unpublish", "").status() == 204
+    expect class.ida.delete("{class.edge()}/adjustments").json_at("first.faults") == "[40,80]"
+  })
+}

@@ -505,3 +505,50 @@ test "taking back that races with publishing moves both sheets or neither" {
     }
   })
 }
+
+// Draws both sheets as limestone, with these faults.
+fn Class.draw_faults(self, west: [Str], east: [Str]) {
+  expect draw(@ann, @west, beds(0, "limestone") + sketch_of(west)).status() == 200
+  expect draw(@bo, @east, beds(100, "limestone") + sketch_of(east)).status() == 200
+}
+
+fn sketch_of(faults: [Str]) -> Text { faults.map(fault => "; fault: {fault}").join("") }
+
+test "a fault isn't slid across another that was drawn apart from it, but its match can move" {
+  with_server(() => {
+    class = new_class()
+    class.draw_faults(["0,40 100,40", "90,41 90,70"], ["100,46 200,46"])
+    expect refusal(class.adjust(0)) == "409 would_tangle"
+    expect class.moves(class.west) == "[]" and class.moves(class.east) == "[]"
+    expect class.adjust_only("second").json_at("second.faults") == "[40]"
+  })
+}
+
+test "faults that were drawn crossing are adjusted" {
+  with_server(() => {
+    class = new_class()
+    class.draw_faults(["0,40 100,40", "90,20 90,70"], ["100,46 200,46"])
+    edge = class.adjust(0)
+    expect edge.json_at("first.faults") == "[43]" and edge.json_at("second.faults") == "[43]"
+  })
+}
+
+test "a fault doesn't go back across another while its other end stays moved" {
+  with_server(() => {
+    class = new_class()
+    class.draw_faults(["100,80 80,100", "93,90 97,90"], ["100,70 200,70"])
+    ground = "limestone: 0,100 100,100 100,200 0,200; fault: 88,100 88,150"
+    other_edge = edge_path(class.west, class.add_drawn("North", square_at(0, 100), ground))
+    expect class.adjust_only("first").status() == 200
+    id = class.ida.get(other_edge).text_at("differences.0.id")
+    body = json.object().put("difference", id).put("move_only", "first").finish()
+    expect class.ida.post("{other_edge}/adjustments", body).status() == 200
+
+    expect refusal(class.take_back()) == "409 would_tangle"
+    expect class.moves(class.west)
+      == `[{"from":[100,80],"to":[100,70]},{"from":[80,100],"to":[88,100]}]`
+    expect class.ida.delete("{other_edge}/adjustments").status() == 200
+    expect class.take_back().status() == 200
+    expect class.moves(class.west) == "[]"
+  })
+}
