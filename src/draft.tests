@@ -1,5 +1,6 @@
-import ./geometry/border { Span }
-import ./geometry/shapes { points }
+import ./drawing { Outline }
+import ./geometry/border { Direction, Span }
+import ./geometry/shapes { Small, points }
 import ./sketches { beds, sketch, square_at }
 
 fn draft_of(text: Str) -> Draft { Draft(1, Submission(sketch(text), square_at(0, 0))) }
@@ -91,4 +92,93 @@ test "a line can't go back over something while its other end stays moved" {
   both = draft.slid(60, 68).moved(Map.of_pairs([(north.point(60), north.point(54))]), bounds, 10)
   expect both.back_between(0, 100) fails error.Error { status: 409, .. }
   expect both.taken_back(north, bounds, 10).back_between(0, 100) == draft
+}
+
+// On a 6 m sheet, two sides that meet share a place that's a whole number of steps along the first,
+// when it's cut into 72 parts or fewer. This tries them all.
+fn sides_touch(a: Point, b: Point, c: Point, d: Point) -> Bool {
+  for parts in 1..=72 {
+    for step in 0..=parts {
+      (x, y) = (a.x * (parts - step) + b.x * step, a.y * (parts - step) + b.y * step)
+      (east, north) = (x - c.x * parts, y - c.y * parts)
+      if east * (d.y - c.y) == north * (d.x - c.x)
+          and east * (x - d.x * parts) <= 0
+          and north * (y - d.y * parts) <= 0 {
+        return true
+      }
+    }
+  }
+
+  false
+}
+
+// The positions of each two faults that cross or touch.
+fn touching(drawing: Drawing) -> List<(Int, Int)> {
+  var pairs = List<(Int, Int)>()
+  for j, other in drawing.faults {
+    for i, one in drawing.faults[..j] {
+      for m in 1..one.size {
+        for n in 1..other.size {
+          if sides_touch(one[m - 1], one[m], other[n - 1], other[n]) { pairs.push_unique((i, j)) }
+        }
+      }
+    }
+  }
+
+  pairs
+}
+
+// A fault that begins on the east or the north side of a 6 m sheet.
+type Inner = Int where 1 <= it <= 5
+data RimFault { is_north: Bool, at: Inner, then: (Small, Small), last: (Small, Small)? }
+type Step = slide(is_north: Bool, nth: u8, to: Small) | take_back(is_north: Bool)
+
+fn small_side(is_north: Bool) -> Border {
+  direction: Direction = if is_north { :east_west } else { :north_south }
+  Border { direction, at: 6, span: Span { from: 0, to: 6 } }
+}
+
+fn RimFault.trace(self) -> List<Point> {
+  rest = [some(@then), @last].filter_map(it => it.map(((x, y)) => Point { x, y }))
+  [small_side(@is_north).point(@at)] + rest
+}
+
+test "faults are moved and put back, unless two that were drawn apart would meet" (
+  faults: [RimFault; 3],
+  steps: [Step; 6],
+) {
+  bounds = Rectangle { west: 0, south: 0, east: 6, north: 6 }
+  var drawn = Drawing { outlines: [Outline { unit: "a", boundary: bounds.corners() }] }
+  for fault in faults {
+    if not is_one_point(fault.trace()) { drawn.faults.push(fault.trace()) }
+  }
+
+  var draft = Draft(1, Submission(drawn, bounds))
+  drawn_meeting = touching(drawn)
+  for step in steps {
+    var moves = copy draft.moves
+    next: Draft? = match step {
+      :slide(is_north, nth, to) => {
+        side = small_side(is_north)
+        ends = draft.adjusted.points().filter(point => side.passes_through(point))
+        if ends.is_empty() { continue }
+        from = ends[Int(nth) % ends.size]
+        for point in drawn.points() {
+          if destination(draft.moves, point) == from { moves[point] = side.point(to) }
+        }
+
+        some(draft.moved(Map.of_pairs([(from, side.point(to))]), bounds, 10)) catch _ { none }
+      }
+      :take_back(is_north) => {
+        moves.retain((from, _) => not small_side(is_north).passes_through(from))
+        some(draft.taken_back(small_side(is_north), bounds, 10)) catch _ { none }
+      }
+    }
+
+    wanted = apply(drawn, moves)
+    is_sound = touching(wanted).all(pair => drawn_meeting.has(pair))
+      and not wanted.faults.any(fault => is_one_point(fault))
+    expect next?.adjusted == if is_sound { some(wanted) } else { none }
+    draft = next else continue
+  }
 }
