@@ -17,6 +17,7 @@
 8. Taking back one edge's adjustments leaves those on every other edge as they were, even on the same side of the sheet.
 9. A point that goes back is exactly where its pair drew it.
 10. A request that's refused changes nothing.
+11. No adjustment or taking back makes two faults meet that their pair drew apart.
 
 ## Other rules
 - Release is a second step after publishing, and the released map is for the camp's instructor and students.
@@ -34,7 +35,7 @@
 - The end of a fault that lies along an edge isn't slid past another of that sheet's fault points.
 - A fault can be slid to the edge's end to meet one that's there. It then meets the next edge too.
 - A line whose end is slid bends at the nearest point where another line meets it.
-- An offered adjustment is still refused if a moved contact would run into another.
+- An offered adjustment is still refused (`would_tangle`) if a moved contact would run into another, or if two of a sheet's faults that were drawn apart would come to cross or touch. A fault may be slid across a contact, or across itself. Faults that an earlier version's moves made meet stay as they are, and hold up no other move.
 - Saving a draft undoes that sheet's adjustments. The neighbor keeps its own, until the instructor takes back that edge's.
 - A move belongs to the edge where its point was drawn. So a fault that was slid to an edge's end goes back with that edge, and then no longer meets the next.
 - The limit can't be lowered below a move that stands.

@@ -133,7 +133,7 @@ fn Draft.with_moves(self, take moves: Moves, bounds: Rectangle, limit: Limit) ->
     fail error.conflict("a point would move more than {limit} m", code: "beyond_limit")
   }
 
-  if not stays_sound(@adjusted, draft.adjusted, bounds) {
+  if not stays_sound(@adjusted, draft.adjusted, bounds) or @brings_faults_together(draft.adjusted) {
     fail error.conflict("a moved line would run into another", code: "would_tangle")
   }
 
@@ -149,6 +149,24 @@ fn stays_sound(before: Drawing, after: Drawing, bounds: Rectangle) -> Bool {
   }
 
   coverage.is_complete(after, bounds) and not after.faults.any(fault => is_one_point(fault))
+}
+
+// Whether two faults that were drawn apart would come to meet. An earlier version's moves may have
+// made some meet already, and those don't hold up others.
+fn Draft.brings_faults_together(self, after: Drawing) -> Bool {
+  has_moved = List.filled_by(after.faults.size, at => after.faults[at] != @adjusted.faults[at])
+  for j in 0..after.faults.size {
+    for i in 0..j {
+      if (has_moved[i] or has_moved[j])
+          and after.faults_meet(i, j)
+          and not @drawn.faults_meet(i, j)
+          and not @adjusted.faults_meet(i, j) {
+        return true
+      }
+    }
+  }
+
+  false
 }
 
 pub data Work { sheet: Sheet, draft: Draft }

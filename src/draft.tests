@@ -77,7 +77,7 @@ test "a point that was slid onto another goes back without it" {
 }
 
 test "of two faults that were slid to where two borders meet, each goes back with its own" {
-  draft = draft_of("{beds(0, "a")}; fault: 0,0 100,46; fault: 0,90 100,53")
+  draft = draft_of("{beds(0, "a")}; fault: 0,0 100,46; fault: 0,0 100,53")
   both = draft.slid(46, 50).slid(53, 50)
   expect both.back_between(0, 50) == draft.slid(53, 50)
   expect both.back_between(50, 100) == draft.slid(46, 50)

@@ -26,6 +26,19 @@ pub fn Outline.is_one_area(self) -> Bool { inside(@sides()).size == 1 }
 
 pub fn is_one_point(fault: Trace) -> Bool { fault.all(point => point == fault[0]) }
 
+// Whether the faults at these two positions cross or touch.
+pub fn Drawing.faults_meet(self, one: Size, other: Size) -> Bool {
+  (ours, theirs) = (@faults[one], @faults[other])
+  for i in 1..ours.size {
+    side = Segment { from: ours[i - 1], to: ours[i] }
+    for j in 1..theirs.size {
+      if side.meets(Segment { from: theirs[j - 1], to: theirs[j] }) { return true }
+    }
+  }
+
+  false
+}
+
 pub fn Drawing.points(self) -> List<Point> {
   var points = List<Point>()
   for outline in @outlines {

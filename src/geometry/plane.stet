@@ -47,6 +47,24 @@ pub fn Segment.heading(self) -> Vector { @from.to(@to) }
 
 pub fn Segment.reversed(self) -> Segment { Segment { from: @to, to: @from } }
 
+// Whether the two cross or touch. Either may be a single point.
+pub fn Segment.meets(self, other: Segment) -> Bool {
+  ranges_meet(@from.x, @to.x, other.from.x, other.to.x)
+    and ranges_meet(@from.y, @to.y, other.from.y, other.to.y)
+    and @reaches_line_of(other)
+    and other.reaches_line_of(self)
+}
+
+// Whether what's from `a` to `b` shares a number with what's from `c` to `d`.
+fn ranges_meet(a: Int, b: Int, c: Int, d: Int) -> Bool {
+  min(a, b) <= max(c, d) and min(c, d) <= max(a, b)
+}
+
+fn Segment.reaches_line_of(self, other: Segment) -> Bool {
+  heading = other.heading()
+  heading.cross(other.from.to(@from)).sign() * heading.cross(other.from.to(@to)).sign() <= 0
+}
+
 // The shortest whole-meter vector that points along the segment.
 pub fn Segment.step(self) -> Vector {
   require @from != @to
