@@ -8,7 +8,7 @@ import /src/scenes {
   Class, adjustment_body, assign_sheet, dispute_body, draw, edge_path, legend_body, new_class,
   new_sheet, refusal, sign_up, with_server,
 }
-import /src/sketches { beds, square_at }
+import /src/sketches { beds, poleta, square_at }
 
 with scenarios
 
@@ -550,5 +550,56 @@ test "a fault doesn't go back across another while its other end stays moved" {
     expect class.ida.delete("{other_edge}/adjustments").status() == 200
     expect class.take_back().status() == 200
     expect class.moves(class.west) == "[]"
+  })
+}
+
+test "a joined fault isn't paired with its neighbor when a displaced contact covers it" {
+  with_server(() => {
+    class = new_class()
+    west = beds(0, "shale 40 limestone") + sketch_of(["0,42 100,42", "0,44 100,44"])
+    _ = draw(class.ann, class.west, west)
+    _ = draw(class.bo, class.east, beds(100, "shale 40 limestone") + sketch_of(["100,45 200,45"]))
+    body =
+      json.object().put("difference", class.difference_id(1)).put("move_only", "first").finish()
+    expect class.ida.post("{class.edge()}/adjustments", body).json_at("first.faults") == "[42,45]"
+
+    east = beds(100, "shale 50 limestone") + sketch_of(["100,45 200,45", "100,48 200,48"])
+    _ = draw(class.bo, class.east, east)
+    edge = class.ida.get(class.edge())
+    expect edge.int_at("differences.size") == 1
+    expect edge.text_at("differences.0.kind") == "unmatched_fault"
+    expect edge.json_at("differences.0.span") == `{"from":40,"to":50}`
+    expect refusal(class.adjust(0)) == "409 not_adjustable"
+    expect class.moves(class.west) == `[{"from":[100,44],"to":[100,45]}]`
+  })
+}
+
+test "a joined contact that the legend hides isn't carried off by a fault at the same point" {
+  with_server(() => {
+    class = new_class()
+    _ = draw(class.ann, class.west, beds(0, "limestone 40 lst") + sketch_of(["0,40 100,40"]))
+    _ = draw(class.bo, class.east, beds(100, "limestone 45 lst") + sketch_of(["100,45 200,45"]))
+    expect class.adjust_only("first").status() == 200
+    _ = draw(class.bo, class.east, beds(100, "limestone 45 lst") + sketch_of(["100,49 200,49"]))
+    expect class.set_legend(poleta()).status() == 200
+    expect class.adjust(0).json_at("first.faults") == "[45]"
+    expect class.set_legend([]).status() == 200
+    expect class.ida.get(class.edge()).json_at("differences") == "[]"
+  })
+}
+
+test "a joined fault isn't carried off by the end of one that lies along the edge" {
+  with_server(() => {
+    class = new_class()
+    class.draw_faults(["0,44 100,44", "100,44 100,60"], ["100,45 200,45", "100,45 100,60"])
+    expect class.adjust_only("first").status() == 200
+    _ = draw(
+      class.bo,
+      class.east,
+      beds(100, "limestone") + sketch_of(["100,45 200,45", "100,41 100,60"]),
+    )
+    expect refusal(class.adjust_only("first")) == "409 not_adjustable"
+    edge = class.adjust(0)
+    expect edge.json_at("first.faults") == "[45,60]" and edge.json_at("second.faults") == "[45,60]"
   })
 }
