@@ -3,9 +3,10 @@ import ./draft { Draft, Submission, Work }
 import ./drawing { Drawing }
 import ./edge { Edge, edge_of }
 import ./geometry/plane { Point, Rectangle }
+import ./legend { Legend }
 import ./sketches {
-  AnyEdge, AnyFan, Quarter, adjoining_quarters, beds, edge_from, level_beds, quarter_bounds, rim_of,
-  sheet_for, sketch, square_at,
+  AnyEdge, AnyFan, AnyLegend, Quarter, adjoining_quarters, beds, edge_from, level_beds,
+  quarter_bounds, rim_of, sheet_for, sketch, square_at,
 }
 
 fn work_with(west: Int, edge: Edge) -> Work {
@@ -146,6 +147,71 @@ test "an adjustment leaves every other difference as it was" (
       first = Work { ..west, draft: west.draft.moved(adjustment.first, west.sheet.bounds, limit) }
       second = Work { ..east, draft: east.draft.moved(adjustment.second, east.sheet.bounds, limit) }
       expect Seam(first, second, limit).differences() == differences.filter(it => it != difference)
+    }
+  }
+}
+
+// What each sheet has at one of a row of places, which are 2 m apart. If `is_slid`, the west pair
+// drew theirs a meter further on, and an adjustment brought it here.
+data Lines { has_contact: Bool, has_fault: Bool }
+data Place { west: Lines, east: Lines, is_slid: Bool }
+type PlaceNumber = Int where 0 <= it <= 4
+
+fn Place.is_joined(self) -> Bool {
+  @is_slid and ((@west.has_contact and @east.has_contact) or (@west.has_fault and @east.has_fault))
+}
+
+fn point_of(place: Int) -> Point { Point { x: 100, y: 40 + 2 * place } }
+
+// If there's a place for `along`, a fault lies on the edge from there to y = 60.
+fn work_among(places: [Place], is_west: Bool, along: PlaceNumber?) -> Work {
+  west = if is_west { 0 } else { 100 }
+  var units = "u0", contacts = 0, faults = "", steps: Moves = Map()
+  for number, place in places {
+    lines = if is_west { place.west } else { place.east }
+    at = point_of(number).y + if is_west and place.is_slid { 1 } else { 0 }
+    steps[Point { x: 100, y: at }] = point_of(number)
+    if lines.has_fault { faults.add("; fault: {west + 50},50 100,{at}") }
+    if along == number { faults.add("; fault: {west + 50},50 100,{at} 100,60") }
+    if lines.has_contact {
+      contacts += 1
+      units.add(" {at} u{contacts % 2}")
+    }
+  }
+
+  sheet = sheet_for("ann", "sheet", square_at(west, 0))
+  draft = Draft(1, Submission(sketch(beds(west, units) + faults), sheet.bounds))
+  Work { sheet, draft: draft.moved(steps, sheet.bounds, 10) }
+}
+
+test "a joined contact or fault is matched with itself, whatever is drawn around it" (
+  places: [Place; 5],
+) {
+  seam = Seam(work_among(places, true, none), work_among(places, false, none), 10)
+  for difference in seam.differences().filter(it => not it.matches.is_empty()) {
+    for number, place in places {
+      at = point_of(number).y
+      if place.is_joined() and difference.span.has(at) {
+        expect difference.matches.has(Match { first: at, second: at })
+      }
+    }
+  }
+}
+
+test "no adjustment parts a join, under any legend" (
+  places: [Place; 5],
+  alongs: [PlaceNumber?; 2],
+  legend: AnyLegend,
+) {
+  (west, east) = (work_among(places, true, alongs[0]), work_among(places, false, alongs[1]))
+  seam = Seam(west, east, 10, Legend(legend.units()))
+  joins = List.filled_by(5, number => number).filter(number => places[number].is_joined())
+  for difference in seam.differences() {
+    for only in [none, some(Mover.first), some(Mover.second)] {
+      Adjustment { first, second } = propose(seam, difference, only) else continue
+      for point in joins.map(number => point_of(number)) {
+        expect destination(first, point) == destination(second, point)
+      }
     }
   }
 }
