@@ -17,7 +17,7 @@
 8. Taking back one edge's adjustments leaves those on every other edge as they were, even on the same side of the sheet.
 9. A point that goes back is exactly where its pair drew it.
 10. A request that's refused changes nothing.
-11. No adjustment or taking back makes two faults meet that their pair drew apart.
+11. No adjustment or taking back makes two faults meet that their pair drew apart, and no adjustment parts what an earlier one joined.
 
 ## Other rules
 - Release is a second step after publishing, and the released map is for the camp's instructor and students.
@@ -31,7 +31,8 @@
 - A fault meets an edge wherever it touches it, even at the edge's very end. One that lies along an edge has to do so on both sheets, whatever points each pair drew it with.
 - A displaced contact or fault that touches or lies in a different identification is part of that one difference.
 - An adjustment only slides points along the shared edge, and never moves one that's at the edge's end. A fault and a contact at the same point move together.
-- A contact or a fault that an adjustment has joined stays matched with itself, and isn't paired with its neighbors instead.
+- A contact or a fault is joined while both sheets have one at a point that an adjustment has moved either to. It stays matched with itself, whatever is displaced around it. If that leaves others in its difference with no partner, the difference is an `unmatched_fault`, or for contacts a `different_identification`.
+- A join isn't moved along with another line at its point, even if the legend hides it. The other sheet moves instead, if it can.
 - The end of a fault that lies along an edge isn't slid past another of that sheet's fault points.
 - A fault can be slid to the edge's end to meet one that's there. It then meets the next edge too.
 - A line whose end is slid bends at the nearest point where another line meets it.

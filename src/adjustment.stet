@@ -35,6 +35,9 @@ fn attempt(seam: Seam, difference: Difference, only: Mover?) -> Adjustment? {
   }
 
   is_sound = difference.matches.all(it => adjustment.joins(border, it))
+    and difference.matches.all(
+      it => [it.first, it.second].all(at => adjustment.keeps_join(seam, at))
+    )
     and keeps_order(adjustment.first, border, seam.first.edge.faults, difference.span)
     and keeps_order(adjustment.second, border, seam.second.edge.faults, difference.span)
   if is_sound { adjustment } else { none }
@@ -47,6 +50,12 @@ fn keeps_order(moves: Moves, border: Border, faults: [Coordinate], span: Span) -
 
 fn Adjustment.joins(self, border: Border, ends: Match) -> Bool {
   destination(@first, border.point(ends.first)) == destination(@second, border.point(ends.second))
+}
+
+// All the lines at a point move together, even those that a difference doesn't count: a contact
+// that the legend hides, or a fault that ends partway along another.
+fn Adjustment.keeps_join(self, seam: Seam, at: Coordinate) -> Bool {
+  not seam.has_join_at(at) or @joins(seam.border, Match { first: at, second: at })
 }
 
 // The positions that a point may be moved to.

@@ -38,9 +38,7 @@ pub fn compare(
     plans[i] = Plan { ..plans[i + 1], last: i, unexplained: plans[i + 1].unexplained + 1 }
     last = i + (balanced_at(surpluses[i..]) else continue)
     group = matcher.classify(Span { from: spans[i].from, to: spans[last].to })
-    if group.kind is :slightly_displaced
-        and matcher.keeps_joins(group.span)
-        and group.offset() is some(offset) {
+    if group.kind is :slightly_displaced and group.offset() is some(offset) {
       grouped = Plan { ..plans[last + 1], last, offsets: plans[last + 1].offsets + offset }
       if grouped.cost() <= plans[i].cost() { plans[i] = grouped }
     }
@@ -172,18 +170,6 @@ fn in_both(firsts: [Coordinate], seconds: [Coordinate]) -> Set<Coordinate> {
   Set.of(firsts).intersection(Set.of(seconds))
 }
 
-// Whether matching the span's marks in order matches each joined one with itself. The sheets have
-// to have equally many there.
-fn Matcher.keeps_joins(self, span: Span) -> Bool {
-  (one, other) = (@first.within(span), @second.within(span))
-  keeps(in_order(one.contacts, other.contacts), @joined_contacts)
-    and keeps(in_order(one.faults, other.faults), @joined_faults)
-}
-
-fn keeps(matches: [Match], joined: Set<Coordinate>) -> Bool {
-  matches.all(it => it.first == it.second or not joined.has(it.first))
-}
-
 fn Matcher.surplus(self, span: Span) -> Surplus {
   (one, other) = (@first.within(span), @second.within(span))
   Surplus {
@@ -196,11 +182,23 @@ fn Matcher.classify(self, span: Span) -> Difference {
   (one, other) = (@first.within(span), @second.within(span))
   if one.units != other.units { return Difference { span, kind: :different_identification } }
   if one.is_along != other.is_along { return Difference { span, kind: :unmatched_fault } }
-  matches = in_order(one.contacts, other.contacts) + in_order(one.faults, other.faults)
+
+  // If one sheet has more marks before a join, the other has more after it, and those don't match.
+  (contacts, faults) = (in_order(one.contacts, other.contacts), in_order(one.faults, other.faults))
+  if parts_a_join(contacts, @joined_contacts) {
+    return Difference { span, kind: :different_identification }
+  }
+
+  if parts_a_join(faults, @joined_faults) { return Difference { span, kind: :unmatched_fault } }
+  matches = contacts + faults
   is_slight = matches.all(it => (it.first - it.second).abs() <= @limit)
   Difference { span, kind: if is_slight { :slightly_displaced } else { :far_displaced }, matches }
 }
 
 fn in_order(firsts: [Coordinate], seconds: [Coordinate]) -> List<Match> {
   List.filled_by(firsts.size, i => Match { first: firsts[i], second: seconds[i] })
+}
+
+fn parts_a_join(matches: [Match], joined: Set<Coordinate>) -> Bool {
+  matches.any(it => it.first != it.second and joined.has(it.first))
 }

@@ -20,6 +20,8 @@ spec fn runs_say(runs: [Run], unit: Str, meter: Int) -> Bool {
 
 pub spec fn Edge.says(self, unit: Str, meter: Int) -> Bool { runs_say(@runs, unit, meter) }
 
+pub fn Edge.has_contact_at(self, at: Coordinate) -> Bool { @runs[1..].any(run => run.from == at) }
+
 // Whether the runs go from one end of the span to the other, each beginning where the last ended.
 pub fn Edge.fills(self, span: Span) -> Bool {
   claim if result {

@@ -57,6 +57,15 @@ pub fn Seam.differences(self) -> List<Difference> {
   compare(@first.edge, @second.edge, @limit, moved_to)
 }
 
+// Whether an adjustment has put a contact or a fault here on both sheets, in the pairs' own words.
+pub fn Seam.has_join_at(self, at: Coordinate) -> Bool {
+  (one, other) = (@first.written, @second.written)
+  point = @border.point(at)
+  (@first.moves.any(move => move.to == point) or @second.moves.any(move => move.to == point))
+    and ((one.has_contact_at(at) and other.has_contact_at(at))
+      or (one.faults.has(at) and other.faults.has(at)))
+}
+
 // What each sheet says over one span of the border.
 pub data Excerpt { span: Span, first: Edge, second: Edge }
 Excerpt is Json
