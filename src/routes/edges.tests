@@ -475,15 +475,49 @@ test "a dispute that an adjustment ended comes back with its points, as if they 
   })
 }
 
-test "a dispute that an adjustment ended stays gone if another has been marked since" {
+// The instructor disputes the contact, adjusts it, and then disputes the fault.
+fn class_with_lapsed_dispute() -> Class {
+  class = new_class()
+  class.draw_contact_and_fault()
+  expect class.dispute(0, "contact").status() == 200
+  expect class.adjust(0).json_at("disputes") == "[]"
+  expect notes_in(class.dispute(0, "fault")) == ["fault"]
+  class
+}
+
+fn Class.draw_contact_and_fault(self) {
+  expect draw(@ann, @west, "{beds(0, "shale 40 limestone")}; fault: 0,80 100,80").status() == 200
+  expect draw(@bo, @east, beds(100, "shale 46 limestone")).status() == 200
+}
+
+fn notes_in(edge: Reply) -> List<Text> {
+  List.filled_by(edge.int_at("disputes.size"), at => edge.text_at("disputes.{at}.note"))
+}
+
+fn Class.withdraw_first(self) -> Reply {
+  @ida.delete("{@edge()}/disputes/{@ida.get(@edge()).text_at("disputes.0.id")}")
+}
+
+test "a dispute that an adjustment ended comes back though another has been marked since" {
   with_server(() => {
-    (class, east_drawing) = (class_with_contact(), "{east_beds}; fault: 100,80 180,90")
-    _ = draw(class.bo, class.east, east_drawing)
-    _ = class.dispute(0)
-    _ = class.adjust(0)
-    of_fault = class.dispute(0).json_at("disputes")
-    edge = class.put_back(is_redrawn: each(false, true), east_drawing)
-    expect edge.int_at("disputes.size") == 1 and edge.json_at("disputes") == of_fault
+    class = class_with_lapsed_dispute()
+    if each(false, true) { class.draw_contact_and_fault() } else { _ = class.take_back() }
+    edge = class.ida.get(class.edge())
+    expect notes_in(edge) == ["contact", "fault"] and edge.json_at("is_settled") == "true"
+    kill()
+    start([])
+    expect class.ida.get(class.edge()).body == edge.body
+  })
+}
+
+test "a lapsed dispute outlasts withdrawing another, but a withdrawn one never comes back" {
+  with_server(() => {
+    class = class_with_lapsed_dispute()
+    expect class.withdraw_first().json_at("disputes") == "[]"
+    expect notes_in(class.take_back()) == ["contact"]
+    expect class.withdraw_first().json_at("disputes") == "[]"
+    expect class.adjust(0).status() == 200
+    expect class.take_back().json_at("disputes") == "[]"
   })
 }
 
