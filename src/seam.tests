@@ -1,7 +1,7 @@
 import ./draft { Draft, Submission }
 import ./drawing { Outline }
 import ./geometry/plane { Point, Rectangle }
-import ./sketches { AnyEdge, AnyLegend, level_beds, sheet_for, sketch, square_at }
+import ./sketches { AnyEdge, AnyLegend, edge_from, level_beds, sheet_for, sketch, square_at }
 
 // A seam 300 m long, where only the west sheet has faults.
 fn seam_with_faults(count: Int) -> Seam {
@@ -87,6 +87,65 @@ test "under any legends, the disputes shown are those that the sheets differ in"
       marked.retain(it => not (visible.has(it) and span.has(it.from) and span.has(it.to)))
       marked.push(span)
     }
+  }
+}
+
+// What a pair may draw: a contact at one of a few places, and perhaps a fault at another.
+type Choice = Int where 0 <= it <= 2
+data Version { contact: Choice, fault: Choice? }
+type Event = redraw(is_west: Bool, is_second: Bool) | mark(u8) | withdraw(u8)
+
+fn Version.edge(self) -> Edge {
+  faults: List<Coordinate> = if @fault is some(at) { [44 + 8 * at] } else { [] }
+  edge_from("a {40 + 4 * @contact} b", faults)
+}
+
+// A dispute as the instructor remembers it, with both sheets' whole edges when it was marked.
+data Marked { span: Span, edges: List<Edge>, note: Text }
+
+fn Marked.stands(self, edges: [Edge]) -> Bool {
+  [0, 1].all(at => edges[at].within(@span) == @edges[at].within(@span))
+}
+
+// Each pair goes back and forth between two drawings.
+test "a dispute is shown whenever the sheets say what they said, until it's withdrawn or replaced" (
+  versions: [[Version; 2]; 2],
+  events: [Event; 16],
+) {
+  var edges = versions.map(pair => pair[0].edge()), saved = List<Dispute>()
+  var marked = List<Marked>()
+  for number, event in events {
+    var seam = Seam(work_with_edge(0, edges[0]), work_with_edge(100, edges[1]), 5)
+    seam.restore_disputes(saved)
+    expect seam.disputes.map(it => Text(it.note))
+      == marked.filter(it => it.stands(edges)).sorted_by(it => it.span.from).map(it => it.note)
+
+    differences = seam.differences()
+    match event {
+      :redraw(is_west, is_second) => {
+        sheet = if is_west { 0 } else { 1 }
+        edges[sheet] = versions[sheet][if is_second { 1 } else { 0 }].edge()
+        continue
+      }
+      :mark(choice) if not differences.is_empty() => {
+        span = differences[Int(choice) % differences.size].span
+        seam.mark_dispute(seam.excerpt(span).id(), "{number}")
+        marked.retain(it => {
+          covered = List.filled_by(it.span.to - it.span.from + 1, i => span.has(it.span.from + i))
+          if it.stands(edges) { covered.has(false) } else { not covered.has(true) }
+        })
+
+        marked.push(Marked { span, edges, note: "{number}" })
+      }
+      :withdraw(choice) if not seam.disputes.is_empty() => {
+        dispute = seam.disputes[Int(choice) % seam.disputes.size]
+        seam.withdraw_dispute(dispute.excerpt.id())
+        marked.retain(it => it.note != dispute.note)
+      }
+      else => continue
+    }
+
+    saved = seam.disputes_to_save()
   }
 }
 
