@@ -2,9 +2,6 @@
 
 ## Open questions
 - **Which faults lay along an earlier version's dispute?** The first versions didn't record them, and their disputes read just like later ones that had none. Taken as those that each sheet has there when this version first starts, if its faults have the same points there, adjusted or as drawn, and otherwise as none. So a dispute that had lapsed only because a pair added a fault along it, with no new point on its stretch, stands again. One that had a fault along it, whose points were redrawn before the upgrade, doesn't come back.
-- **Can a published sheet's adjustments be taken back?** Taken as no, by rule 4. If a published sheet has a move on the edge, the reply is 409 `published` and neither sheet changes, so the instructor unpublishes it first. A published sheet with no move there doesn't stop its neighbor's from going back.
-- **What if a line that goes back would run into one that another edge's adjustment has moved?** Taken as 409 `would_tangle`, since rules 8 and 9 leave no other place for either line, and the sheet would have an overlap (rules 4 and 6). The instructor takes back the other edge first, or else the pair saves again.
-- **Should a dispute that an adjustment ended come back when that's taken back?** Taken as yes, since it does if the pairs redraw those points. In both cases it's gone for good once a dispute has been marked or withdrawn on that edge in between.
 
 ## Rules that must always hold
 1. Two published sheets that adjoin agree all along their shared edge, on rock units and on faults, except where the map shows a marked dispute. Words for one unit of the legend agree, and no change of legend breaks this rule. No map shows published neighbors that differ without a marked dispute, whichever version saved them.
@@ -38,11 +35,15 @@
 - A line whose end is slid bends at the nearest point where another line meets it.
 - An offered adjustment is still refused (`would_tangle`) if a moved contact would run into another, or if two of a sheet's faults that were drawn apart would come to cross or touch. A fault may be slid across a contact, or across itself. Faults that an earlier version's moves made meet stay as they are, and hold up no other move.
 - Saving a draft undoes that sheet's adjustments. The neighbor keeps its own, until the instructor takes back that edge's.
+- If a published sheet has a move on an edge, taking that edge back gets 409 `published`. A published sheet with no move there doesn't stop its neighbor's from going back.
+- If taking back would tangle a sheet, the instructor takes back its other edge first, or else the pair saves again.
 - A move belongs to the edge where its point was drawn. So a fault that was slid to an edge's end goes back with that edge, and then no longer meets the next.
 - The limit can't be lowered below a move that stands.
 - A dispute stands only while both sheets say what they said on its stretch when it was marked, in the pairs' own words. So it lapses if a pair changes to another word for the same unit. It can't be withdrawn while two published sheets need it.
 - A dispute that an earlier version saved stands in the same way, even over a fault's points that no longer make the sheets differ.
-- An adjustment ends a dispute on its stretch, even one that was marked before the legend.
+- A dispute lapses when an adjustment changes its stretch, even if it was marked before the legend.
+- A lapsed dispute comes back, with its note, when both sheets again say what they said there, whether by taking back or by redrawing. It's gone for good only if, while it's lapsed, another is marked on any of its stretch, ends included, or the edge's 200 needs its place. A withdrawn one never comes back.
+- A lapsed dispute never causes a refusal. The one that was marked first gives up its place first, and rewording a dispute marks it anew. Those that an earlier version saved count as marked in order along the edge.
 - If an early version published neighbors that differ with no dispute, their camp's map and picture get 409 `unsettled_edge`, which names both sheets, until each difference is disputed or one of the two is unpublished. Until then no dispute on that edge can be withdrawn, and no legend that leaves the difference can be set. Before release, students still get `not_released`.
 - Only published neighbors hold a sheet back. Sheets can be published and unpublished after the release, the release can be taken back, and an unpublished draft stays private throughout.
 - A word stands for a unit if it's exactly that unit's symbol, name or alias. No word stands for two units, but a unit may repeat its own words, and units may share a color.

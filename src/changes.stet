@@ -131,7 +131,7 @@ fn State.sheets_meet(self, one: Sheet, other: Sheet, legend: Legend) -> Bool {
 pub fn State.save_disputes(edit self, seam: Seam) {
   claim if succeeds and (old self).has_settled_edges() { @has_settled_edges() }
 
-  @put_disputes(key_of(seam), seam.disputes_to_save())
+  @put_disputes(key_of(seam), seam.saved)
 }
 
 fn State.put_disputes(edit self, key: (Text, Text), take disputes: List<Dispute>) {

@@ -21,15 +21,16 @@ const max_disputes = 200
 // earlier adjustments along this border.
 pub data Side { sheet: Sheet, written: Edge, edge: Edge, moves: List<Segment> }
 
-// `first` is the sheet to the west or the south. The disputes that stand are in `disputes`, or in
-// `hidden` while the legend makes the sheets agree on them.
+// `first` is the sheet to the west or the south. `saved` has all the edge's disputes, oldest first,
+// even those that have lapsed or that the legend hides, since they may come back. `disputes` has
+// the ones that are shown, in order along the border.
 pub data Seam {
   border: Border,
   first: Side,
   second: Side,
   limit: Limit,
   disputes: List<Dispute> = [],
-  hidden: List<Dispute> = [],
+  saved: List<Dispute> = [],
 }
 
 pub fn Seam.new(one: Work, other: Work, limit: Limit, legend: Legend = Legend.empty()) -> Seam {
@@ -94,8 +95,12 @@ pub type Note = Text
 pub data Dispute { excerpt: Excerpt, note: Note, knows_faults_along: Bool = false }
 
 // A dispute stands only while both sheets still say what it was marked for.
+fn Dispute.stands(self, first: Edge, second: Edge) -> Bool {
+  @excerpt == excerpt_of(first, second, @excerpt.span)
+}
+
 fn standing(saved: [Dispute], first: Edge, second: Edge) -> List<Dispute> {
-  saved.filter(dispute => dispute.excerpt == excerpt_of(first, second, dispute.excerpt.span))
+  saved.filter(dispute => dispute.stands(first, second))
 }
 
 // Whether it's the legend that makes these edges, which are in its symbols, agree on all of the
@@ -108,33 +113,53 @@ fn is_hidden(dispute: Dispute, first: Edge, second: Edge) -> Bool {
 }
 
 fn shown(disputes: [Dispute], first: Edge, second: Edge) -> List<Dispute> {
-  disputes.filter(dispute => not is_hidden(dispute, first, second))
+  disputes.filter(it => not is_hidden(it, first, second)).sorted_by(it => it.excerpt.span.from)
 }
 
-pub fn Seam.restore_disputes(edit self, saved: [Dispute]) {
-  disputes = standing(saved, @first.written, @second.written)
-  @disputes = shown(disputes, @first.edge, @second.edge)
-  @hidden = disputes.filter(dispute => is_hidden(dispute, @first.edge, @second.edge))
+pub fn Seam.set_disputes(edit self, take saved: List<Dispute>) {
+  @disputes = shown(standing(saved, @first.written, @second.written), @first.edge, @second.edge)
+  @saved = saved
 }
 
-// The hidden ones are kept too, since a later legend may bring them back.
-pub fn Seam.disputes_to_save(self) -> List<Dispute> {
-  claim every dispute in @disputes + @hidden { result.has(dispute) }
-
-  (@disputes + @hidden).sorted_by(dispute => dispute.excerpt.span.from)
+fn Seam.has_lapsed(self, dispute: Dispute) -> Bool {
+  not dispute.stands(@first.written, @second.written)
 }
 
-// The new dispute replaces any that are shown within it.
+// A new dispute replaces those that are shown within its span, and the lapsed ones that it touches.
+fn Seam.is_replaced(self, dispute: Dispute, span: Span) -> Bool {
+  Span { from, to } = dispute.excerpt.span
+  if to < span.from or span.to < from { return false }
+  @has_lapsed(dispute) or (span.has(from) and span.has(to) and @disputes.has(dispute))
+}
+
 pub fn Seam.mark_dispute(edit self, difference_id: Str, note: Note) {
+  // A dispute that the legend hides is never lost.
+  claim every dispute in old @saved {
+    @saved.has(dispute) or (old self).has_lapsed(dispute) or (old @disputes).has(dispute)
+  }
+
+  // While the edge has room, nor is any that's away from the new one.
+  claim if succeeds and (old @saved).size < max_disputes {
+    @saved.last() is some(new) and every dispute in old @saved {
+      @saved.has(dispute)
+        or (dispute.excerpt.span.from <= new.excerpt.span.to
+          and new.excerpt.span.from <= dispute.excerpt.span.to)
+    }
+  }
+
   span = @difference(difference_id).span
-  @disputes.retain(it => not (span.has(it.excerpt.span.from) and span.has(it.excerpt.span.to)))
-  if @disputes.size + @hidden.size >= max_disputes {
-    fail error.conflict("an edge has at most {max_disputes} disputes", code: "too_many_disputes")
+  var saved = @saved.filter(dispute => not @is_replaced(dispute, span))
+  if saved.size >= max_disputes {
+    oldest_lapsed = saved.find_where(dispute => @has_lapsed(dispute)) else fail error.conflict(
+      "an edge has at most {max_disputes} disputes",
+      code: "too_many_disputes",
+    )
+    _ = saved.remove(oldest_lapsed)
   }
 
   excerpt = excerpt_of(@first.written, @second.written, span)
-  @disputes.push(Dispute { excerpt, note, knows_faults_along: true })
-  @disputes.sort_by(dispute => dispute.excerpt.span.from)
+  saved.push(Dispute { excerpt, note, knows_faults_along: true })
+  @set_disputes(saved)
 }
 
 pub fn still_differ() -> error.Error {
@@ -142,7 +167,13 @@ pub fn still_differ() -> error.Error {
 }
 
 pub fn Seam.withdraw_dispute(edit self, id: Str) {
-  _ = @disputes.remove(error.found(@disputes.find_where(dispute => dispute.excerpt.id() == id)))
+  // No other is lost, even if it has lapsed or is hidden.
+  claim every dispute in old @saved {
+    @saved.has(dispute) or ((old @disputes).has(dispute) and dispute.excerpt.id() == id)
+  }
+
+  withdrawn = @disputes[error.found(@disputes.find_where(dispute => dispute.excerpt.id() == id))]
+  @set_disputes(@saved.filter(dispute => dispute != withdrawn))
   if @first.sheet.is_published and @second.sheet.is_published and not @is_settled() {
     fail still_differ()
   }

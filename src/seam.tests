@@ -25,11 +25,49 @@ test "an edge has at most 200 disputes, which can still be reworded" {
 }
 
 test "hidden disputes count toward the 200, since they may come back" {
-  var seam = seam_with_faults(201)
-  ids = seam.differences().map(difference => seam.excerpt(difference.span).id())
-  for id in ids[..200] { seam.mark_dispute(id, "Go and look.") }
-  seam.hidden = seam.disputes.split_off(1)
-  expect seam.mark_dispute(ids[200], "Go and look.") fails error.Error { status: 409, .. }
+  // Every other meter is "u0" on the west sheet and "u1" on the east, and one has a fault at 401.
+  works = [0, 1].map(west => {
+    sheet = sheet_for("ann", "{west}", Rectangle { west, south: 0, east: west + 1, north: 401 })
+    strips = List.filled_by(401, y => {
+      unit = if y % 2 == 0 { "u2" } else { "u{west}" }
+      "{unit}: {west},{y} {west + 1},{y} {west + 1},{y + 1} {west},{y + 1}"
+    })
+
+    fault = if west == 0 { "; fault: 0,0 1,401" } else { "" }
+    Work { sheet, draft: Draft(1, Submission(sketch(strips.join("; ") + fault), sheet.bounds)) }
+  })
+
+  var plain = Seam(works[0], works[1], 0)
+  plain.mark_each(plain.differences()[..200])
+  var seam = Seam(works[0], works[1], 0, Legend(AnyLegend { unit_of: [0, 0, 1] }.units()))
+  seam.set_disputes(plain.saved)
+  expect seam.disputes.is_empty()
+  expect seam.mark_each(seam.differences()) fails error.Error { status: 409, .. }
+}
+
+fn Seam.mark_each(edit self, differences: [Difference]) {
+  for difference in differences {
+    @mark_dispute(@excerpt(difference.span).id(), "Go and look.")
+  }
+}
+
+fn positions_of(disputes: [Dispute]) -> List<Int> { disputes.map(it => Int(it.excerpt.span.from)) }
+
+test "lapsed disputes give up their places in the 200, oldest first, and never cause a refusal" {
+  var seam = seam_with_faults(203)
+  seam.mark_each(seam.differences()[3..].reversed())
+
+  // The faults at 201 and 202 are taken away, and so the two oldest disputes lapse.
+  var fewer = seam_with_faults(201)
+  fewer.set_disputes(seam.saved)
+  fewer.mark_each(fewer.differences()[3..4])
+  expect fewer.saved.size == 200 and positions_of(fewer.saved[..2]) == [202, 201]
+  fewer.mark_each(fewer.differences()[2..3])
+  seam.set_disputes(fewer.saved)
+  expect positions_of(seam.disputes) == List.filled_by(200, i => i + 2)
+
+  fewer.mark_each(fewer.differences()[1..2])
+  expect fewer.mark_each(fewer.differences()[..1]) fails error.Error { status: 409, .. }
 }
 
 fn work_with_edge(west: Int, edge: Edge) -> Work {
@@ -69,7 +107,7 @@ test "under any legends, the disputes shown are those that the sheets differ in"
   for (model, choice) in steps {
     (legend, apart) = (Legend(model.units()), places_apart(first, second, model))
     var seam = Seam(west, east, 3, legend)
-    seam.restore_disputes(saved)
+    seam.set_disputes(saved)
     visible = marked.filter(span => apart.any(half => covers(span, half)))
     expect seam.disputes.size == visible.size and spans_of(seam.disputes).all(it => visible.has(it))
 
@@ -83,7 +121,7 @@ test "under any legends, the disputes shown are those that the sheets differ in"
     if choice is some(number) and not differences.is_empty() {
       span = differences[Int(number) % differences.size].span
       seam.mark_dispute(seam.excerpt(span).id(), "Go and look.")
-      saved = seam.disputes_to_save()
+      saved = seam.saved
       marked.retain(it => not (visible.has(it) and span.has(it.from) and span.has(it.to)))
       marked.push(span)
     }
@@ -116,7 +154,7 @@ test "a dispute is shown whenever the sheets say what they said, until it's with
   var marked = List<Marked>()
   for number, event in events {
     var seam = Seam(work_with_edge(0, edges[0]), work_with_edge(100, edges[1]), 5)
-    seam.restore_disputes(saved)
+    seam.set_disputes(saved)
     expect seam.disputes.map(it => Text(it.note))
       == marked.filter(it => it.stands(edges)).sorted_by(it => it.span.from).map(it => it.note)
 
@@ -145,7 +183,7 @@ test "a dispute is shown whenever the sheets say what they said, until it's with
       else => continue
     }
 
-    saved = seam.disputes_to_save()
+    saved = seam.saved
   }
 }
 

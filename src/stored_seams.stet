@@ -36,7 +36,7 @@ fn State.seam_between(self, one: Work, other: Work, limit: Limit, legend: Legend
   }
 
   var seam = Seam(one, other, limit, legend)
-  if @disputes.get(key_of(seam)) is some(saved) { seam.restore_disputes(saved) }
+  if @disputes.get(key_of(seam)) is some(saved) { seam.set_disputes(saved) }
   seam
 }
 
