@@ -161,3 +161,12 @@ test "a move that made two faults cross stays, and holds up no other" {
     expect class.ida.delete("{class.edge()}/adjustments").json_at("first.faults") == "[40,80]"
   })
 }
+
+test "an account that's named by an address still logs in and has its camp, but gets no sheet" {
+  with_early_data(() => {
+    expect log_in("ann@uni.edu").get("/camps").text_at("camps.0.name") == "Mailed"
+    class = early_class("Adjusted")
+    refused = class.ida.put("{class.west}/pair", `{"pair":["ann@uni.edu"]}`)
+    expect refusal(refused) == "422 unknown_student" and refused.contains("isn't an email address")
+  })
+}
