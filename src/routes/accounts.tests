@@ -48,3 +48,17 @@ test "an instructor who names an address is told that the student needs another 
     expect class.give_sheet("@nobody").text_at("message") == "pair[0] hasn't joined"
   })
 }
+
+const name_parts = ["@", "a", "É", ".", " ", "＠", "e\u{301}", "/", "+", "uni.edu"]
+type NamePart = Int where 0 <= it < name_parts.size
+
+test "whoever joins can be given a sheet by that name" (names: [List<NamePart>; 8]) {
+  with_server(() => {
+    class = new_class()
+    for parts in names {
+      name = parts.first_items(4).map(at => name_parts[at]).join("")
+      _ = send_name("/join", name)
+      expect (send_name("/login", name).status() == 200) == (class.give_sheet(name).status() == 200)
+    }
+  })
+}
