@@ -15,10 +15,12 @@
 9. A point that goes back is exactly where its pair drew it.
 10. A request that's refused changes nothing.
 11. No adjustment or taking back makes two faults meet that their pair drew apart, and no adjustment parts what an earlier one joined.
+12. Anyone who joins from now on can be given a sheet by that name.
 
 ## Other rules
 - Release is a second step after publishing, and the released map is for the camp's instructor and students.
 - Anyone may join and start a camp, with no quota, and may give a sheet to any account by name.
+- A name counts as an email address if it has an @ and doesn't begin with one. Joining with one gets 400 `bad_name`, and naming one in a pair gets `unknown_student`, each with a message that asks for another name. An account that already has one still logs in and keeps its camps.
 - A "pair" is one to three students, so that an odd class fits. A student may have several sheets. The pair can be changed while the sheet is unpublished, and the credit goes to the current pair.
 - A sheet's bounds never change, and it can be deleted only until someone draws on it. Camps and accounts aren't deleted.
 - Sheets that touch only at a corner aren't neighbors, and areas that touch only at a point aren't joined.

@@ -1,4 +1,5 @@
 // Signing up, and logging in and out.
+import error
 import server/http { Anyone, NoLimit, Request, Response, SignedIn }
 import server/members
 import server/verbs { Verbs }
@@ -14,8 +15,16 @@ pub fn add_routes(edit router: http.Router<Text>) {
   })
 }
 
+// server/members finds nobody by such a name until they've shown that the address is theirs, which
+// this service can't check. A name that begins with an @ doesn't count, even if it has another.
+pub fn is_address(name: Str) -> Bool { name.has('@') and not name.starts_with("@") }
+
 // server/members limits how often these two are called.
 fn join(_: Anyone<NoLimit>, request: Request) -> Response {
+  if is_address(members.login_in(request, "name").name) {
+    fail error.bad_request("choose a name that isn't an email address", code: "bad_name")
+  }
+
   members.sign_up_by_name(request, database)
 }
 

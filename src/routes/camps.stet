@@ -4,6 +4,7 @@ import json { Json }
 import server/http { Created, Reply, Request, Response, SignedIn }
 import server/saved_state { Tx }
 import server/verbs { Verbs }
+import ./accounts { is_address }
 import /src/camp { Camp, Limit, Name, Sheet, Student }
 import /src/geometry/plane { Rectangle }
 import /src/state { database, may_read_draft }
@@ -126,6 +127,14 @@ type PairNames = List<Text> where 1 <= it.size <= 3, "must name 1 to 3 students"
 fn find_students(tx: Tx, names: PairNames) -> List<Student> {
   var pair = List<Student>()
   for at, name in names {
+    if is_address(name) {
+      fail error.new(
+        422,
+        "pair[{at}] must join under a name that isn't an email address",
+        code: "unknown_student",
+      )
+    }
+
     member = tx.members.by_name(name)
       else fail error.new(422, "pair[{at}] hasn't joined", code: "unknown_student")
     if pair.any(student => student.id == member.id) {
