@@ -21,7 +21,7 @@
 - Release is a second step after publishing, and the released map is for the camp's instructor and students.
 - Anyone may join and start a camp, with no quota, and may give a sheet to any account by name.
 - A name counts as an email address if it has an @ and doesn't begin with one. Joining with one gets 400 `bad_name`, and naming one in a pair gets `unknown_student`, each with a message that asks for another name. An account that already has one still logs in and keeps its camps.
-- A "pair" is one to three students, so that an odd class fits. A student may have several sheets. The pair can be changed while the sheet is unpublished, and the credit goes to the current pair.
+- A "pair" is one to three students, so that an odd class fits. A student may have several sheets. The pair can be changed while the sheet is unpublished.
 - A sheet's bounds never change, and it can be deleted only until someone draws on it. Camps and accounts aren't deleted.
 - Sheets that touch only at a corner aren't neighbors, and areas that touch only at a point aren't joined.
 - An outline encloses one piece of ground. It may touch itself or its holes only where both lines have a point. A drawing that breaks this, or leaves its sheet, isn't saved.
@@ -35,9 +35,9 @@
 - The end of a fault that lies along an edge isn't slid past another of that sheet's fault points.
 - A fault can be slid to the edge's end to meet one that's there. It then meets the next edge too.
 - A line whose end is slid bends at the nearest point where another line meets it.
-- An offered adjustment is still refused (`would_tangle`) if a moved contact would run into another, or if two of a sheet's faults that were drawn apart would come to cross or touch. A fault may be slid across a contact, or across itself. Faults that an earlier version's moves made meet stay as they are, and hold up no other move.
+- An adjustment is offered even if accepting it would tangle a sheet. A fault may be slid across a contact, or across itself. Faults that an earlier version's moves made meet stay as they are, and hold up no other move.
 - Saving a draft undoes that sheet's adjustments. The neighbor keeps its own, until the instructor takes back that edge's.
-- If a published sheet has a move on an edge, taking that edge back gets 409 `published`. A published sheet with no move there doesn't stop its neighbor's from going back.
+- A published sheet with no move on an edge doesn't stop its neighbor's from going back.
 - If taking back would tangle a sheet, the instructor takes back its other edge first, or else the pair saves again.
 - A move belongs to the edge where its point was drawn. So a fault that was slid to an edge's end goes back with that edge, and then no longer meets the next.
 - The limit can't be lowered below a move that stands.

@@ -51,7 +51,7 @@ A point is `[x, y]`, in whole meters east and north. A refusal is `{"error": cod
 
 | Route | Who | Body, or what it returns |
 |-|-|-|
-| `POST /join`, `POST /login` | anyone | `name`, `password`. Returns a bearer `token`, which `POST /logout` ends |
+| `POST /join`, `POST /login` | anyone | `name`, `password`. A new name can't be an email address. Returns a bearer `token`, which `POST /logout` ends |
 | `POST /camps` | any account, which becomes its instructor | `name`, `limit` in meters |
 | `GET /camps` | any account | Its camps. Pass `next` as `?from=` for more |
 | `GET /camps/:id` | the class | The sheets, with their pairs and neighbors |
@@ -84,13 +84,26 @@ On an edge, `first` is the sheet to the west or the south, and a position is the
 | `different_identification` | The sheets name different units |
 | `unmatched_fault` | One sheet has a fault that the other doesn't |
 
-Taking back an edge's adjustments puts the points that were slid along it back where their pairs drew them, on both sheets. Their other edges keep their adjustments, and drawings and revisions don't change. It's refused, and neither sheet changes, if a published sheet would move (`published`), or if a line would run into another while the other edges stay adjusted (`would_tangle`).
+An adjustment is refused (`would_tangle`) if a contact would run into another, or if two of a sheet's faults that were drawn apart would cross or touch. `move_only` may get around that. No adjustment parts a contact or a fault that an earlier one joined.
+
+Taking back an edge's adjustments puts the points that were slid along it back where their pairs drew them, on both sheets. Their other edges keep their adjustments, and drawings and revisions don't change. It's refused, and neither sheet changes, if a published sheet would move (`published`), or if it would tangle a sheet in the same way while the other edges stay adjusted (`would_tangle`).
+
+A dispute lapses when either sheet changes what it says on that stretch, and comes back with its note when both say it again, unless another has taken its place.
 
 A word that a pair wrote stands for a unit if it's exactly that unit's symbol, name or alias. Drafts keep the pair's words, while edges and the map give the symbol. A word that stands for no unit is `unlisted`, and stops its sheet from being published. An empty legend is no legend, and then words are compared as they're written.
 
 The legend can be replaced at any time, unless one word would stand for two units (`ambiguous_legend`), a published sheet would have an unlisted word (`unlisted_unit`), or published neighbors would differ with no dispute (`unsettled_edge`). A dispute is hidden while the legend makes its sheets agree, and comes back if a later one parts them.
 
+An earlier version's data is brought up to date when the server first starts on it, and that version may not open it afterwards. If it has published neighbors that differ with no dispute, that camp's map and picture are refused (`unsettled_edge`) until the instructor disputes the difference or unpublishes one of the two.
+
+## Limits
+
 Coordinates are within ±10,000,000. An instructor has up to 50 camps, a camp 100 sheets, a legend 100 units with 20 aliases each, a drawing 5,000 points, and an edge 200 disputes. A drawing whose outlines cross some 20,000 times is refused.
+
+- A sheet's bounds are fixed for good once its pair has saved, so check them first.
+- The credit goes to the current pair, even for what an earlier pair drew.
+- A slight displacement can still be refused, by a line within one unit or where a fault and a contact share a point. It's then redrawn or disputed.
+- In the picture, nearby disputes' discs and long sheet names can overlap, and faults and names don't show on a very dark unit.
 
 ## What's proved, and what isn't
 
@@ -98,17 +111,28 @@ The proofs rely on the store to keep what it's given, and on sign-in to say who'
 
 ### Proved for every route
 
-These hold if the data folder was empty when this version first ran. Data from an earlier version may break them, as REVIEWS.md shows.
+These hold if the data folder was empty when this version first ran. Data from an earlier version may break them, but no map is served that breaks the first.
 
 - **Published neighbors agree or dispute.** Wherever the class map marks no dispute on their edge, both sheets name the same unit, and a fault that reaches the edge or lies along it is on both. Two words name the same unit if they're equal, or stand for one unit of the present legend. That the map has no other disputes, and has each one's note and both pairs' readings, is only tested.
 - **In a camp with a legend, each word on a published sheet stands for exactly one unit,** and each area of the map has the symbol of a unit in the map's legend.
 - **No point is moved beyond the limit.** An adjusted line has the points that the students drew, in order, each within the camp's present limit of where they drew it. Between two of them it may gain up to two bends, which lie on the line as it was drawn. Each outline keeps its unit.
 - **A published sheet passes the check for gaps and overlaps, and doesn't change:** not its drawing, its bounds or its pair. That this check finds every gap and overlap is only tested.
 - **Only the pair draws,** and each new drawing has the next revision. That a save is refused if it names an old revision is only tested.
-- **Only the instructor** sets the legend, adjusts, takes adjustments back, disputes, publishes, releases or otherwise changes a camp. The exception is that a pair undoes their own sheet's adjustments by saving again.
+- **Only the instructor** sets the legend, adjusts, takes adjustments back, disputes, publishes, releases or otherwise changes a camp. The exception is that a pair undoes their own sheet's adjustments by saving again. An earlier version's disputes can also be brought up to date without the instructor, which changes only their record of faults along the edge.
 - **No ground is on two sheets** of a camp. Any two sheets that share more than a point are neighbors, along exactly the line that they share.
 
 These rules are about each sheet's adjusted drawing. That the map's areas and faults match those drawings, with the right unit and credit, is only tested.
+
+### Proved of the map, whichever version saved the data
+
+- A map that's served marks a dispute wherever published neighbors differ. That's checked for every map, which is refused otherwise. That the instructor can then mend it is only tested.
+
+### Proved of marking and withdrawing a dispute
+
+- Withdrawing one loses no other, even if that has lapsed or is hidden.
+- Marking one loses none that the legend hides. While the edge has fewer than 200, it loses none that's away from its stretch.
+
+These are about the edge's list of disputes. That the routes save that list, which lapsed dispute gives up its place, and that a withdrawn one stays gone are only tested.
 
 ### Proved of setting a legend
 
@@ -141,13 +165,16 @@ These are proved of the functions in src/access.stet, through which the routes r
 ### Checked on every change, which isn't saved if it fails
 
 - An instructor has at most 50 camps.
-- The first six rules for every route are checked again, on the data that changed. What an earlier version saved isn't checked until it changes.
+- The first six rules for every route are checked again, on the data that changed. What an earlier version saved isn't checked until it changes, and an edge that it left unsettled may be disputed a step at a time.
 
 ### Only tested
 
 - Finding gaps and overlaps, naming differences, choosing adjustments, and joining and crediting areas, each with examples and generated inputs. Adjustments are tried on all four sides, with sides that bend, and on two edges of one sheet.
 - That an adjustment only slides points along its edge, removes its difference, and leaves that edge's other differences as they were.
-- That a dispute lapses when either sheet changes what it says there, and that taking back treats it as redrawing does.
+- That no adjustment or taking back makes two faults meet that were drawn apart, and that a join stays matched with itself and isn't parted, each with generated drawings.
+- That whoever joins can be given a sheet, with generated names.
+- That an earlier version's disputes stand and lapse like any other, with generated edges and with a data folder that an early version wrote.
+- That a dispute lapses when either sheet changes what it says there, that it comes back when they say it again, and that taking back treats it as redrawing does.
 - That a dispute is hidden just while the legend makes its sheets agree, and outlasts other disputes meanwhile, with generated edges and legends.
 - Which words a draft's reply gives as unlisted, and the order and colors of the map's legend.
 - That each symbol in the picture is inside its area.
