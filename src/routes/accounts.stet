@@ -17,7 +17,7 @@ pub fn add_routes(edit router: http.Router<Text>) {
 
 // server/members finds nobody by such a name until they've shown that the address is theirs, which
 // this service can't check. A name that begins with an @ doesn't count, even if it has another.
-pub fn is_address(name: Str) -> Bool { name.has('@') and not name.starts_with("@") }
+pub fn is_address(name: Str) -> Bool { name.has('@') and not name.trim().starts_with("@") }
 
 // server/members limits how often these two are called.
 fn join(_: Anyone<NoLimit>, request: Request) -> Response {

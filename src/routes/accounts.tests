@@ -29,7 +29,9 @@ test "other names still join, and can be given a sheet" {
     class = new_class()
     for name in ["@ann", "ann.lee", "José", "@ann@camp"] {
       expect send_name("/join", name).status() == 200
-      expect class.give_sheet(name).text_at("pair.0") == name
+      for typed in [name, " {name}"[..]] {
+        expect class.give_sheet(typed).text_at("pair.0") == name
+      }
     }
   })
 }

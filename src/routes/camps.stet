@@ -124,19 +124,22 @@ fn list(caller: SignedIn<Text>, request: Request, wanted: Wanted) -> CampList {
 // A class with an odd number of students has a "pair" of one or three.
 type PairNames = List<Text> where 1 <= it.size <= 3, "must name 1 to 3 students"
 
+fn unknown_student(at: Int, name: Str) -> error.Error {
+  if is_address(name) {
+    error.new(
+      422,
+      "pair[{at}] must join under a name that isn't an email address",
+      code: "unknown_student",
+    )
+  } else {
+    error.new(422, "pair[{at}] hasn't joined", code: "unknown_student")
+  }
+}
+
 fn find_students(tx: Tx, names: PairNames) -> List<Student> {
   var pair = List<Student>()
   for at, name in names {
-    if is_address(name) {
-      fail error.new(
-        422,
-        "pair[{at}] must join under a name that isn't an email address",
-        code: "unknown_student",
-      )
-    }
-
-    member = tx.members.by_name(name)
-      else fail error.new(422, "pair[{at}] hasn't joined", code: "unknown_student")
+    member = tx.members.by_name(name) else fail unknown_student(at, name)
     if pair.any(student => student.id == member.id) {
       fail error.new(422, "pair[{at}] is named twice", code: "repeated_student")
     }
