@@ -20,7 +20,9 @@ pub fn State.adjust(edit self, user: Str, sheet_id: Str, steps: Moves) {
   work = @work_for(user, sheet_id)
   work.sheet.check_unpublished()
   work.check_complete()
-  @save_draft(sheet_id, work.draft.moved(steps, work.sheet.bounds, limit))
+  moved = work.draft.moved(steps, work.sheet.bounds, limit)
+  prove drawing_follows(moved.adjusted, moved.drawn, moved.moves) and moved.is_within(limit)
+  @save_draft(sheet_id, moved)
 }
 
 pub fn State.take_back(edit self, user: Str, sheet_id: Str, border: Border) {
