@@ -17,7 +17,7 @@
 import json
 import server/scenarios { kill, start }
 import ./main
-import ./scenes { Class, dispute_body, draw, edge_path, id_in, log_in, refusal }
+import ./scenes { Class, draw, id_in, log_in, refusal }
 import ./sketches { beds }
 
 with scenarios
@@ -102,14 +102,12 @@ test "a sheet's several differences are disputed one at a time, and none can be 
     north = "/sheets/{class.ida.get(class.camp).text_at("sheets.2.id")}"
     for at in 0..2 {
       class.expect_no_map("East", class.east)
-      id = class.dispute(at).text_at("disputes.{at}.id")
-      expect refusal(class.ida.delete("{class.edge()}/disputes/{id}")) == "409 unsettled_edge"
+      expect class.dispute(at).status() == 200
+      expect refusal(class.withdraw(at)) == "409 unsettled_edge"
     }
 
     class.expect_no_map("North", north)
-    edge = edge_path(class.west, north)
-    body = dispute_body(class.ida.get(edge).text_at("differences.0.id"), "Go and look.")
-    expect class.ida.post("{edge}/disputes", body).status() == 200
+    expect class.between(class.west, north).dispute(0).status() == 200
     expect class.bo.get("{class.camp}/map").int_at("disputes.size") == 3
   })
 }
@@ -146,7 +144,7 @@ test "an early dispute that an adjustment ended comes back when that's taken bac
   with_early_data(() => {
     class = early_class("Adjusted")
     expect class.ida.get(class.edge()).json_at("disputes") == "[]"
-    edge = class.ida.delete("{class.edge()}/adjustments")
+    edge = class.take_back()
     expect edge.text_at("disputes.0.note") == "Where does it end?"
     expect edge.json_at("is_settled") == "true"
   })
@@ -158,7 +156,7 @@ test "a move that made two faults cross stays, and holds up no other" {
     expect class.adjust(0).json_at("first.faults") == "[43,82]"
     expect class.publish(class.west).status() == 204
     expect class.ida.post("{class.west}/unpublish", "").status() == 204
-    expect class.ida.delete("{class.edge()}/adjustments").json_at("first.faults") == "[40,80]"
+    expect class.take_back().json_at("first.faults") == "[40,80]"
   })
 }
 

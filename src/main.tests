@@ -27,13 +27,10 @@ fn set_up_customer(name: Str) -> Customer {
   shale = Unit { symbol: "{name} Cc", name: "{name} shale", color: "#99aa77" }
   expect class.set_legend([shale]).status() == 200
   _ = class.adjust(0)
-  expect class.ida.delete("{class.edge()}/adjustments").status() == 200
-  for mover in ["first", "second"] {
-    body = json.object().put("difference", class.difference_id(0)).put("move_only", mover).finish()
-    _ = class.ida.post("{class.edge()}/adjustments", body)
-  }
-
-  _ = class.ida.delete("{class.edge()}/disputes/{class.dispute(0, name).text_at("disputes.0.id")}")
+  expect class.take_back().status() == 200
+  for mover in ["first", "second"] { _ = class.adjust(0, move_only: mover) }
+  _ = class.dispute(0, name)
+  _ = class.withdraw(0)
   _ = class.dispute(0, name)
   for sheet in [class.west, class.east] { expect class.publish(sheet).status() == 204 }
   _ = class.ida.post("{class.east}/unpublish", "")

@@ -3,8 +3,8 @@ import server/scenarios
 import server/two_worlds
 import ./legend { Unit }
 import ./scenes {
-  adjustment_body, assign_sheet, dispute_body, draft_body, draw, edge_path, legend_body, new_class,
-  new_sheet, sign_up, with_server,
+  TaughtEdge, adjustment_body, assign_sheet, dispute_body, draft_body, draw, edge_path, legend_body,
+  new_class, new_sheet, sign_up, with_server,
 }
 import ./sketches { beds, square_at }
 
@@ -41,7 +41,7 @@ test "a neighbor can't tell what's drawn, adjusted or disputed on the rest of a 
     north = assign_sheet(bo, camp, new_sheet("a", square_at(50, 100), ["bo"]))
     _ = draw(ann, west, beds(0, "a"))
     _ = draw(bo, east, "{beds(100, "a")}; fault: 150,100 150,50")
-    other_edge = edge_path(north, east)
+    other_edge = TaughtEdge(bo, north, east)
     _ = worlds.secretly_either(
       owner: bo,
       outsiders: [ann],
@@ -49,12 +49,8 @@ test "a neighbor can't tell what's drawn, adjusted or disputed on the rest of a 
         units =
           "a: 50,100 100,100 50,200; bo: 100,100 101,100 50,200; a: 101,100 150,100 150,200 50,200"
         saved = draw(bo, north, "{units}; fault: 101,100 100,150 130,100")
-        differences = bo.get(other_edge)
-        dispute = dispute_body(differences.text_at("differences.0.id"), "a")
-        expect bo.post("{other_edge}/disputes", dispute).status() == 200
-        adjustment = adjustment_body(differences.text_at("differences.1.id"))
-        expect bo.post("{other_edge}/adjustments", adjustment).json_at("second.faults")
-          == "[101,150]"
+        expect other_edge.dispute(0, "a").status() == 200
+        expect other_edge.adjust(1).json_at("second.faults") == "[101,150]"
         saved
       },
       () => draw(bo, north, "a: 50,100 150,100 150,200 50,200"),
@@ -62,7 +58,7 @@ test "a neighbor can't tell what's drawn, adjusted or disputed on the rest of a 
     expect ann.get(edge_path(west, north)).status() == 200
     expect ann.delete(north).status() == 403
     expect ann.put("{camp}/legend", legend_body([])).status() == 403
-    worlds.also_get([edge_path(north, west), other_edge])
+    worlds.also_get([edge_path(north, west), other_edge.path])
   })
 }
 

@@ -77,28 +77,64 @@ pub fn id_in(path: Str) -> Str { path.cut_last('/').1 else panic("not a path") }
 
 pub fn edge_path(sheet: Str, neighbor: Str) -> Text { "{sheet}/edges/{id_in(neighbor)}" }
 
-pub fn Class.edge(self) -> Text { edge_path(@west, @east) }
-
-// The id of one of the differences between the class's two sheets.
-pub fn Class.difference_id(self, index: Int) -> Text {
-  @ida.get(@edge()).text_at("differences.{index}.id")
+// With `move_only`, which is "first" or "second", the other sheet stays where it is.
+pub fn adjustment_body(difference_id: Str, move_only: Str? = none) -> Text {
+  body = json.object().put("difference", difference_id)
+  if move_only is some(mover) { body.put("move_only", mover).finish() } else { body.finish() }
 }
 
 pub fn dispute_body(difference_id: Str, note: Str) -> Text {
   json.object().put("difference", difference_id).put("note", note).finish()
 }
 
+// The edge between any two sheets, as their instructor works on it. An `index` is a position in its
+// present differences, or in its disputes.
+pub data TaughtEdge { instructor: TestClient, path: Text }
+
+pub fn TaughtEdge.new(instructor: TestClient, sheet: Str, neighbor: Str) -> TaughtEdge {
+  TaughtEdge { instructor, path: edge_path(sheet, neighbor) }
+}
+
+pub fn TaughtEdge.get(self) -> Reply { @instructor.get(@path) }
+
+pub fn TaughtEdge.difference_id(self, index: Int) -> Text {
+  @get().text_at("differences.{index}.id")
+}
+
+pub fn TaughtEdge.adjust(self, index: Int, move_only: Str? = none) -> Reply {
+  @instructor.post("{@path}/adjustments", adjustment_body(@difference_id(index), move_only))
+}
+
+pub fn TaughtEdge.take_back(self) -> Reply { @instructor.delete("{@path}/adjustments") }
+
+pub fn TaughtEdge.dispute(self, index: Int, note: Str = "Go and look.") -> Reply {
+  @instructor.post("{@path}/disputes", dispute_body(@difference_id(index), note))
+}
+
+pub fn TaughtEdge.withdraw(self, index: Int) -> Reply {
+  @instructor.delete("{@path}/disputes/{@get().text_at("disputes.{index}.id")}")
+}
+
+pub fn Class.between(self, sheet: Str, neighbor: Str) -> TaughtEdge {
+  TaughtEdge(@ida, sheet, neighbor)
+}
+
+// These are short for the edge between West and East.
+pub fn Class.edge(self) -> Text { edge_path(@west, @east) }
+
+pub fn Class.difference_id(self, index: Int) -> Text { @between(@west, @east).difference_id(index) }
+
+pub fn Class.adjust(self, index: Int, move_only: Str? = none) -> Reply {
+  @between(@west, @east).adjust(index, move_only)
+}
+
+pub fn Class.take_back(self) -> Reply { @between(@west, @east).take_back() }
+
 pub fn Class.dispute(self, index: Int, note: Str = "Go and look.") -> Reply {
-  @ida.post("{@edge()}/disputes", dispute_body(@difference_id(index), note))
+  @between(@west, @east).dispute(index, note)
 }
 
-pub fn adjustment_body(difference_id: Str) -> Text {
-  json.object().put("difference", difference_id).finish()
-}
-
-pub fn Class.adjust(self, index: Int) -> Reply {
-  @ida.post("{@edge()}/adjustments", adjustment_body(@difference_id(index)))
-}
+pub fn Class.withdraw(self, index: Int) -> Reply { @between(@west, @east).withdraw(index) }
 
 // Publishes a sheet's latest draft.
 pub fn Class.publish(self, sheet: Str) -> Reply {

@@ -1,6 +1,6 @@
 // Links pieces of boundary into the regions that they enclose.
 import ./boundary { net_sides }
-import ./pieces { Piece, Probe, Spot }
+import ./pieces { Piece, Probe }
 import ./plane { Point, Segment, Vector }
 
 // The boundary runs counterclockwise and the holes clockwise. Points are rounded to whole meters,

@@ -164,9 +164,7 @@ test "an adjustment that would tangle one sheet moves neither, but the other can
     )
     expect refusal(class.adjust(0)) == "409 would_tangle"
     expect class.ann.get("{class.west}/draft").json_at("moves") == "[]"
-    body =
-      json.object().put("difference", class.difference_id(0)).put("move_only", "first").finish()
-    expect class.ida.post("{class.edge()}/adjustments", body).int_at("first.runs.0.to") == 48
+    expect class.adjust(0, move_only: "first").int_at("first.runs.0.to") == 48
   })
 }
 
@@ -199,25 +197,11 @@ fn class_with_contact(west_faults: Str = "") -> Class {
   class
 }
 
-fn Class.take_back(self) -> Reply { @ida.delete("{@edge()}/adjustments") }
-
-fn Class.adjust_only(self, mover: Str) -> Reply {
-  body = json.object().put("difference", @difference_id(0)).put("move_only", mover).finish()
-  @ida.post("{@edge()}/adjustments", body)
-}
-
 // Gives Bo another sheet, which he draws. Returns its path.
 fn Class.add_drawn(self, name: Str, bounds: Rectangle, text: Str) -> Text {
   sheet = assign_sheet(@ida, @camp, new_sheet(name, bounds, ["bo"]))
   expect draw(@bo, sheet, text).status() == 200
   sheet
-}
-
-// Adjusts the first difference between the west sheet and this one.
-fn Class.adjust_with(self, neighbor: Str) {
-  edge = edge_path(@west, neighbor)
-  body = adjustment_body(@ida.get(edge).text_at("differences.0.id"))
-  expect @ida.post("{edge}/adjustments", body).status() == 200
 }
 
 fn Class.moves(self, sheet: Str) -> Text { @ida.get("{sheet}/draft").json_at("moves") }
@@ -256,7 +240,7 @@ test "an adjustment is taken back for good, and taking it back again changes not
 test "a move that was taken back doesn't stop the limit from being lowered" {
   with_server(() => {
     class = class_with_contact()
-    expect class.adjust_only("first").int_at("first.runs.0.to") == 46
+    expect class.adjust(0, move_only: "first").int_at("first.runs.0.to") == 46
     expect refusal(class.ida.put("{class.camp}/limit", `{"limit":5}`)) == "409 beyond_limit"
     expect class.take_back().status() == 200
     expect class.ida.put("{class.camp}/limit", `{"limit":5}`).status() == 200
@@ -272,8 +256,11 @@ test "taking back an edge, from either sheet, leaves the moves on another side" 
       square_at(0, 100),
       "limestone: 0,100 100,100 100,200 0,200; fault: 34,100 50,180",
     )
-    for neighbor in [class.east, north] { class.adjust_with(neighbor) }
-    expect class.ida.delete("{edge_path(class.east, class.west)}/adjustments").status() == 200
+    for neighbor in [class.east, north] {
+      expect class.between(class.west, neighbor).adjust(0).status() == 200
+    }
+
+    expect class.between(class.east, class.west).take_back().status() == 200
     expect class.moves(class.west) == `[{"from":[30,100],"to":[32,100]}]`
     expect class.moves(north) == `[{"from":[34,100],"to":[32,100]}]`
     expect class.moves(class.east) == "[]"
@@ -301,10 +288,13 @@ test "taking back an edge leaves the moves on the rest of its side" {
     class = new_class()
     _ = draw(class.ann, class.west, "{west_beds}; fault: 20,90 100,80")
     (southeast, northeast) = class.split_east("", "; fault: 100,84 180,90")
-    for neighbor in [southeast, northeast] { class.adjust_with(neighbor) }
-    expect class.ida.delete("{edge_path(class.west, southeast)}/adjustments").status() == 200
+    for neighbor in [southeast, northeast] {
+      expect class.between(class.west, neighbor).adjust(0).status() == 200
+    }
+
+    expect class.between(class.west, southeast).take_back().status() == 200
     expect class.moves(class.west) == `[{"from":[100,80],"to":[100,82]}]`
-    expect class.ida.get(edge_path(class.west, northeast)).json_at("differences") == "[]"
+    expect class.between(class.west, northeast).get().json_at("differences") == "[]"
   })
 }
 
@@ -328,7 +318,7 @@ test "a dispute elsewhere outlasts taking back, and the edge can be adjusted ano
     expect edge.json_at("disputes") == disputes
     expect edge.text_at("disputes.0.note") == "Does the fault go on?"
 
-    expect class.adjust_only("second").status() == 200
+    expect class.adjust(0, move_only: "second").status() == 200
     for sheet in [class.west, class.east] { expect class.publish(sheet).status() == 204 }
     map = json.decode<ClassMap>(class.ida.get("{class.camp}/map").body)
     expect map.areas.map(area => "{area.unit} {area.area}").sorted()
@@ -349,7 +339,7 @@ test "only the instructor takes back, and only between neighbors that are ready 
 
     expect eve.delete(path).status() == 404
     for other in [far, class.west, "/sheets/missing"] {
-      expect class.ida.delete("{edge_path(class.west, other)}/adjustments").status() == 404
+      expect class.between(class.west, other).take_back().status() == 404
     }
 
     expect class.moves(class.west) == move
@@ -379,7 +369,8 @@ test "a published sheet that has no move on the edge doesn't stop it from being 
   with_server(() => {
     class = class_with_contact("; fault: 20,60 30,100")
     ground = "limestone: 0,100 100,100 100,200 0,200; fault: 34,100 50,180"
-    class.adjust_with(class.add_drawn("North", square_at(0, 100), ground))
+    north = class.add_drawn("North", square_at(0, 100), ground)
+    expect class.between(class.west, north).adjust(0).status() == 200
     expect class.publish(class.west).status() == 204
     expect class.adjust(0).int_at("second.runs.0.to") == 40
     expect class.take_back().json_at("differences.0.span") == `{"from":40,"to":46}`
@@ -407,14 +398,13 @@ test "an edge isn't taken back if that would tangle a sheet, until the other edg
       square_at(100, 100),
       "b: 100,100 150,100 100,200; a: 150,100 200,100 200,200 100,200",
     )
-    other_edge = edge_path(class.east, north)
+    other_edge = class.between(class.east, north)
     adjusted = class.adjust(0).body
-    body = adjustment_body(class.ida.get(other_edge).text_at("differences.0.id"))
-    expect class.ida.post("{other_edge}/adjustments", body).status() == 200
+    expect other_edge.adjust(0).status() == 200
 
     expect refusal(class.take_back()) == "409 would_tangle"
     expect class.ida.get(class.edge()).body == adjusted
-    expect class.ida.delete("{other_edge}/adjustments").status() == 200
+    expect other_edge.take_back().status() == 200
     expect class.take_back().json_at("differences.0.span") == `{"from":60,"to":70}`
   })
 }
@@ -424,13 +414,13 @@ test "a fault that was slid to an edge's end goes back with that edge, and not w
     class = new_class()
     _ = draw(class.ann, class.west, "{west_beds}; fault: 20,90 100,54")
     (southeast, northeast) = class.split_east("", "; fault: 100,50 180,90")
-    class.adjust_with(northeast)
-    next_edge = edge_path(class.west, southeast)
-    expect class.ida.delete("{next_edge}/adjustments").json_at("first.faults") == "[50]"
+    expect class.between(class.west, northeast).adjust(0).status() == 200
+    next_edge = class.between(class.west, southeast)
+    expect next_edge.take_back().json_at("first.faults") == "[50]"
     expect class.moves(class.west) == `[{"from":[100,54],"to":[100,50]}]`
-    expect class.ida.delete("{edge_path(class.west, northeast)}/adjustments").status() == 200
+    expect class.between(class.west, northeast).take_back().status() == 200
     expect class.moves(class.west) == "[]"
-    expect class.ida.get(next_edge).json_at("first.faults") == "[]"
+    expect next_edge.get().json_at("first.faults") == "[]"
   })
 }
 
@@ -494,10 +484,6 @@ fn notes_in(edge: Reply) -> List<Text> {
   List.filled_by(edge.int_at("disputes.size"), at => edge.text_at("disputes.{at}.note"))
 }
 
-fn Class.withdraw_first(self) -> Reply {
-  @ida.delete("{@edge()}/disputes/{@ida.get(@edge()).text_at("disputes.0.id")}")
-}
-
 test "a dispute that an adjustment ended comes back though another has been marked since" {
   with_server(() => {
     class = class_with_lapsed_dispute()
@@ -513,9 +499,9 @@ test "a dispute that an adjustment ended comes back though another has been mark
 test "a lapsed dispute outlasts withdrawing another, but a withdrawn one never comes back" {
   with_server(() => {
     class = class_with_lapsed_dispute()
-    expect class.withdraw_first().json_at("disputes") == "[]"
+    expect class.withdraw(0).json_at("disputes") == "[]"
     expect notes_in(class.take_back()) == ["contact"]
-    expect class.withdraw_first().json_at("disputes") == "[]"
+    expect class.withdraw(0).json_at("disputes") == "[]"
     expect class.adjust(0).status() == 200
     expect class.take_back().json_at("disputes") == "[]"
   })
@@ -554,7 +540,7 @@ test "a fault isn't slid across another that was drawn apart from it, but its ma
     class.draw_faults(["0,40 100,40", "90,41 90,70"], ["100,46 200,46"])
     expect refusal(class.adjust(0)) == "409 would_tangle"
     expect class.moves(class.west) == "[]" and class.moves(class.east) == "[]"
-    expect class.adjust_only("second").json_at("second.faults") == "[40]"
+    expect class.adjust(0, move_only: "second").json_at("second.faults") == "[40]"
   })
 }
 
@@ -572,16 +558,14 @@ test "a fault doesn't go back across another while its other end stays moved" {
     class = new_class()
     class.draw_faults(["100,80 80,100", "93,90 97,90"], ["100,70 200,70"])
     ground = "limestone: 0,100 100,100 100,200 0,200; fault: 88,100 88,150"
-    other_edge = edge_path(class.west, class.add_drawn("North", square_at(0, 100), ground))
-    expect class.adjust_only("first").status() == 200
-    id = class.ida.get(other_edge).text_at("differences.0.id")
-    body = json.object().put("difference", id).put("move_only", "first").finish()
-    expect class.ida.post("{other_edge}/adjustments", body).status() == 200
+    other_edge = class.between(class.west, class.add_drawn("North", square_at(0, 100), ground))
+    expect class.adjust(0, move_only: "first").status() == 200
+    expect other_edge.adjust(0, move_only: "first").status() == 200
 
     expect refusal(class.take_back()) == "409 would_tangle"
     expect class.moves(class.west)
       == `[{"from":[100,80],"to":[100,70]},{"from":[80,100],"to":[88,100]}]`
-    expect class.ida.delete("{other_edge}/adjustments").status() == 200
+    expect other_edge.take_back().status() == 200
     expect class.take_back().status() == 200
     expect class.moves(class.west) == "[]"
   })
@@ -593,9 +577,7 @@ test "a joined fault isn't paired with its neighbor when a displaced contact cov
     west = beds(0, "shale 40 limestone") + sketch_of(["0,42 100,42", "0,44 100,44"])
     _ = draw(class.ann, class.west, west)
     _ = draw(class.bo, class.east, beds(100, "shale 40 limestone") + sketch_of(["100,45 200,45"]))
-    body =
-      json.object().put("difference", class.difference_id(1)).put("move_only", "first").finish()
-    expect class.ida.post("{class.edge()}/adjustments", body).json_at("first.faults") == "[42,45]"
+    expect class.adjust(1, move_only: "first").json_at("first.faults") == "[42,45]"
 
     east = beds(100, "shale 50 limestone") + sketch_of(["100,45 200,45", "100,48 200,48"])
     _ = draw(class.bo, class.east, east)
@@ -613,7 +595,7 @@ test "a joined contact that the legend hides isn't carried off by a fault at the
     class = new_class()
     _ = draw(class.ann, class.west, beds(0, "limestone 40 lst") + sketch_of(["0,40 100,40"]))
     _ = draw(class.bo, class.east, beds(100, "limestone 45 lst") + sketch_of(["100,45 200,45"]))
-    expect class.adjust_only("first").status() == 200
+    expect class.adjust(0, move_only: "first").status() == 200
     _ = draw(class.bo, class.east, beds(100, "limestone 45 lst") + sketch_of(["100,49 200,49"]))
     expect class.set_legend(poleta()).status() == 200
     expect class.adjust(0).json_at("first.faults") == "[45]"
@@ -626,13 +608,13 @@ test "a joined fault isn't carried off by the end of one that lies along the edg
   with_server(() => {
     class = new_class()
     class.draw_faults(["0,44 100,44", "100,44 100,60"], ["100,45 200,45", "100,45 100,60"])
-    expect class.adjust_only("first").status() == 200
+    expect class.adjust(0, move_only: "first").status() == 200
     _ = draw(
       class.bo,
       class.east,
       beds(100, "limestone") + sketch_of(["100,45 200,45", "100,41 100,60"]),
     )
-    expect refusal(class.adjust_only("first")) == "409 not_adjustable"
+    expect refusal(class.adjust(0, move_only: "first")) == "409 not_adjustable"
     edge = class.adjust(0)
     expect edge.json_at("first.faults") == "[45,60]" and edge.json_at("second.faults") == "[45,60]"
   })

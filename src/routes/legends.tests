@@ -342,8 +342,7 @@ test "a hidden dispute outlasts marking and withdrawing others, even around it" 
     around = class.dispute(0)
     expect around.int_at("disputes.size") == 1
     expect around.json_at("disputes.0.span") == `{"from":40,"to":46}`
-    expect class.ida.delete("{class.edge()}/disputes/{around.text_at("disputes.0.id")}").status()
-      == 200
+    expect class.withdraw(0).status() == 200
     expect class.set_legend([]).status() == 200
     expect class.ida.get(class.edge()).json_at("disputes") == marked.json_at("disputes")
   })

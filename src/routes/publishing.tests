@@ -2,8 +2,7 @@ import tasks
 import server/scenarios { kill, start }
 import /src/geometry/plane { Rectangle }
 import /src/scenes {
-  adjustment_body, assign_sheet, draft_body, draw, edge_path, new_class, new_sheet, refusal,
-  with_server,
+  assign_sheet, draft_body, draw, edge_path, new_class, new_sheet, refusal, with_server,
 }
 import /src/sketches { beds, square_at }
 
@@ -33,9 +32,9 @@ test "a sheet joins a published neighbor once each difference is adjusted or dis
     // The published sheet stays where it is.
     expect class.adjust(0).int_at("second.runs.0.to") == 20
     expect refusal(class.publish(class.east)) == "409 unsettled_edge"
-    dispute_id = class.dispute(0).text_at("disputes.0.id")
+    expect class.dispute(0).status() == 200
     expect class.publish(class.east).status() == 204
-    expect refusal(class.ida.delete("{class.edge()}/disputes/{dispute_id}")) == "409 unsettled_edge"
+    expect refusal(class.withdraw(0)) == "409 unsettled_edge"
   })
 }
 
@@ -156,9 +155,7 @@ test "a sheet that straddles two others has to meet both" {
     for sheet in [class.west, class.east] { expect class.publish(sheet).status() == 204 }
     for sheet in [class.west, class.east] {
       expect refusal(class.publish(north)) == "409 unsettled_edge"
-      edge = edge_path(north, sheet)
-      body = adjustment_body(class.ida.get(edge).text_at("differences.0.id"))
-      expect class.ida.post("{edge}/adjustments", body).json_at("differences") == "[]"
+      expect class.between(north, sheet).adjust(0).json_at("differences") == "[]"
     }
 
     expect class.publish(north).status() == 204
@@ -186,7 +183,7 @@ test "a fault along the edge has to be on both sheets, wherever its points are" 
 
     // This fault runs from one edge onto the next.
     _ = draw(class.bo, north, "a: 50,100 150,100 150,200 50,200; fault: 50,100 150,100")
-    expect class.ida.get(edge_path(north, class.west)).json_at("differences.0.span")
+    expect class.between(north, class.west).get().json_at("differences.0.span")
       == `{"from":50,"to":100}`
   })
 }
