@@ -6,7 +6,7 @@ import ./geometry/shapes { crossings }
 import ./moves { apply }
 import ./scenes {
   adjustment_body, assign_sheet, dispute_body, drawing_body, edge_path, id_in, legend_body,
-  new_sheet, refusal, sign_up, with_server,
+  new_sheet, publish_latest, refusal, revision_of, sign_up, with_server,
 }
 import ./sketches { AnyFan, AnyLegend, Quarter, adjoining_quarters, quarter_bounds }
 
@@ -58,15 +58,13 @@ fn Survey.expect_sound_map(self) {
   expect @ida.get("{@camp}/map.svg").body.count("<circle") == map.disputes.size
 }
 
-fn Survey.revision(self, sheet: Str) -> Int { @ida.get("{sheet}/draft").int_at("revision") }
-
 fn Survey.draw(self, at: Quarter, fan: AnyFan) {
-  body = drawing_body(@revision(@sheets[at]), fan.drawing(quarter_bounds(at)))
+  body = drawing_body(revision_of(@ida, @sheets[at]), fan.drawing(quarter_bounds(at)))
   expect @ida.put("{@sheets[at]}/draft", body).status() == 200
 }
 
 fn Survey.publish(self, sheet: Str) -> Bool {
-  reply = @ida.post("{sheet}/publish", json.object().put("revision", @revision(sheet)).finish())
+  reply = publish_latest(@ida, sheet)
   expect reply.status() == 204 or refusal(reply) == "409 unsettled_edge"
   reply.status() == 204
 }

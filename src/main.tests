@@ -32,7 +32,7 @@ fn set_up_customer(name: Str) -> Customer {
   _ = class.dispute(0, name)
   _ = class.withdraw(0)
   _ = class.dispute(0, name)
-  for sheet in [class.west, class.east] { expect class.publish(sheet).status() == 204 }
+  class.publish_both()
   _ = class.ida.post("{class.east}/unpublish", "")
   class.release()
   unused = new_sheet("{name}North", square_at(0, 100), [class.bo.name])

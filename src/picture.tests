@@ -3,7 +3,7 @@ import ./drawing { Drawing }
 import ./geometry/plane { Rectangle }
 import ./geometry/shapes { crossings }
 import ./joining { join_areas }
-import ./sketches { AnyFan, beds, edge_from, fan_bounds, sketch, square_at }
+import ./sketches { AnyFan, beds, edge_from, fan_bounds, sketch, sloping_west, square_at }
 
 fn map_with(name: Str, note: Str) -> ClassMap {
   (bounds, pair) = (square_at(0, 0), List.filled(3, Text(name)))
@@ -112,7 +112,7 @@ fn checked_symbols(map: ClassMap) -> List<Text> {
 test "a symbol is inside its area, even one that's a ring, a hook or a slanting band" {
   (hole, notch) = ("5,5 95,5 95,95 5,95", "100,95 5,95 5,5 100,5")
   text = each(
-    "Cc: 0,0 100,0 100,40 0,30; Cp: 0,30 100,40 100,100 0,100",
+    sloping_west("Cc", "Cp"),
     "Cc: 0,0 100,0 100,100 0,100 / {hole}; Cp: {hole}",
     "Cc: 0,0 100,0 100,5 5,5 5,95 100,95 100,100 0,100; Cp: {notch}",
     "Cc: 0,0 5,0 100,95 100,100; Cp: 0,0 100,100 0,100",

@@ -5,7 +5,7 @@ import ./drawing { Drawing }
 import ./geometry/plane { Rectangle }
 import ./legend { Unit }
 import ./main
-import ./sketches { beds, sketch, square_at }
+import ./sketches { beds, sketch, sloping_east, sloping_west, square_at, with_faults }
 
 pub fn with_server(scene: fn()) { scenarios.run(main.main, scene) }
 
@@ -63,15 +63,44 @@ pub fn drawing_body(revision: Int, drawing: Drawing) -> Text {
 
 pub fn draft_body(revision: Int, text: Str) -> Text { drawing_body(revision, sketch(text)) }
 
+pub fn revision_of(client: TestClient, sheet: Str) -> Int {
+  client.get("{sheet}/draft").int_at("revision")
+}
+
 // Saves a sketch over the sheet's latest draft.
 pub fn draw(student: TestClient, sheet: Str, text: Str) -> Reply {
-  student.put("{sheet}/draft", draft_body(student.get("{sheet}/draft").int_at("revision"), text))
+  student.put("{sheet}/draft", draft_body(revision_of(student, sheet), text))
+}
+
+pub fn Class.draw_both(self, west: Str, east: Str) {
+  expect draw(@ann, @west, west).status() == 200
+  expect draw(@bo, @east, east).status() == 200
 }
 
 pub fn Class.draw_beds(self, west_units: Str, east_units: Str) {
-  expect draw(@ann, @west, beds(0, west_units)).status() == 200
-  expect draw(@bo, @east, beds(100, east_units)).status() == 200
+  @draw_both(beds(0, west_units), beds(100, east_units))
 }
+
+// Draws both sheets as limestone, with these faults.
+pub fn Class.draw_faults(self, west: [Str], east: [Str]) {
+  @draw_both(with_faults(beds(0, "limestone"), west), with_faults(beds(100, "limestone"), east))
+}
+
+// A new class whose contact is 6 m out.
+pub fn class_with_contact(west_faults: [Str] = []) -> Class {
+  class = new_class()
+  class.draw_both(with_faults(sloping_west(), west_faults), sloping_east())
+  class
+}
+
+// Gives Bo another sheet, which he draws. Returns its path.
+pub fn Class.add_drawn(self, name: Str, bounds: Rectangle, text: Str) -> Text {
+  sheet = assign_sheet(@ida, @camp, new_sheet(name, bounds, [@bo.name]))
+  expect draw(@bo, sheet, text).status() == 200
+  sheet
+}
+
+pub fn Class.moves(self, sheet: Str) -> Text { @ida.get("{sheet}/draft").json_at("moves") }
 
 pub fn id_in(path: Str) -> Str { path.cut_last('/').1 else panic("not a path") }
 
@@ -115,6 +144,11 @@ pub fn TaughtEdge.withdraw(self, index: Int) -> Reply {
   @instructor.delete("{@path}/disputes/{@get().text_at("disputes.{index}.id")}")
 }
 
+// The notes of the disputes in an edge's reply.
+pub fn notes_in(edge: Reply) -> List<Text> {
+  List.filled_by(edge.int_at("disputes.size"), at => edge.text_at("disputes.{at}.note"))
+}
+
 pub fn Class.between(self, sheet: Str, neighbor: Str) -> TaughtEdge {
   TaughtEdge(@ida, sheet, neighbor)
 }
@@ -137,9 +171,15 @@ pub fn Class.dispute(self, index: Int, note: Str = "Go and look.") -> Reply {
 pub fn Class.withdraw(self, index: Int) -> Reply { @between(@west, @east).withdraw(index) }
 
 // Publishes a sheet's latest draft.
-pub fn Class.publish(self, sheet: Str) -> Reply {
-  revision = @ida.get("{sheet}/draft").int_at("revision")
-  @ida.post("{sheet}/publish", json.object().put("revision", revision).finish())
+pub fn publish_latest(instructor: TestClient, sheet: Str) -> Reply {
+  body = json.object().put("revision", revision_of(instructor, sheet)).finish()
+  instructor.post("{sheet}/publish", body)
+}
+
+pub fn Class.publish(self, sheet: Str) -> Reply { publish_latest(@ida, sheet) }
+
+pub fn Class.publish_both(self) {
+  for sheet in [@west, @east] { expect @publish(sheet).status() == 204 }
 }
 
 pub fn Class.release(self) {

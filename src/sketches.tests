@@ -102,6 +102,21 @@ pub fn level_beds(west: Int, edge: Edge) -> Text {
     .join("; ")
 }
 
+// Sketches of two sloping beds across the squares at (0, 0) and (100, 0). Their contact reaches the
+// edge between them at 40 from the west, and at 46 from the east.
+pub fn sloping_west(lower: Str = "shale", upper: Str = "limestone") -> Text {
+  "{lower}: 0,0 100,0 100,40 0,30; {upper}: 0,30 100,40 100,100 0,100"
+}
+
+pub fn sloping_east(lower: Str = "shale", upper: Str = "limestone") -> Text {
+  "{lower}: 100,0 200,0 200,60 100,46; {upper}: 100,46 200,60 200,100 100,100"
+}
+
+// Adds faults such as "0,40 100,40" to a sketch.
+pub fn with_faults(text: Str, faults: [Str]) -> Text {
+  text + faults.map(fault => "; fault: {fault}").join("")
+}
+
 // A generated drawing that fills a 200 m square. Each side has an `AnyEdge` at twice its scale,
 // whose contacts and faults run to the center. A wedge is cut across the middle if `cuts` has the
 // position where it begins, which puts corners partway along the sides of the wedges next to it.

@@ -5,10 +5,10 @@ import server/two_worlds
 import /src/class_map { ClassMap }
 import /src/geometry/plane { Rectangle }
 import /src/scenes {
-  Class, adjustment_body, assign_sheet, dispute_body, draw, edge_path, legend_body, new_class,
-  new_sheet, refusal, sign_up, with_server,
+  class_with_contact, notes_in, revision_of, Class, adjustment_body, assign_sheet, dispute_body,
+  draw, edge_path, legend_body, new_class, new_sheet, refusal, sign_up, with_server,
 }
-import /src/sketches { beds, poleta, square_at }
+import /src/sketches { beds, poleta, sloping_east, sloping_west, square_at, with_faults }
 
 with scenarios
 
@@ -185,29 +185,6 @@ test "adjustments that are accepted at once are each made once" {
   })
 }
 
-// The contact reaches the edge at 40 from the west, and at 46 from the east.
-const west_beds = "shale: 0,0 100,0 100,40 0,30; limestone: 0,30 100,40 100,100 0,100"
-const east_shale = "shale: 100,0 200,0 200,60 100,46"
-const east_beds = "{east_shale}; limestone: 100,46 200,60 200,100 100,100"
-
-fn class_with_contact(west_faults: Str = "") -> Class {
-  class = new_class()
-  expect draw(class.ann, class.west, "{west_beds}{west_faults}").status() == 200
-  expect draw(class.bo, class.east, east_beds).status() == 200
-  class
-}
-
-// Gives Bo another sheet, which he draws. Returns its path.
-fn Class.add_drawn(self, name: Str, bounds: Rectangle, text: Str) -> Text {
-  sheet = assign_sheet(@ida, @camp, new_sheet(name, bounds, ["bo"]))
-  expect draw(@bo, sheet, text).status() == 200
-  sheet
-}
-
-fn Class.moves(self, sheet: Str) -> Text { @ida.get("{sheet}/draft").json_at("moves") }
-
-fn Class.revision(self, sheet: Str) -> Int { @ida.get("{sheet}/draft").int_at("revision") }
-
 test "an adjustment is taken back for good, and taking it back again changes nothing" {
   with_server(() => {
     class = class_with_contact()
@@ -228,7 +205,7 @@ test "an adjustment is taken back for good, and taking it back again changes not
     }
 
     for at, sheet in [class.west, class.east] {
-      expect class.moves(sheet) == "[]" and class.revision(sheet) == 1
+      expect class.moves(sheet) == "[]" and revision_of(class.ida, sheet) == 1
       expect class.ida.get("{sheet}/draft").body == drafts[at]
     }
 
@@ -250,7 +227,7 @@ test "a move that was taken back doesn't stop the limit from being lowered" {
 
 test "taking back an edge, from either sheet, leaves the moves on another side" {
   with_server(() => {
-    class = class_with_contact("; fault: 20,60 30,100")
+    class = class_with_contact(west_faults: ["20,60 30,100"])
     north = class.add_drawn(
       "North",
       square_at(0, 100),
@@ -286,7 +263,7 @@ fn Class.split_east(self, south_faults: Str, north_faults: Str) -> (Text, Text) 
 test "taking back an edge leaves the moves on the rest of its side" {
   with_server(() => {
     class = new_class()
-    _ = draw(class.ann, class.west, "{west_beds}; fault: 20,90 100,80")
+    _ = draw(class.ann, class.west, with_faults(sloping_west(), ["20,90 100,80"]))
     (southeast, northeast) = class.split_east("", "; fault: 100,84 180,90")
     for neighbor in [southeast, northeast] {
       expect class.between(class.west, neighbor).adjust(0).status() == 200
@@ -302,16 +279,16 @@ test "if one pair has saved since, the other's moves still go back" {
   with_server(() => {
     class = class_with_contact()
     _ = class.adjust(0)
-    _ = draw(class.bo, class.east, east_beds)
+    _ = draw(class.bo, class.east, sloping_east())
     expect class.ida.get(class.edge()).json_at("differences.0.span") == `{"from":43,"to":46}`
     expect class.take_back().json_at("differences.0.span") == `{"from":40,"to":46}`
-    expect class.revision(class.west) == 1 and class.revision(class.east) == 2
+    expect revision_of(class.ida, class.west) == 1 and revision_of(class.ida, class.east) == 2
   })
 }
 
 test "a dispute elsewhere outlasts taking back, and the edge can be adjusted another way" {
   with_server(() => {
-    class = class_with_contact("; fault: 20,90 100,80")
+    class = class_with_contact(west_faults: ["20,90 100,80"])
     disputes = class.dispute(1, "Does the fault go on?").json_at("disputes")
     expect class.adjust(0).status() == 200
     edge = class.take_back()
@@ -319,7 +296,7 @@ test "a dispute elsewhere outlasts taking back, and the edge can be adjusted ano
     expect edge.text_at("disputes.0.note") == "Does the fault go on?"
 
     expect class.adjust(0, move_only: "second").status() == 200
-    for sheet in [class.west, class.east] { expect class.publish(sheet).status() == 204 }
+    class.publish_both()
     map = json.decode<ClassMap>(class.ida.get("{class.camp}/map").body)
     expect map.areas.map(area => "{area.unit} {area.area}").sorted()
       == ["limestone 11500", "shale 8500"]
@@ -343,7 +320,7 @@ test "only the instructor takes back, and only between neighbors that are ready 
     }
 
     expect class.moves(class.west) == move
-    _ = draw(class.bo, class.east, east_shale)
+    _ = draw(class.bo, class.east, "shale: 100,0 200,0 200,60 100,46")
     expect refusal(class.take_back()) == "409 incomplete_sheet"
     expect class.moves(class.west) == move
   })
@@ -367,7 +344,7 @@ test "a published sheet's moves don't go back, and nor do its neighbor's, until 
 
 test "a published sheet that has no move on the edge doesn't stop it from being taken back" {
   with_server(() => {
-    class = class_with_contact("; fault: 20,60 30,100")
+    class = class_with_contact(west_faults: ["20,60 30,100"])
     ground = "limestone: 0,100 100,100 100,200 0,200; fault: 34,100 50,180"
     north = class.add_drawn("North", square_at(0, 100), ground)
     expect class.between(class.west, north).adjust(0).status() == 200
@@ -412,7 +389,7 @@ test "an edge isn't taken back if that would tangle a sheet, until the other edg
 test "a fault that was slid to an edge's end goes back with that edge, and not with the next" {
   with_server(() => {
     class = new_class()
-    _ = draw(class.ann, class.west, "{west_beds}; fault: 20,90 100,54")
+    _ = draw(class.ann, class.west, with_faults(sloping_west(), ["20,90 100,54"]))
     (southeast, northeast) = class.split_east("", "; fault: 100,50 180,90")
     expect class.between(class.west, northeast).adjust(0).status() == 200
     next_edge = class.between(class.west, southeast)
@@ -425,10 +402,9 @@ test "a fault that was slid to an edge's end goes back with that edge, and not w
 }
 
 // Puts the contacts back, either by taking back or by having the pairs save their drawings again.
-fn Class.put_back(self, is_redrawn: Bool, east_drawing: Str = east_beds) -> Reply {
+fn Class.put_back(self, is_redrawn: Bool, east_drawing: Str) -> Reply {
   if not is_redrawn { return @take_back() }
-  _ = draw(@ann, @west, west_beds)
-  _ = draw(@bo, @east, east_drawing)
+  @draw_both(sloping_west(), east_drawing)
   @ida.get(@edge())
 }
 
@@ -447,9 +423,9 @@ test "a dispute stands if a point goes back away from it, but doesn't cover the 
   with_server(() => {
     class = class_with_contact()
     _ = class.adjust(0)
-    _ = draw(class.bo, class.east, east_beds)
+    _ = draw(class.bo, class.east, sloping_east())
     _ = class.dispute(0)
-    edge = class.put_back(is_redrawn: each(false, true))
+    edge = class.put_back(is_redrawn: each(false, true), east_drawing: sloping_east())
     expect edge.json_at("disputes.0.span") == `{"from":43,"to":46}`
     expect edge.json_at("differences.0.span") == `{"from":40,"to":46}`
     expect edge.json_at("is_settled") == "false"
@@ -461,7 +437,8 @@ test "a dispute that an adjustment ended comes back with its points, as if they 
     class = class_with_contact()
     disputed = class.dispute(0).body
     expect class.adjust(0).json_at("disputes") == "[]"
-    expect class.put_back(is_redrawn: each(false, true)).body == disputed
+    expect class.put_back(is_redrawn: each(false, true), east_drawing: sloping_east()).body
+      == disputed
   })
 }
 
@@ -476,12 +453,8 @@ fn class_with_lapsed_dispute() -> Class {
 }
 
 fn Class.draw_contact_and_fault(self) {
-  expect draw(@ann, @west, "{beds(0, "shale 40 limestone")}; fault: 0,80 100,80").status() == 200
-  expect draw(@bo, @east, beds(100, "shale 46 limestone")).status() == 200
-}
-
-fn notes_in(edge: Reply) -> List<Text> {
-  List.filled_by(edge.int_at("disputes.size"), at => edge.text_at("disputes.{at}.note"))
+  west = with_faults(beds(0, "shale 40 limestone"), ["0,80 100,80"])
+  @draw_both(west, beds(100, "shale 46 limestone"))
 }
 
 test "a dispute that an adjustment ended comes back though another has been marked since" {
@@ -526,14 +499,6 @@ test "taking back that races with publishing moves both sheets or neither" {
   })
 }
 
-// Draws both sheets as limestone, with these faults.
-fn Class.draw_faults(self, west: [Str], east: [Str]) {
-  expect draw(@ann, @west, beds(0, "limestone") + sketch_of(west)).status() == 200
-  expect draw(@bo, @east, beds(100, "limestone") + sketch_of(east)).status() == 200
-}
-
-fn sketch_of(faults: [Str]) -> Text { faults.map(fault => "; fault: {fault}").join("") }
-
 test "a fault isn't slid across another that was drawn apart from it, but its match can move" {
   with_server(() => {
     class = new_class()
@@ -574,12 +539,12 @@ test "a fault doesn't go back across another while its other end stays moved" {
 test "a joined fault isn't paired with its neighbor when a displaced contact covers it" {
   with_server(() => {
     class = new_class()
-    west = beds(0, "shale 40 limestone") + sketch_of(["0,42 100,42", "0,44 100,44"])
+    west = with_faults(beds(0, "shale 40 limestone"), ["0,42 100,42", "0,44 100,44"])
     _ = draw(class.ann, class.west, west)
-    _ = draw(class.bo, class.east, beds(100, "shale 40 limestone") + sketch_of(["100,45 200,45"]))
+    _ = draw(class.bo, class.east, with_faults(beds(100, "shale 40 limestone"), ["100,45 200,45"]))
     expect class.adjust(1, move_only: "first").json_at("first.faults") == "[42,45]"
 
-    east = beds(100, "shale 50 limestone") + sketch_of(["100,45 200,45", "100,48 200,48"])
+    east = with_faults(beds(100, "shale 50 limestone"), ["100,45 200,45", "100,48 200,48"])
     _ = draw(class.bo, class.east, east)
     edge = class.ida.get(class.edge())
     expect edge.int_at("differences.size") == 1
@@ -593,10 +558,10 @@ test "a joined fault isn't paired with its neighbor when a displaced contact cov
 test "a joined contact that the legend hides isn't carried off by a fault at the same point" {
   with_server(() => {
     class = new_class()
-    _ = draw(class.ann, class.west, beds(0, "limestone 40 lst") + sketch_of(["0,40 100,40"]))
-    _ = draw(class.bo, class.east, beds(100, "limestone 45 lst") + sketch_of(["100,45 200,45"]))
+    _ = draw(class.ann, class.west, with_faults(beds(0, "limestone 40 lst"), ["0,40 100,40"]))
+    _ = draw(class.bo, class.east, with_faults(beds(100, "limestone 45 lst"), ["100,45 200,45"]))
     expect class.adjust(0, move_only: "first").status() == 200
-    _ = draw(class.bo, class.east, beds(100, "limestone 45 lst") + sketch_of(["100,49 200,49"]))
+    _ = draw(class.bo, class.east, with_faults(beds(100, "limestone 45 lst"), ["100,49 200,49"]))
     expect class.set_legend(poleta()).status() == 200
     expect class.adjust(0).json_at("first.faults") == "[45]"
     expect class.set_legend([]).status() == 200
@@ -609,11 +574,9 @@ test "a joined fault isn't carried off by the end of one that lies along the edg
     class = new_class()
     class.draw_faults(["0,44 100,44", "100,44 100,60"], ["100,45 200,45", "100,45 100,60"])
     expect class.adjust(0, move_only: "first").status() == 200
-    _ = draw(
-      class.bo,
-      class.east,
-      beds(100, "limestone") + sketch_of(["100,45 200,45", "100,41 100,60"]),
-    )
+    _ = draw(class.bo, class.east, with_faults(beds(100, "limestone"), [
+      "100,45 200,45", "100,41 100,60",
+    ]))
     expect refusal(class.adjust(0, move_only: "first")) == "409 not_adjustable"
     edge = class.adjust(0)
     expect edge.json_at("first.faults") == "[45,60]" and edge.json_at("second.faults") == "[45,60]"

@@ -6,7 +6,7 @@ import /src/legend { Aliases, Unit }
 import /src/scenes {
   Class, adjustment_body, draw, id_in, legend_body, new_class, refusal, sign_up, with_server,
 }
-import /src/sketches { beds, edge_from, poleta }
+import /src/sketches { beds, edge_from, poleta, sloping_east, sloping_west }
 
 with scenarios
 
@@ -136,16 +136,7 @@ test "of a sheet and a legend that lacks its word, sent at once, only one gets t
 // The pairs have their own words for the same two units, and their contact is 6 m out.
 fn class_with_two_vocabularies() -> Class {
   class = new_class()
-  _ = draw(
-    class.ann,
-    class.west,
-    "shale: 0,0 100,0 100,40 0,30; limestone: 0,30 100,40 100,100 0,100",
-  )
-  _ = draw(
-    class.bo,
-    class.east,
-    "Sh: 100,0 200,0 200,60 100,46; lst: 100,46 200,60 200,100 100,100",
-  )
+  class.draw_both(sloping_west("shale", "limestone"), sloping_east("Sh", "lst"))
   class
 }
 
@@ -193,10 +184,6 @@ test "an edge has no contact between words for one unit, and gives an unlisted w
     expect class.ann.get(class.edge()).json_at("first") == edge_json("Cp 70 tuff")
     expect class.adjust(0).json_at("differences") == "[]"
   })
-}
-
-fn Class.publish_both(self) {
-  for sheet in [@west, @east] { expect @publish(sheet).status() == 204 }
 }
 
 test "a legend that would spoil the map is refused, and changes nothing" {

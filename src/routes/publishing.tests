@@ -42,7 +42,7 @@ test "a published sheet has to be unpublished to change" {
   with_server(() => {
     class = new_class()
     class.draw_beds("a", "a")
-    for sheet in [class.west, class.east] { expect class.publish(sheet).status() == 204 }
+    class.publish_both()
     expect refusal(draw(class.ann, class.west, beds(0, "b"))) == "409 published"
     expect refusal(class.ida.put("{class.west}/pair", `{"pair":["bo"]}`)) == "409 published"
     expect class.ann.post("{class.west}/unpublish", "").status() == 403
@@ -87,7 +87,7 @@ test "the class map joins adjusted areas, credits each pair and shows the disput
     _ = draw(class.bo, class.east, "{beds(100, "shale 70 chert")}; fault: 100,26 200,50")
     _ = class.adjust(0)
     _ = class.dispute(0, "Try acid.")
-    for sheet in [class.west, class.east] { expect class.publish(sheet).status() == 204 }
+    class.publish_both()
     class.release()
     kill()
     start([])
@@ -131,7 +131,7 @@ test "the picture has the map's credits and disputes, and escapes what people wr
     expect class.ida.get(path).contains("No sheet is published yet.")
     class.draw_beds("shale 70 lime", "shale 70 <script>")
     _ = class.dispute(0, "Try acid.")
-    for sheet in [class.west, class.east] { _ = class.publish(sheet) }
+    class.publish_both()
     expect refusal(class.bo.get(path)) == "403 not_released"
 
     svg = class.ida.get(path).body
@@ -152,7 +152,7 @@ test "a sheet that straddles two others has to meet both" {
       north,
       "a: 50,100 75,100 50,200; b: 75,100 150,100 150,200 50,200; fault: 117,100 99,150",
     )
-    for sheet in [class.west, class.east] { expect class.publish(sheet).status() == 204 }
+    class.publish_both()
     for sheet in [class.west, class.east] {
       expect refusal(class.publish(north)) == "409 unsettled_edge"
       expect class.between(north, sheet).adjust(0).json_at("differences") == "[]"
