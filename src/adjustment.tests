@@ -1,18 +1,16 @@
 import ./coverage { Flaws, find_flaws }
-import ./draft { Draft, Submission, Work }
+import ./draft { Work }
 import ./drawing { Drawing }
 import ./edge { Edge, edge_of }
 import ./geometry/plane { Point, Rectangle }
 import ./legend { Legend }
 import ./sketches {
-  AnyEdge, AnyFan, AnyLegend, Quarter, adjoining_quarters, beds, edge_from, level_beds,
-  quarter_bounds, rim_of, sheet_for, sketch, square_at,
+  AnyEdge, AnyFan, AnyLegend, Quarter, adjoining_quarters, beds, edge_from, quarter_bounds, rim_of,
+  sketch, square_at, work_of, work_with_edge,
 }
 
-fn work_with(west: Int, edge: Edge) -> Work {
-  faults = edge.faults.map(at => "; fault: {west},{at} {west + 100},{at}").join("")
-  sheet = sheet_for("ann", "sheet", square_at(west, 0))
-  Work { sheet, draft: Draft(1, Submission(sketch(level_beds(west, edge) + faults), sheet.bounds)) }
+fn after_moves(work: Work, steps: Moves, limit: Int) -> Work {
+  Work { ..work, draft: work.draft.moved(steps, work.sheet.bounds, limit) }
 }
 
 fn proposed(west: Work, east: Work, only: Mover? = none) -> Text {
@@ -24,7 +22,7 @@ fn proposed(west: Work, east: Work, only: Mover? = none) -> Text {
 }
 
 fn of_edges(first: Edge, second: Edge, only: Mover? = none) -> Text {
-  proposed(work_with(0, first), work_with(100, second), only)
+  proposed(work_with_edge(0, first), work_with_edge(100, second), only)
 }
 
 test "sheets meet halfway, unless one is held still" {
@@ -48,9 +46,7 @@ test "a corner doesn't move" {
 
 fn with_fault_through(west: Int, heights: [Int]) -> Work {
   fault = heights.map(y => "100,{y}").join(" ")
-  sheet = sheet_for("ann", "sheet", square_at(west, 0))
-  drawing = sketch("{beds(west, "a")}; fault: {west + 50},50 {fault}")
-  Work { sheet, draft: Draft(1, Submission(drawing, sheet.bounds)) }
+  work_of(square_at(west, 0), sketch("{beds(west, "a")}; fault: {west + 50},50 {fault}"))
 }
 
 test "the end of a fault along the edge isn't slid back past its next point" {
@@ -69,20 +65,20 @@ test "adjusting a fault along the edge removes its difference" (
   var east = with_fault_through(100, theirs.map(y => Int(y)))
   for difference in Seam(west, east, 10).differences() {
     adjustment = propose(Seam(west, east, 10), difference, only) else continue
-    west.draft = west.draft.moved(adjustment.first, west.sheet.bounds, 10)
-    east.draft = east.draft.moved(adjustment.second, east.sheet.bounds, 10)
+    west = after_moves(west, adjustment.first, 10)
+    east = after_moves(east, adjustment.second, 10)
     after = Seam(west, east, 10)
     expect after.is_settled_in(after.excerpt(difference.span))
   }
 }
 
 test "a point that has used up most of its limit moves less" {
-  var west = work_with(0, edge_from("a 40 b"))
-  east = work_with(100, edge_from("a 49 b"))
+  var west = work_with_edge(0, edge_from("a 40 b"))
+  east = work_with_edge(100, edge_from("a 49 b"))
   seam = Seam(west, east, 10)
   earlier = propose(seam, seam.differences()[0], :first) else panic("no adjustment")
-  west.draft = west.draft.moved(earlier.first, west.sheet.bounds, 10)
-  expect proposed(west, work_with(100, edge_from("a 57 b"))) == "49>50|57>50"
+  west = after_moves(west, earlier.first, 10)
+  expect proposed(west, work_with_edge(100, edge_from("a 57 b"))) == "49>50|57>50"
 }
 
 type SmallLimit = Int where 0 <= it <= 12
@@ -93,13 +89,13 @@ test "each adjustment removes its difference, within the limit" (
   redrawn: [AnyEdge; 3],
   limit: SmallLimit,
 ) {
-  var west = work_with(0, a.edge())
+  var west = work_with_edge(0, a.edge())
   for b in redrawn {
-    var east = work_with(100, b.edge())
+    var east = work_with_edge(100, b.edge())
     for difference in Seam(west, east, limit).differences() {
       adjustment = propose(Seam(west, east, limit), difference) else continue
-      west.draft = west.draft.moved(adjustment.first, west.sheet.bounds, limit)
-      east.draft = east.draft.moved(adjustment.second, east.sheet.bounds, limit)
+      west = after_moves(west, adjustment.first, limit)
+      east = after_moves(east, adjustment.second, limit)
       after = Seam(west, east, limit).excerpt(difference.span)
       expect after.first == after.second
     }
@@ -138,14 +134,14 @@ test "an adjustment leaves every other difference as it was" (
   only: Mover?,
 ) {
   (west, east) =
-    (work_with(0, edge_with(features, :west)), work_with(100, edge_with(features, :east)))
+    (work_with_edge(0, edge_with(features, :west)), work_with_edge(100, edge_with(features, :east)))
   for limit in 1..=12 {
     seam = Seam(west, east, limit)
     differences = seam.differences()
     for difference in differences {
       adjustment = propose(seam, difference, only) else continue
-      first = Work { ..west, draft: west.draft.moved(adjustment.first, west.sheet.bounds, limit) }
-      second = Work { ..east, draft: east.draft.moved(adjustment.second, east.sheet.bounds, limit) }
+      first = after_moves(west, adjustment.first, limit)
+      second = after_moves(east, adjustment.second, limit)
       expect Seam(first, second, limit).differences() == differences.filter(it => it != difference)
     }
   }
@@ -179,9 +175,7 @@ fn work_among(places: [Place], is_west: Bool, along: PlaceNumber?) -> Work {
     }
   }
 
-  sheet = sheet_for("ann", "sheet", square_at(west, 0))
-  draft = Draft(1, Submission(sketch(beds(west, units) + faults), sheet.bounds))
-  Work { sheet, draft: draft.moved(steps, sheet.bounds, 10) }
+  after_moves(work_of(square_at(west, 0), sketch(beds(west, units) + faults)), steps, 10)
 }
 
 test "a joined contact or fault is matched with itself, whatever is drawn around it" (
@@ -217,8 +211,7 @@ test "no adjustment parts a join, under any legend" (
 }
 
 fn quarter_with(at: Quarter, fan: AnyFan) -> Work {
-  sheet = sheet_for("ann", "{at}", quarter_bounds(at))
-  Work { sheet, draft: Draft(1, Submission(fan.drawing(sheet.bounds), sheet.bounds)) }
+  work_of(quarter_bounds(at), fan.drawing(quarter_bounds(at)))
 }
 
 // Reads only the two lines, and not the record of moves.
@@ -252,7 +245,7 @@ fn expect_sound(work: Work, limit: Int) {
 
 // Returns none if the moves would tangle the sheet.
 fn moved_along(border: Border, work: Work, steps: Moves, limit: Int) -> Work? {
-  draft = work.draft.moved(steps, work.sheet.bounds, limit) catch e {
+  moved = after_moves(work, steps, limit) catch e {
     // Straight contacts keep their order. One can only run into the corner of a cut wedge.
     is_cut = work.draft.drawn.outlines.any(outline => outline.boundary.size == 4)
     if e.client_code() == "would_tangle" and is_cut { return none }
@@ -260,10 +253,10 @@ fn moved_along(border: Border, work: Work, steps: Moves, limit: Int) -> Work? {
   }
 
   for side in rim_of(work.sheet.bounds).filter(side => side != border) {
-    expect edge_of(draft.adjusted, side) == edge_of(work.draft.adjusted, side)
+    expect edge_of(moved.draft.adjusted, side) == edge_of(work.draft.adjusted, side)
   }
 
-  Work { ..work, draft }
+  moved
 }
 
 fn adjust_every_edge(edit works: List<Work>, limit: Int, only: Mover?) {

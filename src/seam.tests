@@ -1,15 +1,13 @@
-import ./draft { Draft, Submission }
 import ./drawing { Outline }
 import ./geometry/plane { Point, Rectangle }
-import ./sketches { AnyEdge, AnyLegend, edge_from, level_beds, sheet_for, sketch, square_at }
+import ./sketches { AnyEdge, AnyLegend, edge_from, sketch, work_of, work_with_edge }
 
 // A seam 300 m long, where only the west sheet has faults.
 fn seam_with_faults(count: Int) -> Seam {
   faults = List.filled_by(count, i => "; fault: 0,0 1,{i}").join("")
   works = [(0, faults[..]), (1, "")].map(((west, extra)) => {
-    sheet = sheet_for("ann", "{west}", Rectangle { west, south: 0, east: west + 1, north: 300 })
     drawing = sketch("a: {west},0 {west + 1},0 {west + 1},300 {west},300{extra}")
-    Work { sheet, draft: Draft(1, Submission(drawing, sheet.bounds)) }
+    work_of(Rectangle { west, south: 0, east: west + 1, north: 300 }, drawing)
   })
 
   Seam(works[0], works[1], 10)
@@ -27,14 +25,14 @@ test "an edge has at most 200 disputes, which can still be reworded" {
 test "hidden disputes count toward the 200, since they may come back" {
   // Every other meter is "u0" on the west sheet and "u1" on the east, and one has a fault at 401.
   works = [0, 1].map(west => {
-    sheet = sheet_for("ann", "{west}", Rectangle { west, south: 0, east: west + 1, north: 401 })
+    bounds = Rectangle { west, south: 0, east: west + 1, north: 401 }
     strips = List.filled_by(401, y => {
       unit = if y % 2 == 0 { "u2" } else { "u{west}" }
       "{unit}: {west},{y} {west + 1},{y} {west + 1},{y + 1} {west},{y + 1}"
     })
 
     fault = if west == 0 { "; fault: 0,0 1,401" } else { "" }
-    Work { sheet, draft: Draft(1, Submission(sketch(strips.join("; ") + fault), sheet.bounds)) }
+    work_of(bounds, sketch(strips.join("; ") + fault))
   })
 
   var plain = Seam(works[0], works[1], 0)
@@ -68,15 +66,6 @@ test "lapsed disputes give up their places in the 200, oldest first, and never c
 
   fewer.mark_each(fewer.differences()[1..2])
   expect fewer.mark_each(fewer.differences()[..1]) fails error.Error { status: 409, .. }
-}
-
-fn work_with_edge(west: Int, edge: Edge) -> Work {
-  faults = edge.faults.map(at => "; fault: {west + 50},0 100,{at}").join("")
-  sheet = sheet_for("ann", "{west}", square_at(west, 0))
-  Work {
-    sheet,
-    draft: Draft(1, Submission(sketch("{level_beds(west, edge)}{faults}"), sheet.bounds)),
-  }
 }
 
 // Each place where the edges differ, in half meters. An odd one is partway along a meter.
@@ -204,8 +193,7 @@ fn work_with_faults(bounds: Rectangle, faults: [RimFault]) -> Work {
     drawing.faults.push([inland] + fault.heights().map(y => Point { x: 100, y }))
   }
 
-  sheet = sheet_for("ann", "{bounds.west}", bounds)
-  Work { sheet, draft: Draft(1, Submission(drawing, bounds)) }
+  work_of(bounds, drawing)
 }
 
 fn is_on_fault(faults: [RimFault], half_meters: Int) -> Bool {

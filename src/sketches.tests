@@ -1,5 +1,6 @@
 // Short ways to write drawings in tests.
 import ./camp { Name, Sheet, Student }
+import ./draft { Draft, Submission, Work }
 import ./drawing { Drawing, Outline, Ring }
 import ./edge { Edge, Run }
 import ./geometry/border { Border, Span }
@@ -95,7 +96,7 @@ pub fn AnyLegend.shown(self, word: Str) -> Text {
 // A sketch of level beds across the square at (west, 0). `units` is as for `edge_from`.
 pub fn beds(west: Int, units: Str) -> Text { level_beds(west, edge_from(units)) }
 
-pub fn level_beds(west: Int, edge: Edge) -> Text {
+fn level_beds(west: Int, edge: Edge) -> Text {
   east = west + 100
   edge.runs
     .map((Run { from, to, unit }) => "{unit}: {west},{from} {east},{from} {east},{to} {west},{to}")
@@ -115,6 +116,18 @@ pub fn sloping_east(lower: Str = "shale", upper: Str = "limestone") -> Text {
 // Adds faults such as "0,40 100,40" to a sketch.
 pub fn with_faults(text: Str, faults: [Str]) -> Text {
   text + faults.map(fault => "; fault: {fault}").join("")
+}
+
+// A sheet with this drawing as its first draft.
+pub fn work_of(bounds: Rectangle, drawing: Drawing) -> Work {
+  sheet = sheet_for("ann", "{bounds.west},{bounds.south}", bounds)
+  Work { sheet, draft: Draft(1, Submission(drawing, bounds)) }
+}
+
+// The square at (west, 0), with the edge's beds and faults running level across it.
+pub fn work_with_edge(west: Int, edge: Edge) -> Work {
+  faults = edge.faults.map(at => "; fault: {west},{at} {west + 100},{at}").join("")
+  work_of(square_at(west, 0), sketch(level_beds(west, edge) + faults))
 }
 
 // A generated drawing that fills a 200 m square. Each side has an `AnyEdge` at twice its scale,
