@@ -2,7 +2,7 @@
 import tasks
 import server/scenarios
 import /src/scenes { adjustment_body, draw, new_class, refusal, with_server }
-import /src/sketches { beds, poleta, with_faults }
+import /src/sketches { beds, poleta, square_at, with_faults }
 
 with scenarios
 
@@ -153,5 +153,51 @@ test "a joined fault isn't carried off by the end of one that lies along the edg
     expect refusal(class.adjust(0, move_only: "first")) == "409 not_adjustable"
     edge = class.adjust(0)
     expect edge.json_at("first.faults") == "[45,60]" and edge.json_at("second.faults") == "[45,60]"
+  })
+}
+
+test "a fault may be slid across a contact" {
+  with_server(() => {
+    (class, dike) = (new_class(), "80,42 90,42 90,44 80,44")
+    class.draw_both(
+      with_faults("{beds(0, "limestone")} / {dike}; dike: {dike}", ["0,40 100,40"]),
+      with_faults(beds(100, "limestone"), ["100,48 200,48"]),
+    )
+    edge = class.adjust(0)
+    expect edge.json_at("first.faults") == "[44]" and edge.json_at("second.faults") == "[44]"
+  })
+}
+
+test "a line within one unit stops a contact, though the edge doesn't show it" {
+  with_server(() => {
+    class = new_class()
+    class.draw_beds("shale 40 limestone 42 limestone", "shale 46 limestone")
+    edge = class.ida.get(class.edge())
+    expect edge.int_at("differences.size") == 1
+    expect edge.text_at("differences.0.kind") == "slightly_displaced"
+    expect edge.json_at("differences.0.span") == `{"from":40,"to":46}`
+
+    expect refusal(class.adjust(0)) == "409 would_tangle"
+    expect class.moves(class.west) == "[]" and class.moves(class.east) == "[]"
+    expect class.adjust(0, move_only: "second").status() == 200
+    expect class.moves(class.east) == `[{"from":[100,46],"to":[100,40]}]`
+  })
+}
+
+test "halfway is rounded down, even south of the origin" {
+  with_server(() => {
+    class = new_class()
+    west = class.add_drawn(
+      "Southwest",
+      square_at(0, -100),
+      "limestone: 0,-100 100,-100 100,0 0,0; fault: 0,-40 100,-40",
+    )
+    east = class.add_drawn(
+      "Southeast",
+      square_at(100, -100),
+      "limestone: 100,-100 200,-100 200,0 100,0; fault: 100,-45 200,-45",
+    )
+    edge = class.between(west, east).adjust(0)
+    expect edge.json_at("first.faults") == "[-43]" and edge.json_at("second.faults") == "[-43]"
   })
 }

@@ -1,6 +1,6 @@
 import tasks
 import server/scenarios { kill, start }
-import /src/scenes { new_class, new_sheet, refusal, sign_up, with_server }
+import /src/scenes { id_in, new_class, new_sheet, refusal, sign_up, with_server }
 import /src/sketches { square_at }
 
 with scenarios
@@ -70,5 +70,23 @@ test "nobody but the instructor gives out a sheet" {
     expect client.put("{class.west}/pair", `{"pair":["bo"]}`).status() == status
     expect client.post("{class.camp}/sheets", new_sheet("N", square_at(0, 100), ["bo"])).status()
       == status
+  })
+}
+
+test "an instructor starts at most 50 camps, and a longer list comes in pages" {
+  with_server(() => {
+    (class, eve, body) = (new_class(), sign_up("eve"), `{"name":"Poleta","limit":10}`)
+    started = List.filled_by(50, _ => eve.post("/camps", body).text_at("id"))
+    refused = eve.post("/camps", body)
+    expect refusal(refused) == "409 conflict"
+    expect refused.text_at("message") == "You have too many camps."
+
+    expect class.ida.put("{class.west}/pair", `{"pair":["eve"]}`).status() == 200
+    first = eve.get("/camps")
+    last = eve.get("/camps?from={first.text_at("next").percent_encode()}")
+    expect first.int_at("camps.size") == 50
+    expect last.int_at("camps.size") == 1 and last.json_at("next") == "null"
+    listed = List.filled_by(50, at => first.text_at("camps.{at}.id")) + [last.text_at("camps.0.id")]
+    expect listed.sorted() == (started + [Text(id_in(class.camp))]).sorted()
   })
 }

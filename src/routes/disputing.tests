@@ -143,3 +143,40 @@ test "a lapsed dispute outlasts withdrawing another, but a withdrawn one never c
     expect class.take_back().json_at("disputes") == "[]"
   })
 }
+
+test "a note has up to 500 characters, and its dispute stays while published sheets need it" {
+  with_server(() => {
+    class = new_class()
+    class.draw_beds("limestone", "marble")
+    expect class.publish(class.west).status() == 204
+    unsettled = class.publish(class.east)
+    expect refusal(unsettled) == "409 unsettled_edge"
+    expect unsettled.text_at("message")
+      == "the edge with neighbors[0] has a difference that isn't disputed"
+
+    expect class.dispute(0, "   ").status() == 400
+    expect class.dispute(0, "é".repeat(501)).status() == 400
+    expect class.dispute(0, "é".repeat(500)).status() == 200
+    expect class.publish(class.east).status() == 204
+
+    needed = class.withdraw(0)
+    expect refusal(needed) == "409 unsettled_edge"
+    expect needed.text_at("message") == "both sheets are published, and still differ"
+    expect notes_in(class.ida.get(class.edge())) == ["é".repeat(500)]
+  })
+}
+
+test "a lapsed dispute outlasts one that's marked beside it, but not one on its end" {
+  with_server(() => {
+    (class, bed) = (new_class(), beds(100, "limestone 40 shale 50 limestone"))
+    class.draw_both(beds(0, "limestone"), bed)
+    expect class.dispute(0, "first").status() == 200
+    for (y, is_kept) in [(51, true), (50, false)] {
+      faulted = with_faults(beds(100, "limestone"), ["100,{y} 200,{y}"])
+      expect draw(class.bo, class.east, faulted).status() == 200
+      expect class.dispute(0).status() == 200
+      expect draw(class.bo, class.east, bed).status() == 200
+      expect notes_in(class.ida.get(class.edge())) == if is_kept { ["first"] } else { [] }
+    }
+  })
+}

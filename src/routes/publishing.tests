@@ -2,9 +2,9 @@ import tasks
 import server/scenarios { kill, start }
 import /src/geometry/plane { Rectangle }
 import /src/scenes {
-  assign_sheet, draft_body, draw, edge_path, new_class, new_sheet, refusal, with_server,
+  assign_sheet, draft_body, draw, edge_path, new_class, new_sheet, refusal, sign_up, with_server,
 }
-import /src/sketches { beds, square_at }
+import /src/sketches { adjoining_quarters, beds, square_at }
 
 with scenarios
 
@@ -199,5 +199,50 @@ test "a fault that runs past both ends of an edge is a difference all along it" 
     expect class.publish(north).status() == 409
     expect class.bo.get(edge_path(north, class.west)).json_at("differences.0.span")
       == `{"from":30,"to":70}`
+  })
+}
+
+test "a fault through the point where four sheets meet needs a dispute on each edge" {
+  with_server(() => {
+    class = new_class()
+    class.draw_faults(["50,50 100,100"], [])
+    northwest =
+      class.add_drawn("Northwest", square_at(0, 100), "limestone: 0,100 100,100 100,200 0,200")
+    northeast = class.add_drawn(
+      "Northeast",
+      square_at(100, 100),
+      "limestone: 100,100 200,100 200,200 100,200; fault: 100,100 150,150",
+    )
+    sheets = [class.west, class.east, northwest, northeast]
+    for (a, b) in adjoining_quarters {
+      edge = class.between(sheets[a], sheets[b]).dispute(0)
+      expect edge.int_at("differences.size") == 1
+      expect edge.text_at("differences.0.kind") == "unmatched_fault"
+      expect edge.json_at("differences.0.span") == `{"from":100,"to":100}`
+    }
+
+    for sheet in sheets { expect class.publish(sheet).status() == 204 }
+    map = class.ida.get("{class.camp}/map")
+    expect map.int_at("areas.size") == 1 and map.json_at("areas.0.area") == "40000"
+    expect map.int_at("disputes.size") == 4
+    for at in 0..4 {
+      expect map.json_at("disputes.{at}.from") == "[100,100]"
+      expect map.json_at("disputes.{at}.to") == "[100,100]"
+    }
+  })
+}
+
+test "the map credits a sheet's present pair, of up to three, and not whoever drew it" {
+  with_server(() => {
+    class = new_class()
+    for name in ["cy", "di"] { _ = sign_up(name) }
+    expect draw(class.ann, class.west, beds(0, "limestone")).status() == 200
+    expect class.ida.put("{class.west}/pair", `{"pair":["ann","bo","cy","di"]}`).status() == 400
+    expect class.ida.put("{class.west}/pair", `{"pair":["bo","cy","di"]}`).status() == 200
+    expect class.publish(class.west).status() == 204
+    map = class.ida.get("{class.camp}/map")
+    expect map.json_at("sheets.0.pair") == `["bo","cy","di"]`
+    expect map.int_at("areas.0.credits.size") == 1
+    expect map.json_at("areas.0.credits.0.pair") == `["bo","cy","di"]`
   })
 }
