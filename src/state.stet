@@ -13,10 +13,8 @@ import ./geometry/border { Border, Span, shared_border }
 import ./geometry/plane { Segment }
 import ./legend { Legend, Units }
 import ./moves { Moves, as_segments, drawing_follows }
-import ./seam {
-  Dispute, Excerpt, Seam, agree_or_dispute, are_known_to_meet, drawings_meet, spans_of,
-  still_differ,
-}
+import ./neighbors { agree_or_dispute, are_known_to_meet, drawings_meet }
+import ./seam { Dispute, Excerpt, Seam, spans_of, still_differ }
 
 pub type State {
   camps: store.Table<Text, Camp, store.InMemory, CampIndexes> = store.Table(),
