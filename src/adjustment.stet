@@ -38,8 +38,8 @@ fn attempt(seam: Seam, difference: Difference, only: Mover?) -> Adjustment? {
     and difference.matches.all(
       it => [it.first, it.second].all(at => adjustment.keeps_join(seam, at))
     )
-    and keeps_order(adjustment.first, border, seam.first.edge.faults, difference.span)
-    and keeps_order(adjustment.second, border, seam.second.edge.faults, difference.span)
+    and keeps_order(adjustment.first, border, seam.first.edge.in_symbols.faults, difference.span)
+    and keeps_order(adjustment.second, border, seam.second.edge.in_symbols.faults, difference.span)
   if is_sound { adjustment } else { none }
 }
 

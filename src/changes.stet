@@ -132,8 +132,9 @@ fn State.sheets_meet(self, one: Sheet, other: Sheet, legend: Legend) -> Bool {
 
 pub fn State.save_disputes(edit self, seam: Seam) {
   claim if succeeds and (old self).has_settled_edges() { @has_settled_edges() }
+  claim @disputes.differs_only_at((old self).disputes, key_of(seam))
 
-  @put_disputes(key_of(seam), seam.saved)
+  @put_disputes(key_of(seam), seam.saved_disputes)
 }
 
 fn State.put_disputes(edit self, key: (Text, Text), take disputes: List<Dispute>) {
@@ -143,7 +144,9 @@ fn State.put_disputes(edit self, key: (Text, Text), take disputes: List<Dispute>
   (first, second) = (camp.sheet(key.0), camp.sheet(key.1))
   legend = @legend_of(camp.id)
 
-  // Sheets that an early version published may have several differences left to dispute.
+  // No list of disputes may unsettle published sheets, and the claim above rests on this test. It
+  // can't refuse every list that leaves them unsettled, as `Seam.withdraw_dispute` does, since
+  // sheets that an early version published may have several differences left to dispute.
   has_to_meet = first.is_published and second.is_published and @sheets_meet(first, second, legend)
   @disputes.put(key, disputes)
   if has_to_meet and not @sheets_meet(first, second, legend) { fail still_differ() }

@@ -53,7 +53,7 @@ pub spec fn ClassMap.has_only_listed_areas(self) -> Bool {
 // `seams` has the seam between each two of the sheets that adjoin.
 pub fn ClassMap.new(name: Str, works: [Work], seams: [Seam], legend: Legend) -> ClassMap {
   claim every seam in seams {
-    every span in spans_of(seam.disputes) { result.marks(seam.border, span) }
+    every span in spans_of(seam.shown_disputes) { result.marks(seam.border, span) }
   }
 
   // If there's a legend and it lists the sheets' words, each area is a unit in the map's legend.
@@ -102,7 +102,7 @@ fn faults_of(work: Work) -> List<MapFault> {
 }
 
 fn disputes_of(seam: Seam) -> List<MapDispute> {
-  seam.disputes.map(dispute => MapDispute {
+  seam.shown_disputes.map(dispute => MapDispute {
     from: seam.border.point(dispute.excerpt.span.from),
     to: seam.border.point(dispute.excerpt.span.to),
     note: dispute.note,
@@ -112,5 +112,5 @@ fn disputes_of(seam: Seam) -> List<MapDispute> {
 }
 
 fn reading_of(side: Side, span: Span) -> Reading {
-  Reading { credit: credit_for(side.sheet), edge: side.edge.within(span) }
+  Reading { credit: credit_for(side.sheet), edge: side.edge.in_symbols.within(span) }
 }

@@ -11,70 +11,78 @@ pub type Note = Text
 // earlier version saved, until upgrade.stet has seen to it.
 pub data Dispute { excerpt: Excerpt, note: Note, knows_faults_along: Bool = false }
 
-// A dispute stands only while both sheets still say what it was marked for.
-fn Dispute.stands(self, first: Edge, second: Edge) -> Bool {
-  @excerpt == excerpt_of(first, second, @excerpt.span)
+// A dispute that isn't shown is still saved, and is shown again if what changed is changed back.
+type Status =
+  | shown   // It's on the edge and the map, and lets the sheets differ on its stretch.
+  | hidden  // The sheets say what they said, but the legend makes that agree.
+  | lapsed  // A sheet no longer says what it said on that stretch.
+
+fn Dispute.status(self, first: Wordings, second: Wordings) -> Status {
+  span = @excerpt.span
+  if @excerpt != excerpt_of(first.written, second.written, span) { return :lapsed }
+
+  // An early dispute may be over a fault's points, which no longer make sheets differ. It isn't the
+  // legend that makes those agree, so that's still shown.
+  is_hidden =
+    excerpt_of(first.in_symbols, second.in_symbols, span).agrees() and not @excerpt.agrees()
+  if is_hidden { :hidden } else { :shown }
 }
 
-pub fn standing(saved: [Dispute], first: Edge, second: Edge) -> List<Dispute> {
-  saved.filter(dispute => dispute.stands(first, second))
+fn Excerpt.agrees(self) -> Bool { agree_outside(@first, @second, @span, []) }
+
+// The disputes that are shown, in order along the border.
+pub fn shown_among(saved: [Dispute], first: Wordings, second: Wordings) -> List<Dispute> {
+  saved.filter(it => it.status(first, second) is :shown).sorted_by(it => it.excerpt.span.from)
 }
 
-// Whether it's the legend that makes these edges, which are in its symbols, agree on all of the
-// dispute's stretch. An early dispute may be over a fault's points, which no longer make sheets
-// differ, and that's still shown.
-fn is_hidden(dispute: Dispute, first: Edge, second: Edge) -> Bool {
-  span = dispute.excerpt.span
-  agree_outside(first.within(span), second.within(span), span, [])
-    and not agree_outside(dispute.excerpt.first, dispute.excerpt.second, span, [])
-}
+pub fn spans_of(disputes: [Dispute]) -> List<Span> { disputes.map(dispute => dispute.excerpt.span) }
 
-pub fn shown(disputes: [Dispute], first: Edge, second: Edge) -> List<Dispute> {
-  disputes.filter(it => not is_hidden(it, first, second)).sorted_by(it => it.excerpt.span.from)
-}
+fn Seam.status_of(self, dispute: Dispute) -> Status { dispute.status(@first.edge, @second.edge) }
 
 pub fn Seam.set_disputes(edit self, take saved: List<Dispute>) {
-  @disputes = shown(standing(saved, @first.written, @second.written), @first.edge, @second.edge)
-  @saved = saved
+  @shown_disputes = shown_among(saved, @first.edge, @second.edge)
+  @saved_disputes = saved
 }
 
-fn Seam.has_lapsed(self, dispute: Dispute) -> Bool {
-  not dispute.stands(@first.written, @second.written)
-}
-
-// A new dispute replaces those that are shown within its span, and the lapsed ones that it touches.
+// Whether a new dispute over this span takes the saved one's place.
 fn Seam.is_replaced(self, dispute: Dispute, span: Span) -> Bool {
   Span { from, to } = dispute.excerpt.span
   if to < span.from or span.to < from { return false }
-  @has_lapsed(dispute) or (span.has(from) and span.has(to) and @disputes.has(dispute))
+  match @status_of(dispute) {
+    :shown => span.has(from) and span.has(to)
+    :hidden => false
+    :lapsed => true
+  }
 }
 
 pub fn Seam.mark_dispute(edit self, difference_id: Str, note: Note) {
   // A dispute that the legend hides is never lost.
-  claim every dispute in old @saved {
-    @saved.has(dispute) or (old self).has_lapsed(dispute) or (old @disputes).has(dispute)
+  claim every dispute in old @saved_disputes {
+    @saved_disputes.has(dispute)
+      or (old self).status_of(dispute) is :lapsed
+      or (old @shown_disputes).has(dispute)
   }
 
   // While the edge has room, nor is any that's away from the new one.
-  claim if succeeds and (old @saved).size < max_disputes {
-    @saved.last() is some(new) and every dispute in old @saved {
-      @saved.has(dispute)
+  claim if succeeds and (old @saved_disputes).size < max_disputes {
+    @saved_disputes.last() is some(new) and every dispute in old @saved_disputes {
+      @saved_disputes.has(dispute)
         or (dispute.excerpt.span.from <= new.excerpt.span.to
           and new.excerpt.span.from <= dispute.excerpt.span.to)
     }
   }
 
   span = @difference(difference_id).span
-  var saved = @saved.filter(dispute => not @is_replaced(dispute, span))
+  var saved = @saved_disputes.filter(dispute => not @is_replaced(dispute, span))
   if saved.size >= max_disputes {
-    oldest_lapsed = saved.find_where(dispute => @has_lapsed(dispute)) else fail error.conflict(
+    oldest_lapsed = saved.find_where(it => @status_of(it) is :lapsed) else fail error.conflict(
       "an edge has at most {max_disputes} disputes",
       code: "too_many_disputes",
     )
     _ = saved.remove(oldest_lapsed)
   }
 
-  excerpt = excerpt_of(@first.written, @second.written, span)
+  excerpt = excerpt_of(@first.edge.written, @second.edge.written, span)
   saved.push(Dispute { excerpt, note, knows_faults_along: true })
   @set_disputes(saved)
 }
@@ -85,15 +93,17 @@ pub fn still_differ() -> error.Error {
 
 pub fn Seam.withdraw_dispute(edit self, id: Str) {
   // No other is lost, even if it has lapsed or is hidden.
-  claim every dispute in old @saved {
-    @saved.has(dispute) or ((old @disputes).has(dispute) and dispute.excerpt.id() == id)
+  claim every dispute in old @saved_disputes {
+    @saved_disputes.has(dispute)
+      or ((old @shown_disputes).has(dispute) and dispute.excerpt.id() == id)
   }
 
-  withdrawn = @disputes[error.found(@disputes.find_where(dispute => dispute.excerpt.id() == id))]
-  @set_disputes(@saved.filter(dispute => dispute != withdrawn))
+  withdrawn = @shown_disputes[error.found(@shown_disputes.find_where(it => it.excerpt.id() == id))]
+  @set_disputes(@saved_disputes.filter(dispute => dispute != withdrawn))
+
+  // This refuses every withdrawal that leaves published sheets apart. `State.put_disputes` refuses
+  // only one that parts them, so it would let disputes go from an edge that was never settled.
   if @first.sheet.is_published and @second.sheet.is_published and not @is_settled() {
     fail still_differ()
   }
 }
-
-pub fn spans_of(disputes: [Dispute]) -> List<Span> { disputes.map(dispute => dispute.excerpt.span) }

@@ -19,7 +19,7 @@ test "an edge has at most 200 disputes, which can still be reworded" {
   for id in ids[..200] { seam.mark_dispute(id, "Go and look.") }
   expect seam.mark_dispute(ids[200], "Go and look.") fails error.Error { status: 409, .. }
   seam.mark_dispute(ids[0], "Try acid.")
-  expect seam.disputes.size == 200 and seam.disputes[0].note == "Try acid."
+  expect seam.shown_disputes.size == 200 and seam.shown_disputes[0].note == "Try acid."
 }
 
 test "hidden disputes count toward the 200, since they may come back" {
@@ -38,8 +38,8 @@ test "hidden disputes count toward the 200, since they may come back" {
   var plain = Seam(works[0], works[1], 0)
   plain.mark_each(plain.differences()[..200])
   var seam = Seam(works[0], works[1], 0, Legend(AnyLegend { unit_of: [0, 0, 1] }.units()))
-  seam.set_disputes(plain.saved)
-  expect seam.disputes.is_empty()
+  seam.set_disputes(plain.saved_disputes)
+  expect seam.shown_disputes.is_empty()
   expect seam.mark_each(seam.differences()) fails error.Error { status: 409, .. }
 }
 
@@ -57,12 +57,12 @@ test "lapsed disputes give up their places in the 200, oldest first, and never c
 
   // The faults at 201 and 202 are taken away, and so the two oldest disputes lapse.
   var fewer = seam_with_faults(201)
-  fewer.set_disputes(seam.saved)
+  fewer.set_disputes(seam.saved_disputes)
   fewer.mark_each(fewer.differences()[3..4])
-  expect fewer.saved.size == 200 and positions_of(fewer.saved[..2]) == [202, 201]
+  expect fewer.saved_disputes.size == 200 and positions_of(fewer.saved_disputes[..2]) == [202, 201]
   fewer.mark_each(fewer.differences()[2..3])
-  seam.set_disputes(fewer.saved)
-  expect positions_of(seam.disputes) == List.filled_by(200, i => i + 2)
+  seam.set_disputes(fewer.saved_disputes)
+  expect positions_of(seam.shown_disputes) == List.filled_by(200, i => i + 2)
 
   fewer.mark_each(fewer.differences()[1..2])
   expect fewer.mark_each(fewer.differences()[..1]) fails error.Error { status: 409, .. }
@@ -98,7 +98,8 @@ test "under any legends, the disputes shown are those that the sheets differ in"
     var seam = Seam(west, east, 3, legend)
     seam.set_disputes(saved)
     visible = marked.filter(span => apart.any(half => covers(span, half)))
-    expect seam.disputes.size == visible.size and spans_of(seam.disputes).all(it => visible.has(it))
+    expect seam.shown_disputes.size == visible.size
+      and spans_of(seam.shown_disputes).all(it => visible.has(it))
 
     is_settled = apart.all(half => marked.any(span => covers(span, half)))
     expect seam.is_settled() == is_settled
@@ -110,7 +111,7 @@ test "under any legends, the disputes shown are those that the sheets differ in"
     if choice is some(number) and not differences.is_empty() {
       span = differences[Int(number) % differences.size].span
       seam.mark_dispute(seam.excerpt(span).id(), "Go and look.")
-      saved = seam.saved
+      saved = seam.saved_disputes
       marked.retain(it => not (visible.has(it) and span.has(it.from) and span.has(it.to)))
       marked.push(span)
     }
@@ -144,7 +145,7 @@ test "a dispute is shown whenever the sheets say what they said, until it's with
   for number, event in events {
     var seam = Seam(work_with_edge(0, edges[0]), work_with_edge(100, edges[1]), 5)
     seam.set_disputes(saved)
-    expect seam.disputes.map(it => Text(it.note))
+    expect seam.shown_disputes.map(it => Text(it.note))
       == marked.filter(it => it.stands(edges)).sorted_by(it => it.span.from).map(it => it.note)
 
     differences = seam.differences()
@@ -164,14 +165,14 @@ test "a dispute is shown whenever the sheets say what they said, until it's with
 
         marked.push(Marked { span, edges, note: "{number}" })
       }
-      :withdraw(choice) if not seam.disputes.is_empty() => {
-        dispute = seam.disputes[Int(choice) % seam.disputes.size]
+      :withdraw(choice) if not seam.shown_disputes.is_empty() => {
+        dispute = seam.shown_disputes[Int(choice) % seam.shown_disputes.size]
         seam.withdraw_dispute(dispute.excerpt.id())
         marked.retain(it => it.note != dispute.note)
       }
       else => continue
     }
 
-    saved = seam.saved
+    saved = seam.saved_disputes
   }
 }

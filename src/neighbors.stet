@@ -2,11 +2,11 @@
 // drawings which pass `drawings_meet` keep it.
 import ./agreement { agree_outside }
 import ./drawing { Drawing }
-import ./edge { edge_of, has_fault_along, has_fault_at, has_unit_at, is_faulted_at }
+import ./edge { has_fault_along, has_fault_at, has_unit_at, is_faulted_at }
 import ./geometry/border { Border, Span, has_meter }
 import ./geometry/plane { Coordinate }
 import ./legend { Legend, shown_alike }
-import ./seam { Dispute, shown, spans_of, standing }
+import ./seam { Dispute, Wordings, shown_among, spans_of }
 
 // Both drawings have rock on this meter of the border, and their words for it stand for one unit.
 pub spec fn have_same_unit(
@@ -73,18 +73,15 @@ pub fn drawings_meet(
       border,
       legend,
       spans_of(
-        shown(
-          standing(saved, edge_of(first, border), edge_of(second, border)),
-          edge_of(first, border).in_symbols(legend),
-          edge_of(second, border).in_symbols(legend),
-        )
+        shown_among(saved, Wordings(first, border, legend), Wordings(second, border, legend))
       ),
     )
   }
 
-  (one, other) = (edge_of(first, border), edge_of(second, border))
-  (ours, theirs) = (one.in_symbols(legend), other.in_symbols(legend))
-  disputed = spans_of(shown(standing(saved, one, other), ours, theirs))
+  edges = (Wordings(first, border, legend), Wordings(second, border, legend))
+  (ours, theirs) = (edges.0.in_symbols, edges.1.in_symbols)
+  spec (one, other) = (edges.0.written, edges.1.written)
+  disputed = spans_of(shown_among(saved, edges.0, edges.1))
   agrees = agree_outside(ours, theirs, border.span, disputed)
   prove every meter in border.span.from..border.span.to {
     if agrees and not any span in disputed { span.from <= meter < span.to } {

@@ -10,27 +10,37 @@ import ./agreement { agree_outside }
 import ./camp { Limit, Sheet }
 import ./differences { Difference, compare }
 import ./draft { Work }
+import ./drawing { Drawing }
 import ./edge { Edge, edge_of }
 import ./geometry/border { Border, Span, shared_border }
 import ./geometry/plane { Coordinate, Segment }
 import ./legend { Legend }
 import ./moves { as_segments }
 
-// `written` has the pair's own words, and `edge` has the legend's symbols for them. `moves` has the
-// earlier adjustments along this border.
-pub data Side { sheet: Sheet, written: Edge, edge: Edge, moves: List<Segment> }
+// One sheet's edge, in its pair's own words and in the legend's symbols for them.
+pub data Wordings { written: Edge, in_symbols: Edge }
 
-// `first` is the sheet to the west or the south. `saved` has all the edge's disputes, oldest first,
-// even those that have lapsed or that the legend hides, since they may come back. `disputes` has
-// the ones that are shown, in order along the border.
-pub data Seam {
-  border: Border,
-  first: Side,
-  second: Side,
-  limit: Limit,
-  disputes: List<Dispute> = [],
-  saved: List<Dispute> = [],
+pub fn Wordings.new(drawing: Drawing, border: Border, legend: Legend) -> Wordings {
+  written = edge_of(drawing, border)
+  in_symbols = written.in_symbols(legend)
+  Wordings { written, in_symbols }
 }
+
+// `moves` has the earlier adjustments along this border.
+pub data Side { sheet: Sheet, edge: Wordings, moves: List<Segment> }
+
+// `first` is the sheet to the west or the south. `saved_disputes` has all the edge's disputes,
+// oldest first, whatever their status.
+pub type Seam {
+  pub readonly border: Border,
+  pub readonly first: Side,
+  pub readonly second: Side,
+  pub readonly limit: Limit,
+  pub readonly saved_disputes: List<Dispute> = [],
+  pub readonly shown_disputes: List<Dispute> = [],
+}
+  // The disputes that are shown are never out of step with those that are saved.
+  claim @shown_disputes == shown_among(@saved_disputes, @first.edge, @second.edge)
 
 pub fn Seam.new(one: Work, other: Work, limit: Limit, legend: Legend = Legend.empty()) -> Seam {
   border = shared_border(one.sheet.bounds, other.sheet.bounds)
@@ -48,18 +58,17 @@ pub fn Seam.new(one: Work, other: Work, limit: Limit, legend: Legend = Legend.em
 fn side_of(work: Work, border: Border, legend: Legend) -> Side {
   moves = as_segments(work.draft.moves)
     .filter(move => border.position_of(move.from) is some(at) and border.span.has(at))
-  written = edge_of(work.draft.adjusted, border)
-  Side { sheet: work.sheet, written, edge: written.in_symbols(legend), moves }
+  Side { sheet: work.sheet, edge: Wordings(work.draft.adjusted, border, legend), moves }
 }
 
 pub fn Seam.differences(self) -> List<Difference> {
   moved_to = (@first.moves + @second.moves).filter_map(move => @border.position_of(move.to))
-  compare(@first.edge, @second.edge, @limit, moved_to)
+  compare(@first.edge.in_symbols, @second.edge.in_symbols, @limit, moved_to)
 }
 
 // Whether an adjustment has put a contact or a fault here on both sheets, in the pairs' own words.
 pub fn Seam.has_join_at(self, at: Coordinate) -> Bool {
-  (one, other) = (@first.written, @second.written)
+  (one, other) = (@first.edge.written, @second.edge.written)
   point = @border.point(at)
   (@first.moves.any(move => move.to == point) or @second.moves.any(move => move.to == point))
     and ((one.has_contact_at(at) and other.has_contact_at(at))
@@ -74,7 +83,9 @@ fn excerpt_of(first: Edge, second: Edge, span: Span) -> Excerpt {
   Excerpt { span, first: first.within(span), second: second.within(span) }
 }
 
-pub fn Seam.excerpt(self, span: Span) -> Excerpt { excerpt_of(@first.edge, @second.edge, span) }
+pub fn Seam.excerpt(self, span: Span) -> Excerpt {
+  excerpt_of(@first.edge.in_symbols, @second.edge.in_symbols, span)
+}
 
 // The id changes with what either sheet says, so an instructor can't act on a difference that has
 // changed since they looked at it.
@@ -86,10 +97,15 @@ pub fn Seam.difference(self, id: Str) -> Difference {
 }
 
 pub fn Seam.is_settled_in(self, excerpt: Excerpt) -> Bool {
-  agree_outside(excerpt.first, excerpt.second, excerpt.span, spans_of(@disputes))
+  agree_outside(excerpt.first, excerpt.second, excerpt.span, spans_of(@shown_disputes))
 }
 
 // Whether the sheets agree wherever no dispute is marked.
 pub fn Seam.is_settled(self) -> Bool {
-  agree_outside(@first.edge, @second.edge, @border.span, spans_of(@disputes))
+  agree_outside(
+    @first.edge.in_symbols,
+    @second.edge.in_symbols,
+    @border.span,
+    spans_of(@shown_disputes),
+  )
 }

@@ -222,7 +222,7 @@ fn State.restart(edit self) {
 }
 
 fn State.shown_disputes(self) -> List<(Span, Text)> {
-  @seam_for("ida", "west", "east").disputes.map(it => (it.excerpt.span, Text(it.note)))
+  @seam_for("ida", "west", "east").shown_disputes.map(it => (it.excerpt.span, Text(it.note)))
 }
 
 test "a dispute stands and lapses alike, whichever version saved it" (
@@ -240,7 +240,7 @@ test "a dispute stands and lapses alike, whichever version saved it" (
 
   today.save_disputes(seam)
   var early = copy today
-  early.disputes.put(("west", "east"), seam.disputes.map(it => as_first_saved(it)))
+  early.disputes.put(("west", "east"), seam.shown_disputes.map(it => as_first_saved(it)))
   early.restart()
   expect early.shown_disputes() == today.shown_disputes()
 
@@ -272,7 +272,7 @@ test "without the instructor, early disputes can gain their faults once, and not
   var today = with_beds("a", "a")
   today.draw("west", "{beds(0, "a")}; fault: 100,20 100,60")
   today.dispute()
-  early_dispute = as_first_saved(today.seam_for("ida", "west", "east").disputes[0])
+  early_dispute = as_first_saved(today.seam_for("ida", "west", "east").shown_disputes[0])
   var early = copy today
   early.disputes.put(key, [early_dispute])
   expect broken_rule(early, "", state => state.restart()) == ""

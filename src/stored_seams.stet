@@ -12,7 +12,7 @@ spec fn State.explains(self, seam: Seam, first: Sheet, second: Sheet, legend: Le
       and border.follows(first.bounds)
       and @meets_next(first, second, legend) {
     seam.border == border
-      and @differ_only_in(first, second, border, legend, spans_of(seam.disputes))
+      and @differ_only_in(first, second, border, legend, spans_of(seam.shown_disputes))
   }
 }
 

@@ -66,10 +66,10 @@ fn respond_with(seam: Seam) -> Response {
     border: seam.border,
     first_sheet: seam.first.sheet.id,
     second_sheet: seam.second.sheet.id,
-    first: seam.first.edge,
-    second: seam.second.edge,
+    first: seam.first.edge.in_symbols,
+    second: seam.second.edge.in_symbols,
     differences: seam.differences().map(difference => difference_view(seam, difference)),
-    disputes: seam.disputes.map(it => DisputeView {
+    disputes: seam.shown_disputes.map(it => DisputeView {
       id: it.excerpt.id(),
       span: it.excerpt.span,
       note: it.note,
