@@ -34,28 +34,37 @@ fn attempt(seam: Seam, difference: Difference, only: Mover?) -> Adjustment? {
     }
   }
 
-  is_sound = difference.matches.all(it => adjustment.joins(border, it))
-    and difference.matches.all(
-      it => [it.first, it.second].all(at => adjustment.keeps_join(seam, at))
-    )
-    and keeps_order(adjustment.first, border, seam.first.edge.in_symbols.faults, difference.span)
-    and keeps_order(adjustment.second, border, seam.second.edge.in_symbols.faults, difference.span)
-  if is_sound { adjustment } else { none }
+  if not adjustment.makes_matches_meet(border, difference) { return none }
+  if not adjustment.keeps_joins(seam, difference) { return none }
+  if not adjustment.keeps_faults_in_order(seam, difference.span) { return none }
+  adjustment
 }
 
-// If the end of a fault along the border passed its next point, the fault would end there instead.
-fn keeps_order(moves: Moves, border: Border, faults: [Coordinate], span: Span) -> Bool {
-  faults.filter(at => span.has(at)).map(at => destination(moves, border.point(at))).is_sorted()
+// A point that's in two matches can go to only one place, which may not suit both.
+fn Adjustment.makes_matches_meet(self, border: Border, difference: Difference) -> Bool {
+  difference.matches.all(it => @makes_meet(border, it))
 }
 
-fn Adjustment.joins(self, border: Border, ends: Match) -> Bool {
+fn Adjustment.makes_meet(self, border: Border, ends: Match) -> Bool {
   destination(@first, border.point(ends.first)) == destination(@second, border.point(ends.second))
 }
 
-// All the lines at a point move together, even those that a difference doesn't count: a contact
-// that the legend hides, or a fault that ends partway along another.
-fn Adjustment.keeps_join(self, seam: Seam, at: Coordinate) -> Bool {
-  not seam.has_join_at(at) or @joins(seam.border, Match { first: at, second: at })
+// All the lines at a point move together, so a match may carry off a join that the difference
+// doesn't count.
+fn Adjustment.keeps_joins(self, seam: Seam, difference: Difference) -> Bool {
+  difference.matches.all(it => [it.first, it.second].all(at => {
+    not seam.has_join_at(at) or @makes_meet(seam.border, Match { first: at, second: at })
+  }))
+}
+
+// If the end of a fault along the border passed its next point, the fault would end there instead.
+fn Adjustment.keeps_faults_in_order(self, seam: Seam, span: Span) -> Bool {
+  stay_in_order(seam.first.edge.in_symbols.faults, @first, seam.border, span)
+    and stay_in_order(seam.second.edge.in_symbols.faults, @second, seam.border, span)
+}
+
+fn stay_in_order(faults: [Coordinate], moves: Moves, border: Border, span: Span) -> Bool {
+  faults.filter(at => span.has(at)).map(at => destination(moves, border.point(at))).is_sorted()
 }
 
 // The positions that a point may be moved to.

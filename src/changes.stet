@@ -48,7 +48,7 @@ pub fn State.take_back(edit self, user: Str, sheet_id: Str, border: Border) {
 
   limit = @taught_camp_of(user, sheet_id).limit
   work = @work_for(user, sheet_id)
-  if not work.draft.has_moves_along(border) { return }
+  if not work.draft.has_moves_to_take_back(border) { return }
   work.sheet.check_unpublished()
   @save_draft(sheet_id, work.draft.taken_back(border, work.sheet.bounds, limit))
 }

@@ -146,7 +146,7 @@ fn indexes_in(positions: [Coordinate], span: Span) -> (Size, Size) {
   (positions.partition_point(at => at < span.from), positions.partition_point(at => at <= span.to))
 }
 
-// A contact or a fault is joined if an adjustment has put it in the same place on both sheets.
+// Pairs each sheet's marks with the other's, and keeps a join's two marks together.
 data Matcher {
   first: Marks,
   second: Marks,
@@ -161,9 +161,20 @@ fn Matcher.new(
   limit: Limit,
   moved_to: [Coordinate],
 ) -> Matcher {
-  joined_contacts = in_both(first.contacts, second.contacts).intersection(Set.of(moved_to))
-  joined_faults = in_both(first.faults, second.faults).intersection(Set.of(moved_to))
+  joined_contacts = visible_joins(first.contacts, second.contacts, moved_to)
+  joined_faults = visible_joins(first.faults, second.faults, moved_to)
   Matcher { first, second, limit, joined_contacts, joined_faults }
+}
+
+// The joins that are marks on both sheets. This leaves out some that `Seam.has_join_at` counts, on
+// purpose: a contact that the legend hides, and a fault's point that's partway along a stretch.
+// They aren't matched with anything, so they mustn't change how a difference is named.
+fn visible_joins(
+  firsts: [Coordinate],
+  seconds: [Coordinate],
+  moved_to: [Coordinate],
+) -> Set<Coordinate> {
+  in_both(firsts, seconds).intersection(Set.of(moved_to))
 }
 
 fn in_both(firsts: [Coordinate], seconds: [Coordinate]) -> Set<Coordinate> {

@@ -5,8 +5,8 @@ import ./camp { Limit, Sheet }
 import ./coverage
 import ./drawing { Drawing, is_one_point }
 import ./geometry/border { Border, shared_border }
-import ./geometry/plane { Point, Rectangle }
-import ./moves { Moves, apply, destination, drawing_follows, unmoved_drawing_follows }
+import ./geometry/plane { Point, Rectangle, Segment }
+import ./moves { Moves, apply, as_segments, destination, drawing_follows, unmoved_drawing_follows }
 
 pub type Draft {
   pub readonly revision: Int,      // How many times the pair has saved.
@@ -82,7 +82,16 @@ pub fn Draft.moved(self, steps: Moves, bounds: Rectangle, limit: Limit) -> Draft
   @with_moves(moves, bounds, limit)
 }
 
-pub fn Draft.has_moves_along(self, border: Border) -> Bool {
+// All the moves that a neighbor's edge can depend on. That edge includes the border's ends, so this
+// does too, and needn't rely on adjustments leaving those alone.
+pub fn Draft.moves_starting_on(self, border: Border) -> List<Segment> {
+  as_segments(@moves)
+    .filter(move => border.position_of(move.from) is some(at) and border.span.has(at))
+}
+
+// Taking back leaves out the border's ends, since each may be on another border, whose moves have
+// to stay. No adjustment moves a point that's at an end, so it still finds all of those above.
+pub fn Draft.has_moves_to_take_back(self, border: Border) -> Bool {
   @moves.any((from, _) => border.passes_through(from))
 }
 
@@ -133,22 +142,30 @@ fn Draft.with_moves(self, take moves: Moves, bounds: Rectangle, limit: Limit) ->
     fail error.conflict("a point would move more than {limit} m", code: "beyond_limit")
   }
 
-  if not stays_sound(@adjusted, draft.adjusted, bounds) or @brings_faults_together(draft.adjusted) {
+  if @would_tangle(draft.adjusted, bounds) {
     fail error.conflict("a moved line would run into another", code: "would_tangle")
   }
 
   draft
 }
 
-fn stays_sound(before: Drawing, after: Drawing, bounds: Rectangle) -> Bool {
+// Whether moving the lines to `after` would spoil the drawing.
+fn Draft.would_tangle(self, after: Drawing, bounds: Rectangle) -> Bool {
+  @tangles_an_outline(after)
+    or not coverage.is_complete(after, bounds)
+    or after.faults.any(fault => is_one_point(fault))
+    or @brings_faults_together(after)
+}
+
+fn Draft.tangles_an_outline(self, after: Drawing) -> Bool {
   for at, outline in after.outlines {
-    if outline != before.outlines[at]
+    if outline != @adjusted.outlines[at]
         and (outline.tangle() is not none or not outline.is_one_area()) {
-      return false
+      return true
     }
   }
 
-  coverage.is_complete(after, bounds) and not after.faults.any(fault => is_one_point(fault))
+  false
 }
 
 // Whether two faults that were drawn apart would come to meet. An earlier version's moves may have

@@ -1,7 +1,7 @@
 // Proves that what access.stet gives a user doesn't depend on another pair's work, beyond the edge
 // that they share. Nothing calls this code. Each function asks, changes the hidden work, and asks
-// again. They don't call `may_read_draft` or `side_of`, or a mistake there would change the rule
-// along with the code.
+// again. They don't call `may_read_draft`, `side_of` or `Draft.moves_starting_on`, or a mistake
+// there would change the rule along with the code.
 part of state
 
 // What a handler can ask, for any camp or sheet. Add a case for each new kind of answer.

@@ -15,7 +15,6 @@ import ./edge { Edge, edge_of }
 import ./geometry/border { Border, Span, shared_border }
 import ./geometry/plane { Coordinate, Segment }
 import ./legend { Legend }
-import ./moves { as_segments }
 
 // One sheet's edge, in its pair's own words and in the legend's symbols for them.
 pub data Wordings { written: Edge, in_symbols: Edge }
@@ -56,8 +55,7 @@ pub fn Seam.new(one: Work, other: Work, limit: Limit, legend: Legend = Legend.em
 }
 
 fn side_of(work: Work, border: Border, legend: Legend) -> Side {
-  moves = as_segments(work.draft.moves)
-    .filter(move => border.position_of(move.from) is some(at) and border.span.has(at))
+  moves = work.draft.moves_starting_on(border)
   Side { sheet: work.sheet, edge: Wordings(work.draft.adjusted, border, legend), moves }
 }
 
@@ -66,7 +64,10 @@ pub fn Seam.differences(self) -> List<Difference> {
   compare(@first.edge.in_symbols, @second.edge.in_symbols, @limit, moved_to)
 }
 
-// Whether an adjustment has put a contact or a fault here on both sheets, in the pairs' own words.
+// There's a join where an adjustment has moved a point of either sheet, if both now have a contact
+// there, or both a fault's point. No adjustment may part one, so this counts them all: it reads the
+// pairs' own words, which no legend changes, and every point of a fault. Comparing the edges needs
+// only the joins that it can see, which are `visible_joins` in differences.stet.
 pub fn Seam.has_join_at(self, at: Coordinate) -> Bool {
   (one, other) = (@first.edge.written, @second.edge.written)
   point = @border.point(at)
