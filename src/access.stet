@@ -137,13 +137,7 @@ pub fn State.map_for(self, user: Str, camp_id: Str) -> ClassMap {
   camp = @camp_for(user, camp_id)
   works = @published_work(user, camp)
   legend = @legend_of(camp.id)
-
-  // An early version published neighbors without comparing the faults along their edge.
-  @check_all_edges(
-    works.map(work => work.sheet),
-    legend,
-    `{one} and {other} differ with no dispute`,
-  )
+  @check_no_old_edges(works.map(work => work.sheet), legend)
   seams = @seams_among(works, camp.limit, legend)
   map = ClassMap(camp.name, works, seams, legend)
   prove every one in works {

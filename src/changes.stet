@@ -79,7 +79,7 @@ pub fn State.publish(edit self, user: Str, sheet_id: Str, reviewed: Int) {
   if not work.draft.covers(work.sheet.bounds) { fail incomplete_sheet() }
   legend = @legend_of(camp.id)
   check_listed(work, legend)
-  @check_edges(camp, work.sheet, legend)
+  @check_against_published(camp, work.sheet, legend)
   camp.set_published(sheet_id, true)
   @save_camp(camp)
 }
@@ -96,7 +96,8 @@ fn check_listed(work: Work, legend: Legend) {
   }
 }
 
-fn State.check_edges(self, camp: Camp, sheet: Sheet, legend: Legend) {
+// Fails unless the sheet meets each of its neighbors that's published.
+fn State.check_against_published(self, camp: Camp, sheet: Sheet, legend: Legend) {
   claim if succeeds {
     every other in camp.sheets {
       if other.is_published {
@@ -115,21 +116,6 @@ fn State.check_edges(self, camp: Camp, sheet: Sheet, legend: Legend) {
   }
 }
 
-fn State.sheets_meet(self, one: Sheet, other: Sheet, legend: Legend) -> Bool {
-  claim result == (@meets_next(one, other, legend) and @meets_next(other, one, legend))
-
-  border = shared_border(one.bounds, other.bounds) else return true
-  key: (Text, Text) = if border.follows(one.bounds) {
-    (one.id, other.id)
-  } else {
-    (other.id, one.id)
-  }
-
-  @drafts.get(key.0) is some(first)
-    and @drafts.get(key.1) is some(second)
-    and drawings_meet(first.adjusted, second.adjusted, border, legend, @disputes.get(key) else [])
-}
-
 pub fn State.save_disputes(edit self, seam: Seam) {
   claim if succeeds and (old self).has_settled_edges() { @has_settled_edges() }
   claim @disputes.differs_only_at((old self).disputes, key_of(seam))
@@ -145,8 +131,8 @@ fn State.put_disputes(edit self, key: (Text, Text), take disputes: List<Dispute>
   legend = @legend_of(camp.id)
 
   // No list of disputes may unsettle published sheets, and the claim above rests on this test. It
-  // can't refuse every list that leaves them unsettled, as `Seam.withdraw_dispute` does, since
-  // sheets that an early version published may have several differences left to dispute.
+  // can't refuse every list that leaves them unsettled, as `Seam.withdraw_dispute` does, since an
+  // old edge may have several differences left to dispute (see old_data.stet).
   has_to_meet = first.is_published and second.is_published and @sheets_meet(first, second, legend)
   @disputes.put(key, disputes)
   if has_to_meet and not @sheets_meet(first, second, legend) { fail still_differ() }
@@ -171,24 +157,6 @@ pub fn State.set_legend(edit self, user: Str, camp_id: Str, units: Units) {
   legend = Legend(units)
   published = camp.sheets.filter(sheet => sheet.is_published)
   for sheet in published { check_listed(@work_on(sheet), legend) }
-  @check_all_edges(published, legend, `{one} and {other} would differ with no dispute`)
+  @check_settled_among(published, legend, `{one} and {other} would differ with no dispute`)
   @legends.put(camp.id, legend)
-}
-
-// The refusal's `sentence` names two sheets that don't meet, as `{one}` and `{other}`.
-fn State.check_all_edges(self, sheets: [Sheet], legend: Legend, sentence: Literal) {
-  claim if succeeds {
-    every one in sheets {
-      every other in sheets { @meets_next(one, other, legend) }
-    }
-  }
-
-  for at, sheet in sheets {
-    if sheets[..at].first_where(it => not @sheets_meet(sheet, it, legend)) is some(other) {
-      fail error.with_sentence(error.conflict(code: "unsettled_edge"), sentence, [
-        ("one", other.title()),
-        ("other", sheet.title()),
-      ])
-    }
-  }
 }

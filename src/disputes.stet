@@ -7,8 +7,8 @@ pub type Note = Text
   where not it.is_blank() and it.char_count() <= 500, "must be 1 to 500 characters"
 
 // The excerpt is what the sheets said when the instructor marked the dispute. It has the pairs' own
-// words, so that no change of legend ends it. `knows_faults_along` is false only in one that an
-// earlier version saved, until upgrade.stet has seen to it.
+// words, so that no change of legend ends it. `knows_faults_along` is false only in an old
+// dispute (see old_data.stet).
 pub data Dispute { excerpt: Excerpt, note: Note, knows_faults_along: Bool = false }
 
 // A dispute that isn't shown is still saved, and is shown again if what changed is changed back.
@@ -21,8 +21,7 @@ fn Dispute.status(self, first: Wordings, second: Wordings) -> Status {
   span = @excerpt.span
   if @excerpt != excerpt_of(first.written, second.written, span) { return :lapsed }
 
-  // An early dispute may be over a fault's points, which no longer make sheets differ. It isn't the
-  // legend that makes those agree, so that's still shown.
+  // An old dispute's sheets may agree without the legend, and it's still shown (see old_data.stet).
   is_hidden =
     excerpt_of(first.in_symbols, second.in_symbols, span).agrees() and not @excerpt.agrees()
   if is_hidden { :hidden } else { :shown }
@@ -102,7 +101,7 @@ pub fn Seam.withdraw_dispute(edit self, id: Str) {
   @set_disputes(@saved_disputes.filter(dispute => dispute != withdrawn))
 
   // This refuses every withdrawal that leaves published sheets apart. `State.put_disputes` refuses
-  // only one that parts them, so it would let disputes go from an edge that was never settled.
+  // only one that parts them, so it would let disputes go from an old edge (see old_data.stet).
   if @first.sheet.is_published and @second.sheet.is_published and not @is_settled() {
     fail still_differ()
   }

@@ -168,8 +168,8 @@ fn Draft.tangles_an_outline(self, after: Drawing) -> Bool {
   false
 }
 
-// Whether two faults that were drawn apart would come to meet. An earlier version's moves may have
-// made some meet already, and those don't hold up others.
+// Whether two faults that were drawn apart would come to meet. Old moves may have made some meet
+// already, and those don't count (see old_data.stet).
 fn Draft.brings_faults_together(self, after: Drawing) -> Bool {
   has_moved = List.filled_by(after.faults.size, at => after.faults[at] != @adjusted.faults[at])
   for j in 0..after.faults.size {

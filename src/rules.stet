@@ -38,15 +38,16 @@ fn instructor_disputes(before: State, after: State, user: Str) -> Bool {
   })
 }
 
-// Whether these are the same early disputes, but for the faults that lie along them.
+// Whether these are the same old disputes (see old_data.stet), but for the faults that lie along
+// them.
 fn is_upgrade(was: List<Dispute>?, now: List<Dispute>?) -> Bool {
-  was is some(early)
+  was is some(earlier)
     and now is some(later)
-    and are_early(early)
-    and early.map(dispute => as_early(dispute)) == later.map(dispute => as_early(dispute))
+    and are_old(earlier)
+    and earlier.map(it => without_faults_along(it)) == later.map(it => without_faults_along(it))
 }
 
-fn as_early(take dispute: Dispute) -> Dispute {
+fn without_faults_along(take dispute: Dispute) -> Dispute {
   dispute.excerpt.first.faults_along = []
   dispute.excerpt.second.faults_along = []
   Dispute { ..dispute, knows_faults_along: false }
@@ -182,7 +183,7 @@ fn published_sheets_fit(before: State, after: State) -> Bool {
     )
   })
 
-  // An edge that an early version left unsettled is mended one dispute at a time.
+  // An old edge may stay unsettled (see old_data.stet).
   disputes_suffice = after.disputes.all_changes(before.disputes, ((first_id, second_id), _, _) => {
     after.camp_of(first_id) is some(camp)
       and after.find_sheet(first_id) is some(first)

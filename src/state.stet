@@ -1,6 +1,6 @@
 // The stored data. The tables are private, so other modules can only read them through access.stet,
 // and whatever they save has to pass rules.stet.
-part access, changes, privacy, rules, stored_seams, upgrade
+part access, changes, old_data, privacy, rules, stored_seams
 
 import error
 import server/saved_state { Tx }

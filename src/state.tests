@@ -208,8 +208,8 @@ fn State.draw_faulted(edit self, sheet_id: Str, sheet: Faulted) {
   @draw(sheet_id, beds(west, if sheet.is_marble { "marble" } else { "lime" }) + faults.join(""))
 }
 
-// Leaves out all that the first version didn't save.
-fn as_first_saved(dispute: Dispute) -> Dispute {
+// Leaves out all that an old dispute may lack.
+fn as_old(dispute: Dispute) -> Dispute {
   Excerpt { span, first, second } = dispute.excerpt
   [one, other] =
     [first, second].map(it => Edge { runs: it.runs, faults: it.faults }) else panic("not two edges")
@@ -239,44 +239,42 @@ test "a dispute stands and lapses alike, whichever version saved it" (
   }
 
   today.save_disputes(seam)
-  var early = copy today
-  early.disputes.put(("west", "east"), seam.shown_disputes.map(it => as_first_saved(it)))
-  early.restart()
-  expect early.shown_disputes() == today.shown_disputes()
+  var earlier = copy today
+  earlier.disputes.put(("west", "east"), seam.shown_disputes.map(it => as_old(it)))
+  earlier.restart()
+  expect earlier.shown_disputes() == today.shown_disputes()
 
   // With no new drawing, the pair goes back to their first.
   for (is_west, drawing) in redrawn.first_items(6) {
     (id, first) = if is_west { ("west", west) } else { ("east", east) }
     today.draw_faulted(id, drawing else first)
-    early.draw_faulted(id, drawing else first)
-    early.restart()
-    expect early.shown_disputes() == today.shown_disputes()
+    earlier.draw_faulted(id, drawing else first)
+    earlier.restart()
+    expect earlier.shown_disputes() == today.shown_disputes()
   }
 }
 
-test "an early dispute is shown even if it's only over the points of a fault along the edge" {
+test "an old dispute is shown even if it's only over the points of a fault along the edge" {
   var state = with_camp()
   state.draw("west", "{beds(0, "a")}; fault: 100,20 100,40 100,60")
   state.draw("east", "{beds(100, "a")}; fault: 100,20 100,44 100,60")
   span = Span { from: 40, to: 44 }
   excerpt = state.seam_for("ida", "west", "east").excerpt(span)
-  state.disputes.put(("west", "east"), [
-    as_first_saved(Dispute { excerpt, note: "Where's the bend?" }),
-  ])
+  state.disputes.put(("west", "east"), [as_old(Dispute { excerpt, note: "Where's the bend?" })])
   state.restart()
   expect state.shown_disputes() == [(span, "Where's the bend?")]
 }
 
-test "without the instructor, early disputes can gain their faults once, and nothing else" {
+test "without the instructor, old disputes can gain their faults once, and nothing else" {
   (key, rule): ((Text, Text), Str) = (("west", "east"), "only the instructor marks disputes")
   var today = with_beds("a", "a")
   today.draw("west", "{beds(0, "a")}; fault: 100,20 100,60")
   today.dispute()
-  early_dispute = as_first_saved(today.seam_for("ida", "west", "east").shown_disputes[0])
-  var early = copy today
-  early.disputes.put(key, [early_dispute])
-  expect broken_rule(early, "", state => state.restart()) == ""
-  expect broken_rule(today, "", state => state.disputes.put(key, [early_dispute])) == rule
-  changed: List<Dispute> = each([], [Dispute { ..early_dispute, note: "Ours is right." }])
-  expect broken_rule(early, "", state => state.disputes.put(key, changed)) == rule
+  old_dispute = as_old(today.seam_for("ida", "west", "east").shown_disputes[0])
+  var earlier = copy today
+  earlier.disputes.put(key, [old_dispute])
+  expect broken_rule(earlier, "", state => state.restart()) == ""
+  expect broken_rule(today, "", state => state.disputes.put(key, [old_dispute])) == rule
+  changed: List<Dispute> = each([], [Dispute { ..old_dispute, note: "Ours is right." }])
+  expect broken_rule(earlier, "", state => state.disputes.put(key, changed)) == rule
 }

@@ -1,6 +1,40 @@
-// Builds seams from the stored drafts and disputes. The claims here carry the rule for published
-// neighbors from those rows to the class map.
+// Tests whether stored sheets meet, and builds seams from their drafts and disputes. The claims
+// here carry the rule for published neighbors from those rows to the class map.
 part of state
+
+fn State.sheets_meet(self, one: Sheet, other: Sheet, legend: Legend) -> Bool {
+  claim result == (@meets_next(one, other, legend) and @meets_next(other, one, legend))
+
+  border = shared_border(one.bounds, other.bounds) else return true
+  key: (Text, Text) = if border.follows(one.bounds) {
+    (one.id, other.id)
+  } else {
+    (other.id, one.id)
+  }
+
+  @drafts.get(key.0) is some(first)
+    and @drafts.get(key.1) is some(second)
+    and drawings_meet(first.adjusted, second.adjusted, border, legend, @disputes.get(key) else [])
+}
+
+// Fails unless every edge between two of these sheets is settled. The refusal's `sentence` names
+// two that don't meet, as `{one}` and `{other}`.
+fn State.check_settled_among(self, sheets: [Sheet], legend: Legend, sentence: Literal) {
+  claim if succeeds {
+    every one in sheets {
+      every other in sheets { @meets_next(one, other, legend) }
+    }
+  }
+
+  for at, sheet in sheets {
+    if sheets[..at].first_where(it => not @sheets_meet(sheet, it, legend)) is some(other) {
+      fail error.with_sentence(error.conflict(code: "unsettled_edge"), sentence, [
+        ("one", other.title()),
+        ("other", sheet.title()),
+      ])
+    }
+  }
+}
 
 spec fn State.is_current(self, work: Work) -> Bool {
   if @drafts.row(work.sheet.id) is some(draft) { draft.adjusted == work.draft.adjusted }

@@ -1,6 +1,5 @@
-// Runs today's server on the data folder in test/early_data, which a scene wrote at commit d3592d7.
-// That version compared the points where faults meet an edge, and not the stretches where they lie
-// along it.
+// Runs today's server on the data folder in test/old_data, which a scene wrote at commit d3592d7.
+// That's before all the commits that old_data.stet names.
 //
 // The accounts are `new_class`'s, and "ann@uni.edu", who started a camp. Ida's camps have
 // `new_class`'s limit and sheets, which are all limestone unless this says otherwise.
@@ -22,10 +21,10 @@ import ./sketches { beds }
 
 with scenarios
 
-const first_log: [u8] = embed "../test/early_data/state.0"
-const second_log: [u8] = embed "../test/early_data/state.1"
+const first_log: [u8] = embed "../test/old_data/state.0"
+const second_log: [u8] = embed "../test/old_data/state.1"
 
-fn with_early_data(scene: fn()) {
+fn with_old_data(scene: fn()) {
   scenarios.run(
     main.main,
     files: [("data/state.0", first_log), ("data/state.1", second_log)],
@@ -36,7 +35,7 @@ fn with_early_data(scene: fn()) {
 data Entry { id: Text, name: Text }
 data CampList is json.Json { camps: List<Entry> }
 
-fn early_class(name: Str) -> Class {
+fn old_class(name: Str) -> Class {
   ida = log_in("ida")
   camps = json.decode<CampList>(ida.get("/camps").body).camps
   camp = "/camps/{(camps.first_where(it => it.name == name) else panic("no such camp")).id}"
@@ -62,8 +61,8 @@ fn Class.expect_no_map(self, neighbor_name: Str, neighbor: Str) {
 }
 
 test "a map whose sheets were published with a difference is refused until that's disputed" {
-  with_early_data(() => {
-    class = early_class("Undisputed")
+  with_old_data(() => {
+    class = old_class("Undisputed")
     edge = class.ida.get(class.edge())
     expect edge.int_at("differences.size") == 1
     expect edge.text_at("differences.0.kind") == "unmatched_fault"
@@ -77,8 +76,8 @@ test "a map whose sheets were published with a difference is refused until that'
 }
 
 test "such a map comes back if either sheet is unpublished, which can't then be published" {
-  with_early_data(() => {
-    class = early_class("Undisputed")
+  with_old_data(() => {
+    class = old_class("Undisputed")
     sheet = each(class.west, class.east)
     expect class.ida.post("{sheet}/unpublish", "").status() == 204
     expect class.bo.get("{class.camp}/map").int_at("sheets.size") == 1
@@ -87,8 +86,8 @@ test "such a map comes back if either sheet is unpublished, which can't then be 
 }
 
 test "before such a map's release, students learn only that it isn't released" {
-  with_early_data(() => {
-    class = early_class("Undisputed")
+  with_old_data(() => {
+    class = old_class("Undisputed")
     map = "{class.camp}/{each("map", "map.svg")}"
     expect class.ida.put("{class.camp}/release", `{"is_released":false}`).status() == 204
     expect refusal(class.bo.get(map)) == "403 not_released"
@@ -97,8 +96,8 @@ test "before such a map's release, students learn only that it isn't released" {
 }
 
 test "a sheet's several differences are disputed one at a time, and none can be withdrawn" {
-  with_early_data(() => {
-    class = early_class("Thrice")
+  with_old_data(() => {
+    class = old_class("Thrice")
     north = "/sheets/{class.ida.get(class.camp).text_at("sheets.2.id")}"
     for at in 0..2 {
       class.expect_no_map("East", class.east)
@@ -112,9 +111,9 @@ test "a sheet's several differences are disputed one at a time, and none can be 
   })
 }
 
-test "an early dispute is still on its released map, with its note" {
-  with_early_data(() => {
-    class = early_class("Disputed")
+test "an old dispute is still on its released map, with its note" {
+  with_old_data(() => {
+    class = old_class("Disputed")
     map = class.bo.get("{class.camp}/map")
     expect map.int_at("disputes.size") == 1 and map.text_at("disputes.0.note") == "Try acid."
     expect map.json_at("disputes.0.from") == "[100,0]"
@@ -123,9 +122,9 @@ test "an early dispute is still on its released map, with its note" {
   })
 }
 
-test "an early dispute lapses if its fault leaves the edge between the same two points" {
-  with_early_data(() => {
-    class = early_class("Disputed")
+test "an old dispute lapses if its fault leaves the edge between the same two points" {
+  with_old_data(() => {
+    class = old_class("Disputed")
     expect class.ida.post("{class.west}/unpublish", "").status() == 204
     restarts = each(false, true)
     for (fault, count) in [("100,20 100,60", 1), ("100,20 50,40 100,60", 0), ("100,60 100,20", 1)] {
@@ -140,9 +139,9 @@ test "an early dispute lapses if its fault leaves the edge between the same two 
   })
 }
 
-test "an early dispute that an adjustment ended comes back when that's taken back" {
-  with_early_data(() => {
-    class = early_class("Adjusted")
+test "an old dispute that an adjustment ended comes back when that's taken back" {
+  with_old_data(() => {
+    class = old_class("Adjusted")
     expect class.ida.get(class.edge()).json_at("disputes") == "[]"
     edge = class.take_back()
     expect edge.text_at("disputes.0.note") == "Where does it end?"
@@ -151,8 +150,8 @@ test "an early dispute that an adjustment ended comes back when that's taken bac
 }
 
 test "a move that made two faults cross stays, and holds up no other" {
-  with_early_data(() => {
-    class = early_class("Crossed")
+  with_old_data(() => {
+    class = old_class("Crossed")
     expect class.adjust(0).json_at("first.faults") == "[43,82]"
     expect class.publish(class.west).status() == 204
     expect class.ida.post("{class.west}/unpublish", "").status() == 204
@@ -161,9 +160,9 @@ test "a move that made two faults cross stays, and holds up no other" {
 }
 
 test "an account that's named by an address still logs in and has its camp, but gets no sheet" {
-  with_early_data(() => {
+  with_old_data(() => {
     expect log_in("ann@uni.edu").get("/camps").text_at("camps.0.name") == "Mailed"
-    class = early_class("Adjusted")
+    class = old_class("Adjusted")
     refused = class.ida.put("{class.west}/pair", `{"pair":["ann@uni.edu"]}`)
     expect refusal(refused) == "422 unknown_student" and refused.contains("isn't an email address")
   })
