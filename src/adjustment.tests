@@ -147,25 +147,25 @@ test "an adjustment leaves every other difference as it was" (
   }
 }
 
-// What each sheet has at one of a row of places, which are 2 m apart. If `is_slid`, the west pair
+// What each sheet has at one of a row of stations, which are 2 m apart. If `is_slid`, the west pair
 // drew theirs a meter further on, and an adjustment brought it here.
-data Lines { has_contact: Bool, has_fault: Bool }
-data Place { west: Lines, east: Lines, is_slid: Bool }
-type PlaceNumber = Int where 0 <= it <= 4
+data Drawn { has_contact: Bool, has_fault: Bool }
+data Station { west: Drawn, east: Drawn, is_slid: Bool }
+type StationNumber = Int where 0 <= it <= 4
 
-fn Place.is_joined(self) -> Bool {
+fn Station.is_joined(self) -> Bool {
   @is_slid and ((@west.has_contact and @east.has_contact) or (@west.has_fault and @east.has_fault))
 }
 
-fn point_of(place: Int) -> Point { Point { x: 100, y: 40 + 2 * place } }
+fn point_of(station: Int) -> Point { Point { x: 100, y: 40 + 2 * station } }
 
-// If there's a place for `along`, a fault lies on the edge from there to y = 60.
-fn work_among(places: [Place], is_west: Bool, along: PlaceNumber?) -> Work {
+// If there's a station for `along`, a fault lies on the edge from there to y = 60.
+fn work_among(stations: [Station], is_west: Bool, along: StationNumber?) -> Work {
   west = if is_west { 0 } else { 100 }
   var units = "u0", contacts = 0, faults = "", steps: Moves = Map()
-  for number, place in places {
-    lines = if is_west { place.west } else { place.east }
-    at = point_of(number).y + if is_west and place.is_slid { 1 } else { 0 }
+  for number, station in stations {
+    lines = if is_west { station.west } else { station.east }
+    at = point_of(number).y + if is_west and station.is_slid { 1 } else { 0 }
     steps[Point { x: 100, y: at }] = point_of(number)
     if lines.has_fault { faults.add("; fault: {west + 50},50 100,{at}") }
     if along == number { faults.add("; fault: {west + 50},50 100,{at} 100,60") }
@@ -179,13 +179,13 @@ fn work_among(places: [Place], is_west: Bool, along: PlaceNumber?) -> Work {
 }
 
 test "a joined contact or fault is matched with itself, whatever is drawn around it" (
-  places: [Place; 5],
+  stations: [Station; 5],
 ) {
-  seam = Seam(work_among(places, true, none), work_among(places, false, none), 10)
+  seam = Seam(work_among(stations, true, none), work_among(stations, false, none), 10)
   for difference in seam.differences().filter(it => not it.matches.is_empty()) {
-    for number, place in places {
+    for number, station in stations {
       at = point_of(number).y
-      if place.is_joined() and difference.span.has(at) {
+      if station.is_joined() and difference.span.has(at) {
         expect difference.matches.has(Match { first: at, second: at })
       }
     }
@@ -193,13 +193,13 @@ test "a joined contact or fault is matched with itself, whatever is drawn around
 }
 
 test "no adjustment parts a join, under any legend" (
-  places: [Place; 5],
-  alongs: [PlaceNumber?; 2],
+  stations: [Station; 5],
+  alongs: [StationNumber?; 2],
   legend: AnyLegend,
 ) {
-  (west, east) = (work_among(places, true, alongs[0]), work_among(places, false, alongs[1]))
+  (west, east) = (work_among(stations, true, alongs[0]), work_among(stations, false, alongs[1]))
   seam = Seam(west, east, 10, Legend(legend.units()))
-  joins = List.filled_by(5, number => number).filter(number => places[number].is_joined())
+  joins = List.filled_by(5, number => number).filter(number => stations[number].is_joined())
   for difference in seam.differences() {
     for only in [none, some(Mover.first), some(Mover.second)] {
       Adjustment { first, second } = propose(seam, difference, only) else continue

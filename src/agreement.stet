@@ -44,7 +44,7 @@ pub fn agree_outside(first: Edge, second: Edge, whole: Span, disputed: [Span]) -
   // Two edges that say the same need no dispute.
   claim if first == second and first.fills(whole) { result }
 
-  // Once a legend has joined two runs, it may take two disputes that touch to cover them.
+  // Once a legend has merged two runs, it may take two disputes that touch to cover them.
   covered = merged(disputed)
   first.fills(whole)
     and second.fills(whole)

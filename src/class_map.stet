@@ -5,7 +5,7 @@ import ./draft { Work }
 import ./edge { Edge }
 import ./geometry/border { Border, Span }
 import ./geometry/plane { Point, Rectangle }
-import ./joining { join_areas }
+import ./merging { merge_areas }
 import ./legend { Legend }
 import ./seam { Seam, Side, spans_of }
 
@@ -82,7 +82,7 @@ pub fn ClassMap.new(name: Str, works: [Work], seams: [Seam], legend: Legend) -> 
 fn credit_for(sheet: Sheet) -> Credit { Credit { sheet: sheet.id, pair: sheet.names() } }
 
 fn areas_of(works: [Work], legend: Legend) -> List<MapArea> {
-  join_areas(works.map(work => work.draft.adjusted), legend).map(area => MapArea {
+  merge_areas(works.map(work => work.draft.adjusted), legend).map(area => MapArea {
     unit: area.unit,
     boundary: area.region.boundary,
     holes: area.region.holes,

@@ -130,7 +130,7 @@ fn touching(drawing: Drawing) -> List<(Int, Int)> {
 
 // A fault that begins on the east or the north side of a 6 m sheet.
 type Inner = Int where 1 <= it <= 5
-data RimFault { is_north: Bool, at: Inner, then: (Small, Small), last: (Small, Small)? }
+data FaultFromSide { is_north: Bool, at: Inner, then: (Small, Small), last: (Small, Small)? }
 type Step = slide(is_north: Bool, nth: u8, to: Small) | take_back(is_north: Bool)
 
 fn small_side(is_north: Bool) -> Border {
@@ -138,13 +138,13 @@ fn small_side(is_north: Bool) -> Border {
   Border { direction, at: 6, span: Span { from: 0, to: 6 } }
 }
 
-fn RimFault.trace(self) -> List<Point> {
+fn FaultFromSide.trace(self) -> List<Point> {
   rest = [some(@then), @last].filter_map(it => it.map(((x, y)) => Point { x, y }))
   [small_side(@is_north).point(@at)] + rest
 }
 
 test "faults are moved and put back, unless two that were drawn apart would meet" (
-  faults: [RimFault; 3],
+  faults: [FaultFromSide; 3],
   steps: [Step; 6],
 ) {
   bounds = Rectangle { west: 0, south: 0, east: 6, north: 6 }

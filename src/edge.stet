@@ -135,7 +135,7 @@ fn runs_along(drawing: Drawing, border: Border) -> List<Run> {
   }
 
   parts.sort_by(part => part.from)
-  joined(parts)
+  merged_runs(parts)
 }
 
 fn runs_of(outline: Outline, border: Border) -> List<Run> {
@@ -227,7 +227,7 @@ fn ends_of_sides(ring: [Point], border: Border) -> List<Coordinate> {
 }
 
 // Makes one run of those that follow each other with the same unit, and drops empty ones.
-fn joined(parts: [Run]) -> List<Run> {
+fn merged_runs(parts: [Run]) -> List<Run> {
   claim every meter: Coordinate {
     every unit: Text {
       runs_say(result, unit, meter) == runs_say(parts, unit, meter)
@@ -292,7 +292,7 @@ pub fn Edge.in_symbols(self, legend: Legend) -> Edge {
     }
   }
 
-  Edge { ..self, runs: joined(@runs.map(run => Run { ..run, unit: legend.shown(run.unit) })) }
+  Edge { ..self, runs: merged_runs(@runs.map(run => Run { ..run, unit: legend.shown(run.unit) })) }
 }
 
 pub fn Edge.within(self, span: Span) -> Edge {

@@ -14,7 +14,7 @@ pub fn destination(moves: Moves, point: Point) -> Point {
 
 pub fn as_segments(moves: Moves) -> List<Segment> { moves.map((from, to) => Segment { from, to }) }
 
-type Shape = open | closed
+type LineKind = open | closed
 
 // Whether these are at most two points on the side, in order along it.
 spec fn are_bends(bends: [Point], from: Point, to: Point) -> Bool {
@@ -28,7 +28,7 @@ spec fn are_bends(bends: [Point], from: Point, to: Point) -> Bool {
 spec fn follows_first(
   moved: [Point],
   line: [Point],
-  shape: Shape,
+  kind: LineKind,
   moves: Moves,
   count: Int,
 ) -> Bool {
@@ -36,16 +36,16 @@ spec fn follows_first(
 
   if not (0 < count <= line.size) { return moved.is_empty() }
   point = line[count - 1]
-  next = if shape is :open and count == line.size { point } else { line[count % line.size] }
+  next = if kind is :open and count == line.size { point } else { line[count % line.size] }
   any at in 0..moved.size {
     moved[at] == destination(moves, point)
       and are_bends(moved[at + 1..], point, next)
-      and follows_first(moved[..at], line, shape, moves, count - 1)
+      and follows_first(moved[..at], line, kind, moves, count - 1)
   }
 }
 
-spec fn follows(moved: [Point], line: [Point], shape: Shape, moves: Moves) -> Bool {
-  follows_first(moved, line, shape, moves, line.size)
+spec fn follows(moved: [Point], line: [Point], kind: LineKind, moves: Moves) -> Bool {
+  follows_first(moved, line, kind, moves, line.size)
 }
 
 spec fn outline_follows(moved: Outline, outline: Outline, moves: Moves) -> Bool {
@@ -70,12 +70,12 @@ pub spec fn drawing_follows(moved: Drawing, drawing: Drawing, moves: Moves) -> B
     })
 }
 
-proof fn unmoved_line_follows(line: [Point], shape: Shape, moves: Moves, count: Int) {
+proof fn unmoved_line_follows(line: [Point], kind: LineKind, moves: Moves, count: Int) {
   require moves.is_empty(), 0 <= count <= line.size
-  claim follows_first(line[..count], line, shape, moves, count)
+  claim follows_first(line[..count], line, kind, moves, count)
   decreases count
 
-  if count > 0 { unmoved_line_follows(line, shape, moves, count - 1) }
+  if count > 0 { unmoved_line_follows(line, kind, moves, count - 1) }
 }
 
 pub proof fn unmoved_drawing_follows(drawing: Drawing, moves: Moves) {
@@ -83,9 +83,9 @@ pub proof fn unmoved_drawing_follows(drawing: Drawing, moves: Moves) {
   claim drawing_follows(drawing, drawing, moves)
 
   prove every line: List<Point> {
-    every shape: Shape { follows(line, line, shape, moves) }
+    every kind: LineKind { follows(line, line, kind, moves) }
   } by {
-    unmoved_line_follows(line, shape, moves, line.size)
+    unmoved_line_follows(line, kind, moves, line.size)
   }
 }
 
@@ -113,16 +113,16 @@ fn move_outline(outline: Outline, points: [Point], moves: Moves) -> Outline {
 
 // Another outline may have a corner partway along a side. If the whole side swung with its end, it
 // would leave that corner behind and open a gap, so it bends at the nearest one instead.
-fn move_line(line: [Point], shape: Shape, points: [Point], moves: Moves) -> List<Point> {
-  claim follows(result, line, shape, moves)
+fn move_line(line: [Point], kind: LineKind, points: [Point], moves: Moves) -> List<Point> {
+  claim follows(result, line, kind, moves)
   claim if moves.is_empty() { result == line }
 
   var moved = List<Point>()
   for at, point in line {
     // Each pass adds one destination and its bends, as each level of `follows_first` does.
-    invariant follows_first(moved, line, shape, moves, at)
+    invariant follows_first(moved, line, kind, moves, at)
 
-    bends = bends_between(point, next_point(line, shape, at), points, moves)
+    bends = bends_between(point, next_point(line, kind, at), points, moves)
     moved.push(destination(moves, point))
     moved.extend(bends)
   }
@@ -131,10 +131,10 @@ fn move_line(line: [Point], shape: Shape, points: [Point], moves: Moves) -> List
 }
 
 // The far end of the side that leaves line[at]. An open line's last side has no length.
-fn next_point(line: [Point], shape: Shape, at: Size) -> Point {
+fn next_point(line: [Point], kind: LineKind, at: Size) -> Point {
   require at < line.size
 
-  if at + 1 < line.size { line[at + 1] } else if shape is :closed { line[0] } else { line[at] }
+  if at + 1 < line.size { line[at + 1] } else if kind is :closed { line[0] } else { line[at] }
 }
 
 fn bends_between(from: Point, to: Point, points: [Point], moves: Moves) -> List<Point> {

@@ -2,7 +2,7 @@ import ./class_map { Credit, MapUnit, Reading }
 import ./drawing { Drawing }
 import ./geometry/plane { Rectangle }
 import ./geometry/shapes { crossings }
-import ./joining { join_areas }
+import ./merging { merge_areas }
 import ./sketches { AnyFan, beds, edge_from, fan_bounds, sketch, sloping_west, square_at }
 
 fn map_with(name: Str, note: Str) -> ClassMap {
@@ -48,7 +48,7 @@ fn map_of(
   bounds: Rectangle = square_at(0, 0),
   color: Str = "#88bbee",
 ) -> ClassMap {
-  areas = join_areas([drawing]).map(it => MapArea {
+  areas = merge_areas([drawing]).map(it => MapArea {
     unit: it.unit,
     boundary: it.region.boundary,
     holes: it.region.holes,

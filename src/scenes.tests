@@ -19,7 +19,7 @@ pub fn log_in(name: Str) -> TestClient {
   as_user(name).with_login(anonymous().post("/login", credentials(name), :form))
 }
 
-// The status and error code of a reply, as in "409 overlap".
+// The status and error code of a reply, as in "409 ground_taken".
 pub fn refusal(reply: Reply) -> Text { "{reply.status()} {reply.text_at("error")}" }
 
 pub fn new_sheet(name: Str, bounds: Rectangle, pair: List<Text>) -> Text {

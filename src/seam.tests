@@ -4,15 +4,15 @@ import ./sketches { work_of }
 
 // A fault that comes to the line x = 100, and then may run up and down it.
 type Height = Int where 0 <= it <= 12
-data RimFault { from: Height, through: List<Height> }
+data FaultOnBorder { from: Height, through: List<Height> }
 
-fn RimFault.heights(self) -> List<Height> { [@from] + @through.first_items(2) }
+fn FaultOnBorder.heights(self) -> List<Height> { [@from] + @through.first_items(2) }
 
-fn RimFault.on_edge(self) -> RimFault {
-  RimFault { from: 3 + @from / 2, through: @through.map(y => Height(3 + y / 2)) }
+fn FaultOnBorder.on_edge(self) -> FaultOnBorder {
+  FaultOnBorder { from: 3 + @from / 2, through: @through.map(y => Height(3 + y / 2)) }
 }
 
-fn work_with_faults(bounds: Rectangle, faults: [RimFault]) -> Work {
+fn work_with_faults(bounds: Rectangle, faults: [FaultOnBorder]) -> Work {
   var drawing = Drawing { outlines: [Outline { unit: "a", boundary: bounds.corners() }] }
   inland = Point { x: bounds.west + 50, y: 5 }
   for fault in faults {
@@ -22,7 +22,7 @@ fn work_with_faults(bounds: Rectangle, faults: [RimFault]) -> Work {
   work_of(bounds, drawing)
 }
 
-fn is_on_fault(faults: [RimFault], half_meters: Int) -> Bool {
+fn is_on_fault(faults: [FaultOnBorder], half_meters: Int) -> Bool {
   faults.any(fault => {
     fault.heights().any(y => 2 * y <= half_meters)
       and fault.heights().any(y => half_meters <= 2 * y)
@@ -31,8 +31,8 @@ fn is_on_fault(faults: [RimFault], half_meters: Int) -> Bool {
 
 // The west sheet goes on past both ends of the edge, which is from y = 3 to 9.
 test "an edge is settled just when each place that only one sheet has faulted is disputed" (
-  west: List<RimFault>,
-  east: List<RimFault>,
+  west: List<FaultOnBorder>,
+  east: List<FaultOnBorder>,
   limit: Height,
 ) {
   (ours, theirs) = (west.first_items(3), east.first_items(3).map(fault => fault.on_edge()))

@@ -47,7 +47,7 @@ fn long_outlines(bounds: Rectangle) -> Drawing {
   Drawing { outlines: [shale, sand] }
 }
 
-// 5,000 points in 1,250 outlines, which the map has to join.
+// 5,000 points in 1,250 outlines, which the map has to merge.
 fn many_outlines(bounds: Rectangle) -> Drawing {
   line = contact(bounds, 625)
   var drawing = Drawing {}

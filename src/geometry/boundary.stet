@@ -28,7 +28,7 @@ pub fn net_sides(sides: [Segment]) -> List<NetSide> {
 
   ends.sort_by(end => (end.line, end.point))
 
-  // `forward` is back at 0 after each line's last end, so no result joins two lines.
+  // `forward` is back at 0 after each line's last end, so no result spans two lines.
   var net = List<NetSide>(), forward = 0
   for i in 1..ends.size {
     forward += ends[i - 1].change

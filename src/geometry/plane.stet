@@ -74,7 +74,7 @@ pub fn Segment.step(self) -> Vector {
   Vector { x: heading.x / steps, y: heading.y / steps }
 }
 
-// The sides of a ring, whose last point joins its first. A repeated point adds no side.
+// The sides of a ring, whose last point leads to its first. A repeated point adds no side.
 pub fn sides_of(ring: [Point]) -> List<Segment> {
   List
     .filled_by(ring.size, i => Segment { from: ring[i], to: ring[(i + 1) % ring.size] })

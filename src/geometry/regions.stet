@@ -15,18 +15,20 @@ pub fn inside(sides: [Segment]) -> List<Region> {
 // `pieces` have the regions on their left, and don't cross. Regions that touch only at a point stay
 // apart.
 pub fn enclosed_by(take pieces: List<Piece>) -> List<Region> {
-  var outers = List<Ring>(), holes = List<Ring>()
-  for ring in take link(pieces) {
-    if ring.is_counterclockwise() { outers.push(ring) } else { holes.push(ring) }
+  var outers = List<Circuit>(), holes = List<Circuit>()
+  for circuit in take link(pieces) {
+    if circuit.is_counterclockwise() { outers.push(circuit) } else { holes.push(circuit) }
   }
 
-  outers.sort_by(ring => ring.area)
-  var regions = outers.map(ring => Region { boundary: ring.corners(), holes: [], area: ring.area })
+  outers.sort_by(circuit => circuit.area)
+  var regions =
+    outers.map(circuit => Region { boundary: circuit.corners(), holes: [], area: circuit.area })
   for hole in holes {
-    // A hole belongs to the smallest ring around it. One has to be, so the largest isn't tested.
+    // A hole belongs to the smallest circuit around it. One has to be, so the largest isn't tested.
     probe = hole.pieces[0].just_left()
     largest = outers.size - 1
-    edit region = regions[outers[..largest].find_where(ring => ring.surrounds(probe)) else largest]
+    edit region =
+      regions[outers[..largest].find_where(circuit => circuit.surrounds(probe)) else largest]
     region.holes.push(hole.corners())
     region.area -= hole.area
   }
@@ -34,10 +36,11 @@ pub fn enclosed_by(take pieces: List<Piece>) -> List<Region> {
   regions
 }
 
-type Ring { pieces: List<Piece>, area: F64 }
+// Pieces that are linked end to end, until they return to where they began.
+type Circuit { pieces: List<Piece>, area: F64 }
 
-fn Ring.new(take pieces: List<Piece>) -> Ring {
-  // Measuring from the ring itself keeps a sliver's area accurate far from the grid's origin.
+fn Circuit.new(take pieces: List<Piece>) -> Circuit {
+  // Measuring from the circuit itself keeps a sliver's area accurate far from the grid's origin.
   origin = pieces[0].from.nearest_point()
   var doubled = 0.0
   for piece in pieces {
@@ -45,24 +48,24 @@ fn Ring.new(take pieces: List<Piece>) -> Ring {
     doubled += from.0 * to.1 - to.0 * from.1
   }
 
-  Ring { pieces, area: doubled.abs() / 2.0 }
+  Circuit { pieces, area: doubled.abs() / 2.0 }
 }
 
-fn link(take pieces: List<Piece>) -> List<Ring> {
+fn link(take pieces: List<Piece>) -> List<Circuit> {
   pieces.sort_by(piece => piece.from)
-  var rings = List<Ring>(), is_linked = List.filled(pieces.size, false)
+  var circuits = List<Circuit>(), is_linked = List.filled(pieces.size, false)
   for start in 0..pieces.size {
-    var ring = List<Piece>(), at = start
+    var circuit = List<Piece>(), at = start
     while not is_linked[at] {
       is_linked[at] = true
-      ring.push(pieces[at])
+      circuit.push(pieces[at])
       at = successor(pieces, pieces[at])
     }
 
-    if not ring.is_empty() { rings.push(Ring(ring)) }
+    if not circuit.is_empty() { circuits.push(Circuit(circuit)) }
   }
 
-  rings
+  circuits
 }
 
 // Where several pieces leave one spot, the sharpest left turn stays with the same region.
@@ -86,7 +89,7 @@ fn turns_further_left(heading: Vector, one: Vector, other: Vector) -> Bool {
 }
 
 // Counts the half turns that the heading makes, which is exact where the sign of an area isn't.
-fn Ring.is_counterclockwise(self) -> Bool {
+fn Circuit.is_counterclockwise(self) -> Bool {
   var half_turns = 0, before = @pieces[@pieces.size - 1].heading()
   for piece in @pieces {
     if is_northward(before) != is_northward(piece.heading()) {
@@ -101,12 +104,12 @@ fn Ring.is_counterclockwise(self) -> Bool {
 
 fn is_northward(heading: Vector) -> Bool { heading.y > 0 or (heading.y == 0 and heading.x > 0) }
 
-fn Ring.surrounds(self, probe: Probe) -> Bool {
+fn Circuit.surrounds(self, probe: Probe) -> Bool {
   @pieces.sum(piece => probe.winding_of_piece(piece)) != 0
 }
 
-// The points where the ring turns.
-fn Ring.corners(self) -> List<Point> {
+// The points where the circuit turns.
+fn Circuit.corners(self) -> List<Point> {
   var corners = List<Point>(), before = @pieces[@pieces.size - 1].heading()
   for piece in @pieces {
     if before.cross(piece.heading()) != 0 { corners.push(piece.from.nearest_point()) }

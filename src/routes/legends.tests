@@ -226,7 +226,7 @@ fn areas_of(map: Reply) -> Text {
   json.decode<ClassMap>(map.body).areas.map(area => "{area.unit} {area.area}").join(", ")
 }
 
-test "the map joins areas by unit, lists its units in order, and follows the legend at once" {
+test "the map merges areas by unit, lists its units in order, and follows the legend at once" {
   with_server(() => {
     class = class_with_two_vocabularies()
     path = "{class.camp}/map"
@@ -299,8 +299,8 @@ test "a dispute is hidden while the legend settles it, and then comes back with 
     expect parted.json_at("disputes.0.second.edge") == edge_json("Qal")
 
     expect class.set_legend(poleta(cp: marble_is_limestone)).status() == 200
-    joined = class.ida.get(map)
-    expect joined.json_at("disputes") == "[]" and areas_of(joined) == "Cp 20000"
+    merged = class.ida.get(map)
+    expect merged.json_at("disputes") == "[]" and areas_of(merged) == "Cp 20000"
     edge = class.ann.get(class.edge())
     expect edge.json_at("disputes") == "[]" and edge.json_at("is_settled") == "true"
     expect class.ida.delete("{class.edge()}/disputes/{marked.text_at("disputes.0.id")}").status()

@@ -22,7 +22,7 @@ test "only a complete sheet is published, at the revision that was reviewed" {
   })
 }
 
-test "a sheet joins a published neighbor once each difference is adjusted or disputed" {
+test "a sheet is published beside another once each difference is adjusted or disputed" {
   with_server(() => {
     class = new_class()
     class.draw_beds("shale 20 sand 70 lime", "shale 26 sand 70 chert")
@@ -80,7 +80,7 @@ test "a save that races with publishing doesn't get onto the map unreviewed" {
   })
 }
 
-test "the class map joins adjusted areas, credits each pair and shows the dispute" {
+test "the class map merges adjusted areas, credits each pair and shows the dispute" {
   with_server(() => {
     class = new_class()
     _ = draw(class.ann, class.west, "{beds(0, "shale 70 lime")}; fault: 0,0 100,20")

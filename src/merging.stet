@@ -1,4 +1,4 @@
-// Joins outlines of the same unit that meet along a line, within a sheet or across sheets.
+// Merges outlines of the same unit that meet along a line, within a sheet or across sheets.
 import graph { UnionFind }
 import ./drawing { Drawing }
 import ./geometry/boundary { adjoining_pairs, net_sides }
@@ -9,7 +9,7 @@ import ./legend { Legend }
 // `sources` has the position of each drawing that the area came from, in order.
 pub data Area { unit: Text, region: Region, sources: List<Int> }
 
-data Label { unit: Text, source: Int }
+data Origin { unit: Text, source: Int }
 
 pub spec fn is_drawn(unit: Str, drawings: [Drawing], legend: Legend) -> Bool {
   any drawing in drawings {
@@ -18,32 +18,32 @@ pub spec fn is_drawn(unit: Str, drawings: [Drawing], legend: Legend) -> Bool {
 }
 
 // The drawings have to be complete, on sheets that don't overlap.
-pub fn join_areas(drawings: [Drawing], legend: Legend = Legend.empty()) -> List<Area> {
+pub fn merge_areas(drawings: [Drawing], legend: Legend = Legend.empty()) -> List<Area> {
   // Each area is shown as one of the outlines' words is.
   claim every area in result { is_drawn(area.unit, drawings, legend) }
 
-  var labels = List<Label>(), shapes = List<List<Segment>>()
+  var origins = List<Origin>(), shapes = List<List<Segment>>()
   for source, drawing in drawings {
-    invariant every label in labels { is_drawn(label.unit, drawings, legend) }
+    invariant every origin in origins { is_drawn(origin.unit, drawings, legend) }
 
     for outline in drawing.outlines {
-      labels.push(Label { unit: legend.shown(outline.unit), source })
+      origins.push(Origin { unit: legend.shown(outline.unit), source })
       shapes.push(net_sides(outline.sides()).map(side => side.segment))
     }
   }
 
-  var joined = UnionFind()
+  var merged = UnionFind()
   for (one, other) in adjoining_pairs(shapes) {
-    if labels[one].unit == labels[other].unit { _ = joined.union(one, other) }
+    if origins[one].unit == origins[other].unit { _ = merged.union(one, other) }
   }
 
   var groups = Map<Int, List<Int>>()
-  for at in 0..shapes.size { groups.get_or_insert(joined.find(at), []).push(at) }
+  for at in 0..shapes.size { groups.get_or_insert(merged.find(at), []).push(at) }
   groups.map((first, members) => {
     [region] =
-      inside(members.flat_map(at => shapes[at])) else panic("joined outlines aren't in one piece")
-    var sources = members.map(at => labels[at].source)
+      inside(members.flat_map(at => shapes[at])) else panic("merged outlines aren't in one piece")
+    var sources = members.map(at => origins[at].source)
     sources.dedup()
-    Area { unit: labels[first].unit, region, sources }
+    Area { unit: origins[first].unit, region, sources }
   })
 }
