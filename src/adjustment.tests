@@ -5,8 +5,8 @@ import ./edge { Edge, edge_of }
 import ./geometry/plane { Point, Rectangle }
 import ./legend { Legend }
 import ./sketches {
-  AnyEdge, AnyFan, AnyLegend, Quarter, adjoining_quarters, beds, edge_from, quarter_bounds, rim_of,
-  sketch, square_at, work_of, work_with_edge,
+  AnyEdge, AnyFan, AnyLegend, Quarter, adjoining_quarters, beds, edge_from, plain_seam,
+  quarter_bounds, rim_of, sketch, square_at, work_of, work_with_edge,
 }
 
 fn after_moves(work: Work, steps: Moves, limit: Int) -> Work {
@@ -14,7 +14,7 @@ fn after_moves(work: Work, steps: Moves, limit: Int) -> Work {
 }
 
 fn proposed(west: Work, east: Work, only: Mover? = none) -> Text {
-  seam = Seam(west, east, 10)
+  seam = plain_seam(west, east, 10)
   adjustment = propose(seam, seam.differences()[0], only) else return "none"
   [adjustment.first, adjustment.second]
     .map(moves => moves.map((from, to) => "{from.y}>{to.y}").join(" "))
@@ -63,11 +63,11 @@ test "adjusting a fault along the edge removes its difference" (
 ) {
   var west = with_fault_through(0, ours.map(y => Int(y)))
   var east = with_fault_through(100, theirs.map(y => Int(y)))
-  for difference in Seam(west, east, 10).differences() {
-    adjustment = propose(Seam(west, east, 10), difference, only) else continue
+  for difference in plain_seam(west, east, 10).differences() {
+    adjustment = propose(plain_seam(west, east, 10), difference, only) else continue
     west = after_moves(west, adjustment.first, 10)
     east = after_moves(east, adjustment.second, 10)
-    after = Seam(west, east, 10)
+    after = plain_seam(west, east, 10)
     expect after.is_settled_in(after.excerpt(difference.span))
   }
 }
@@ -75,7 +75,7 @@ test "adjusting a fault along the edge removes its difference" (
 test "a point that has used up most of its limit moves less" {
   var west = work_with_edge(0, edge_from("a 40 b"))
   east = work_with_edge(100, edge_from("a 49 b"))
-  seam = Seam(west, east, 10)
+  seam = plain_seam(west, east, 10)
   earlier = propose(seam, seam.differences()[0], :first) else panic("no adjustment")
   west = after_moves(west, earlier.first, 10)
   expect proposed(west, work_with_edge(100, edge_from("a 57 b"))) == "49>50|57>50"
@@ -92,11 +92,11 @@ test "each adjustment removes its difference, within the limit" (
   var west = work_with_edge(0, a.edge())
   for b in redrawn {
     var east = work_with_edge(100, b.edge())
-    for difference in Seam(west, east, limit).differences() {
-      adjustment = propose(Seam(west, east, limit), difference) else continue
+    for difference in plain_seam(west, east, limit).differences() {
+      adjustment = propose(plain_seam(west, east, limit), difference) else continue
       west = after_moves(west, adjustment.first, limit)
       east = after_moves(east, adjustment.second, limit)
-      after = Seam(west, east, limit).excerpt(difference.span)
+      after = plain_seam(west, east, limit).excerpt(difference.span)
       expect after.first == after.second
     }
 
@@ -136,13 +136,14 @@ test "an adjustment leaves every other difference as it was" (
   (west, east) =
     (work_with_edge(0, edge_with(features, :west)), work_with_edge(100, edge_with(features, :east)))
   for limit in 1..=12 {
-    seam = Seam(west, east, limit)
+    seam = plain_seam(west, east, limit)
     differences = seam.differences()
     for difference in differences {
       adjustment = propose(seam, difference, only) else continue
       first = after_moves(west, adjustment.first, limit)
       second = after_moves(east, adjustment.second, limit)
-      expect Seam(first, second, limit).differences() == differences.filter(it => it != difference)
+      expect plain_seam(first, second, limit).differences()
+        == differences.filter(it => it != difference)
     }
   }
 }
@@ -181,7 +182,7 @@ fn work_among(stations: [Station], is_west: Bool, along: StationNumber?) -> Work
 test "a joined contact or fault is matched with itself, whatever is drawn around it" (
   stations: [Station; 5],
 ) {
-  seam = Seam(work_among(stations, true, none), work_among(stations, false, none), 10)
+  seam = plain_seam(work_among(stations, true, none), work_among(stations, false, none), 10)
   for difference in seam.differences().filter(it => not it.matches.is_empty()) {
     for number, station in stations {
       at = point_of(number).y
@@ -261,12 +262,12 @@ fn moved_along(border: Border, work: Work, steps: Moves, limit: Int) -> Work? {
 
 fn adjust_every_edge(edit works: List<Work>, limit: Int, only: Mover?) {
   for (a, b) in adjoining_quarters {
-    for difference in Seam(works[a], works[b], limit).differences() {
-      seam = Seam(works[b], works[a], limit)
+    for difference in plain_seam(works[a], works[b], limit).differences() {
+      seam = plain_seam(works[b], works[a], limit)
       adjustment = propose(seam, difference, only) else continue
       first = moved_along(seam.border, works[a], adjustment.first, limit) else continue
       second = moved_along(seam.border, works[b], adjustment.second, limit) else continue
-      after = Seam(first, second, limit).excerpt(difference.span)
+      after = plain_seam(first, second, limit).excerpt(difference.span)
       expect after.first == after.second
       (works[a], works[b]) = (first, second)
     }
@@ -317,7 +318,7 @@ test "each edge goes back without the others, until the sheets are as they were 
   adjust_every_edge(edit works, limit, redrawn.2)
   for i in 0..4 {
     (a, b) = adjoining_quarters[(first_edge + i) % 4]
-    border = Seam(works[a], works[b], limit).border
+    border = plain_seam(works[a], works[b], limit).border
     for at in [a, b] { take_back_along(border, edit works[at], limit) }
   }
 
@@ -336,5 +337,5 @@ test "a sheet bends toward both its east and its north neighbor" {
   adjust_every_edge(edit works, 10, none)
   bent = sketch("u0: -100,-100 0,-200 0,-110 -50,-106; u0: -100,-100 -200,0 -108,0 -106,-50")
   expect bent.outlines.all(outline => works[0].draft.adjusted.outlines.has(outline))
-  expect adjoining_quarters.all(((a, b)) => Seam(works[a], works[b], 10).is_settled())
+  expect adjoining_quarters.all(((a, b)) => plain_seam(works[a], works[b], 10).is_settled())
 }

@@ -23,7 +23,7 @@ test "disputing every difference is enough, and each one is needed" (
   limit: u8,
 ) {
   (first, second) = (a.edge(), b.edge())
-  spans = compare(first, second, limit).map(difference => difference.span)
+  spans = compare(first, second, limit, moved_to: []).map(difference => difference.span)
   expect agree_outside(first, second, whole, spans)
   for left_out in spans {
     expect not agree_outside(first, second, whole, spans.filter(span => span != left_out))

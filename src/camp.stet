@@ -85,7 +85,7 @@ pub fn Camp.neighbors(self, sheet: Sheet) -> List<Sheet> {
 }
 
 pub fn Camp.add_sheet(edit self, take sheet: Sheet) {
-  require not @has_sheet(sheet.id)
+  proved require not @has_sheet(sheet.id)
 
   if @sheets.size >= max_sheets {
     fail error.conflict("a camp has at most {max_sheets} sheets", code: "too_many_sheets")

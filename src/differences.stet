@@ -25,7 +25,7 @@ pub fn compare(
   first: Edge,
   second: Edge,
   limit: Limit,
-  moved_to: [Coordinate] = [],
+  moved_to: [Coordinate],
 ) -> List<Difference> {
   spans = disagreements(first, second)
   matcher = Matcher(marks_of(first), marks_of(second), limit, moved_to)

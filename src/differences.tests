@@ -1,7 +1,9 @@
 import ./sketches { AnyEdge, edge_from }
 
 fn described(first: Edge, second: Edge) -> Text {
-  compare(first, second, 10).map(it => "{it.kind.name} {it.span.from}-{it.span.to}").join(", ")
+  compare(first, second, 10, moved_to: [])
+    .map(it => "{it.kind.name} {it.span.from}-{it.span.to}")
+    .join(", ")
 }
 
 fn of_units(first: Str, second: Str) -> Text { described(edge_from(first), edge_from(second)) }
@@ -50,7 +52,7 @@ fn unit_at(edge: Edge, meter: Int) -> Text? {
 
 test "every meter and fault that differs is in one difference" (a: AnyEdge, b: AnyEdge, limit: u8) {
   (first, second) = (a.edge(), b.edge())
-  found = compare(first, second, limit)
+  found = compare(first, second, limit, moved_to: [])
   expect found.is_empty() == (first == second)
   for at in 0..100 {
     if unit_at(first, at) != unit_at(second, at) {
@@ -62,6 +64,6 @@ test "every meter and fault that differs is in one difference" (a: AnyEdge, b: A
     }
   }
 
-  expect compare(second, first, limit).map(it => (it.span, it.kind))
+  expect compare(second, first, limit, moved_to: []).map(it => (it.span, it.kind))
     == found.map(it => (it.span, it.kind))
 }

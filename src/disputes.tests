@@ -1,6 +1,6 @@
 import ./geometry/plane { Rectangle }
 import ./neighbors { drawings_meet }
-import ./sketches { AnyEdge, AnyLegend, edge_from, sketch, work_of, work_with_edge }
+import ./sketches { AnyEdge, AnyLegend, edge_from, plain_seam, sketch, work_of, work_with_edge }
 
 // A seam 300 m long, where only the west sheet has faults.
 fn seam_with_faults(count: Int) -> Seam {
@@ -10,7 +10,7 @@ fn seam_with_faults(count: Int) -> Seam {
     work_of(Rectangle { west, south: 0, east: west + 1, north: 300 }, drawing)
   })
 
-  Seam(works[0], works[1], 10)
+  plain_seam(works[0], works[1], 10)
 }
 
 test "an edge has at most 200 disputes, which can still be reworded" {
@@ -35,7 +35,7 @@ test "hidden disputes count toward the 200, since they may come back" {
     work_of(bounds, sketch(strips.join("; ") + fault))
   })
 
-  var plain = Seam(works[0], works[1], 0)
+  var plain = plain_seam(works[0], works[1], 0)
   plain.mark_each(plain.differences()[..200])
   var seam = Seam(works[0], works[1], 0, Legend(AnyLegend { unit_of: [0, 0, 1] }.units()))
   seam.set_disputes(plain.saved_disputes)
@@ -91,7 +91,7 @@ test "under any legends, the disputes shown are those that the sheets differ in"
 ) {
   (first, second) = (a.edge(), b.edge())
   (west, east) = (work_with_edge(0, first), work_with_edge(100, second))
-  border = Seam(west, east, 3).border
+  border = plain_seam(west, east, 3).border
   var saved = List<Dispute>(), marked = List<Span>()
   for (model, choice) in steps {
     (legend, apart) = (Legend(model.units()), places_apart(first, second, model))
@@ -143,7 +143,7 @@ test "a dispute is shown whenever the sheets say what they said, until it's with
   var edges = versions.map(pair => pair[0].edge()), saved = List<Dispute>()
   var marked = List<Marked>()
   for number, event in events {
-    var seam = Seam(work_with_edge(0, edges[0]), work_with_edge(100, edges[1]), 5)
+    var seam = plain_seam(work_with_edge(0, edges[0]), work_with_edge(100, edges[1]), 5)
     seam.set_disputes(saved)
     expect seam.shown_disputes.map(it => Text(it.note))
       == marked.filter(it => it.stands(edges)).sorted_by(it => it.span.from).map(it => it.note)

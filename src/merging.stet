@@ -18,7 +18,7 @@ pub spec fn is_drawn(unit: Str, drawings: [Drawing], legend: Legend) -> Bool {
 }
 
 // The drawings have to be complete, on sheets that don't overlap.
-pub fn merge_areas(drawings: [Drawing], legend: Legend = Legend.empty()) -> List<Area> {
+pub fn merge_areas(drawings: [Drawing], legend: Legend) -> List<Area> {
   // Each area is shown as one of the outlines' words is.
   claim every area in result { is_drawn(area.unit, drawings, legend) }
 

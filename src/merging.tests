@@ -3,7 +3,7 @@ import ./geometry/shapes { box, crossings }
 import ./sketches { beds, sketch }
 
 fn summary(sketches: [Text]) -> Text {
-  merge_areas(sketches.map(text => sketch(text)))
+  merge_areas(sketches.map(text => sketch(text)), Legend.empty())
     .map(area => "{area.unit} {area.region.area} {area.sources}")
     .join("; ")
 }
@@ -11,7 +11,8 @@ fn summary(sketches: [Text]) -> Text {
 test "matching units merge across an edge, and others don't" {
   sketches = [beds(0, "shale 40 lime"), beds(100, "shale 40 chert")]
   expect summary(sketches) == "shale 8000 [0, 1]; lime 6000 [0]; chert 6000 [1]"
-  expect merge_areas(sketches.map(text => sketch(text)))[0].region.boundary == box(0, 0, 200, 40)
+  expect merge_areas(sketches.map(text => sketch(text)), Legend.empty())[0].region.boundary
+    == box(0, 0, 200, 40)
 }
 
 test "units that touch only at a point don't merge" {
@@ -24,7 +25,7 @@ test "a sheet that's wholly inside an area is credited" {
     Drawing { outlines: [Outline { unit: "a", boundary: box(i % 3, i / 3, i % 3 + 1, i / 3 + 1) }] }
   })
 
-  expect merge_areas(drawings).map(area => area.sources.size) == [9]
+  expect merge_areas(drawings, Legend.empty()).map(area => area.sources.size) == [9]
 }
 
 // Four sheets of 2 by 2 m, with each square meter cut into two triangles.
@@ -43,7 +44,7 @@ test "all ground is shown once, with its own unit and credit" (
     })
   }
 
-  areas = merge_areas(drawings)
+  areas = merge_areas(drawings, Legend.empty())
   var earned = Set<(Int, Int)>()
   for source, drawing in drawings {
     for outline in drawing.outlines {

@@ -13,6 +13,7 @@ const page_width = map_size + 2.0 * margin
 const row_height = 22.0
 const font_size = 13.0
 const small_font_size = 8.0  // For a symbol in an area that's too small for the usual size.
+const disc_radius = 10.0
 
 pub fn draw(map: ClassMap) -> Html {
   frame = Frame.around(map.sheets) else return page(map.name, 2.0 * margin, [
@@ -162,7 +163,7 @@ fn Frame.dispute(self, dispute: MapDispute, number: Int) -> Html {
   (x, y) = @disc_center(dispute)
   """
     <path d="{@path([dispute.from, dispute.to])}" stroke="#d00" stroke-width="5"/>
-    <circle cx="{x}" cy="{y}" r="10" fill="#d00"/>
+    <circle cx="{x}" cy="{y}" r="{disc_radius}" fill="#d00"/>
     <text x="{x}" y="{y + 4.5}" fill="white" text-anchor="middle">{number}</text>
     """
 }
@@ -198,7 +199,7 @@ fn Frame.obstacles(self, map: ClassMap) -> List<List<Place>> {
 
   for dispute in map.disputes {
     (x, y) = @disc_center(dispute)
-    lines.push(crossed_box(x - 10.0, y - 10.0, x + 10.0, y + 10.0))
+    lines.push(crossed_box(x - disc_radius, y - disc_radius, x + disc_radius, y + disc_radius))
   }
 
   lines

@@ -2,6 +2,7 @@ import ./class_map { Credit, MapUnit, Reading }
 import ./drawing { Drawing }
 import ./geometry/plane { Rectangle }
 import ./geometry/shapes { crossings }
+import ./legend { Legend }
 import ./merging { merge_areas }
 import ./sketches { AnyFan, beds, edge_from, fan_bounds, sketch, sloping_west, square_at }
 
@@ -48,7 +49,7 @@ fn map_of(
   bounds: Rectangle = square_at(0, 0),
   color: Str = "#88bbee",
 ) -> ClassMap {
-  areas = merge_areas([drawing]).map(it => MapArea {
+  areas = merge_areas([drawing], Legend.empty()).map(it => MapArea {
     unit: it.unit,
     boundary: it.region.boundary,
     holes: it.region.holes,

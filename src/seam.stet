@@ -41,7 +41,7 @@ pub type Seam {
   // The disputes that are shown are never out of step with those that are saved.
   claim @shown_disputes == shown_among(@saved_disputes, @first.edge, @second.edge)
 
-pub fn Seam.new(one: Work, other: Work, limit: Limit, legend: Legend = Legend.empty()) -> Seam {
+pub fn Seam.new(one: Work, other: Work, limit: Limit, legend: Legend) -> Seam {
   border = shared_border(one.sheet.bounds, other.sheet.bounds)
     else fail error.not_found("those sheets share no edge")
   one.check_complete()

@@ -1,6 +1,6 @@
 import ./drawing { Drawing, Outline }
 import ./geometry/plane { Point, Rectangle }
-import ./sketches { work_of }
+import ./sketches { plain_seam, work_of }
 
 // A fault that comes to the line x = 100, and then may run up and down it.
 type Height = Int where 0 <= it <= 12
@@ -36,7 +36,7 @@ test "an edge is settled just when each place that only one sheet has faulted is
   limit: Height,
 ) {
   (ours, theirs) = (west.first_items(3), east.first_items(3).map(fault => fault.on_edge()))
-  var seam = Seam(
+  var seam = plain_seam(
     work_with_faults(Rectangle { west: 0, south: 0, east: 100, north: 12 }, ours),
     work_with_faults(Rectangle { west: 100, south: 3, east: 200, north: 9 }, theirs),
     limit,

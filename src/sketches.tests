@@ -1,12 +1,13 @@
 // Short ways to write drawings in tests.
-import ./camp { Name, Sheet, Student }
+import ./camp { Limit, Name, Sheet, Student }
 import ./draft { Draft, Submission, Work }
 import ./drawing { Drawing, Outline, Ring }
 import ./edge { Edge, Run }
 import ./geometry/border { Border, Span }
 import ./geometry/plane { Coordinate, Point, Rectangle }
 import ./geometry/shapes { points }
-import ./legend { Aliases, Unit }
+import ./legend { Aliases, Legend, Unit }
+import ./seam { Seam }
 
 pub fn square_at(west: Int, south: Int) -> Rectangle {
   Rectangle { west, south, east: west + 100, north: south + 100 }
@@ -128,6 +129,11 @@ pub fn work_of(bounds: Rectangle, drawing: Drawing) -> Work {
 pub fn work_with_edge(west: Int, edge: Edge) -> Work {
   faults = edge.faults.map(at => "; fault: {west},{at} {west + 100},{at}").join("")
   work_of(square_at(west, 0), sketch(level_beds(west, edge) + faults))
+}
+
+// The seam between two sheets in a camp that has no legend.
+pub fn plain_seam(one: Work, other: Work, limit: Limit) -> Seam {
+  Seam(one, other, limit, Legend.empty())
 }
 
 // A generated drawing that fills a 200 m square. Each side has an `AnyEdge` at twice its scale,
