@@ -18,13 +18,16 @@ type Status =
   | lapsed  // A sheet no longer says what it said on that stretch.
 
 fn Dispute.status(self, first: Wordings, second: Wordings) -> Status {
-  span = @excerpt.span
-  if @excerpt != excerpt_of(first.written, second.written, span) { return :lapsed }
+  if @has_lapsed(first, second) { return :lapsed }
 
   // An old dispute's sheets may agree without the legend, and it's still shown (see old_data.stet).
-  is_hidden =
-    excerpt_of(first.in_symbols, second.in_symbols, span).agrees() and not @excerpt.agrees()
+  is_hidden = excerpt_of(first.in_symbols, second.in_symbols, @excerpt.span).agrees()
+    and not @excerpt.agrees()
   if is_hidden { :hidden } else { :shown }
+}
+
+fn Dispute.has_lapsed(self, first: Wordings, second: Wordings) -> Bool {
+  @excerpt != excerpt_of(first.written, second.written, @excerpt.span)
 }
 
 fn Excerpt.agrees(self) -> Bool { agree_outside(@first, @second, @span, []) }
@@ -74,10 +77,11 @@ pub fn Seam.mark_dispute(edit self, difference_id: Str, note: Note) {
   span = @difference(difference_id).span
   var saved = @saved_disputes.filter(dispute => not @is_replaced(dispute, span))
   if saved.size >= max_disputes {
-    oldest_lapsed = saved.find_where(it => @status_of(it) is :lapsed) else fail error.conflict(
-      "an edge has at most {max_disputes} disputes",
-      code: "too_many_disputes",
-    )
+    oldest_lapsed = saved.find_where(it => it.has_lapsed(@first.edge, @second.edge))
+      else fail error.conflict(
+        "an edge has at most {max_disputes} disputes",
+        code: "too_many_disputes",
+      )
     _ = saved.remove(oldest_lapsed)
   }
 
