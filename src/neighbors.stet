@@ -111,8 +111,11 @@ pub fn drawings_meet(
         }
       }
     } by {
+      // Each side shows its word's symbol on this meter.
       prove if a.has(meter) { ours.says(legend.shown(a.unit), meter) }
       prove if b.has(meter) { theirs.says(legend.shown(b.unit), meter) }
+
+      // The symbols are the same, so the words are for one unit.
       shown_alike(legend, a.unit, b.unit, legend.shown(a.unit))
     }
   }
